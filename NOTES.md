@@ -1,0 +1,38 @@
+# Notes
+
+## Open questions
+The spec is a brief, so these were decided here. Each changes how much a customer is certified.
+
+1. **Who bears the site's emissions?** A calendar month's emissions (UTC) are shared by the CO2 that
+   each customer had injected in that month. If nothing was injected, they're shared by the CO2 in
+   the wells. If the wells are empty too, they wait for the first month in which they aren't. So a
+   small customer who injects alone in a month bears all of that month, and its net amount can fall
+   below zero. The others don't make that up.
+2. **What if the meters say that more left a tank than was in it?** A correction can cause that long
+   after the fact. Only what the books hold is moved. The rest is reported as a *shortfall*, which
+   is nobody's gas and is never certified. A shortfall doesn't stop statements.
+3. **Should a statement wait for its period's emissions?** It doesn't, as the service can't tell when
+   they're complete. Emissions that come late are deducted from later statements.
+4. **What if a customer with an excess never stores more?** The excess stays on its balance and on
+   each new statement. No statement is negative, and none is withdrawn.
+
+## Rules that must always hold
+1. **No gas appears or vanishes.** Kilograms received equal those in tanks, injected and lost, for
+   the site and for each customer.
+2. **I only pay for venting where my gas was.** It's shared among the customers with gas in that
+   equipment at the time, in proportion to what each has there.
+3. **Nobody is certified for more than they stored.** No new statement takes a customer's certified
+   total above its net stored amount, and any excess is deducted from future statements.
+4. **A statement that I was given never changes.**
+5. **Every kilogram that the site emits is deducted once,** as soon as anything is stored.
+6. **A correction gives the books that a true meter would have given.**
+7. **Other factories can't see my figures,** and each role enters only its own kind of record.
+
+## Other rules
+- Tanks and wells are perfectly mixed. Whatever leaves has each customer's CO2 and impurities in the
+  proportions of what's there.
+- Amounts are kept to the gram. A gram that can't be divided goes to the largest remainder. Where a
+  gram could be CO2 or impurity, a delivery counts it as impurity.
+- Entries count in the order of their times, whenever they were entered. Those with the same time
+  count in the order in which they were entered.
+- A period includes its start and not its end.
