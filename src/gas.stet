@@ -33,6 +33,10 @@ pub fn Gas.minus(self, part: Gas) -> Gas {
   Gas { co2: @co2 - part.co2, impurities: @impurities - part.impurities }
 }
 
+pub fn total(parts: [Gas]) -> Gas {
+  Gas { co2: parts.sum(part => part.co2), impurities: parts.sum(part => part.impurities) }
+}
+
 // Returns `mass` of this gas, at the same purity. Its CO2 is rounded to the nearest gram, so that
 // many small portions don't drift either way.
 pub fn Gas.portion(self, mass: Mass) -> Gas {

@@ -1,0 +1,84 @@
+// Where one customer's gas is.
+import ./gas { Gas, Mass }
+
+// A piece of equipment, by its id.
+pub type Place = tank(Int) | well(Int)
+pub type Destination = into(Place) | air
+
+pub type Holding {
+  pub readonly customer_id: Int,
+  pub readonly received: Gas = Gas {},
+  pub readonly tanks: Map<Int, Gas> = Map(),
+  pub readonly wells: Map<Int, Gas> = Map(),
+  pub readonly lost: Gas = Gas {},
+}
+  // Kilograms received equal those in tanks, injected and lost.
+  claim @received.co2
+    == @tanks.values().sum(held => held.co2) + @wells.values().sum(held => held.co2) + @lost.co2
+  claim @received.impurities
+    == @tanks.values().sum(held => held.impurities)
+      + @wells.values().sum(held => held.impurities)
+      + @lost.impurities
+
+pub fn Holding.new(customer_id: Int) -> Holding { Holding { customer_id } }
+
+pub fn Holding.gas_in(self, place: Place) -> Gas {
+  match place {
+    :tank(id) => @tanks.get(id) else Gas {}
+    :well(id) => @wells.get(id) else Gas {}
+  }
+}
+
+pub fn Holding.in_tanks(self) -> Gas { total(@tanks) }
+
+// What has been injected and hasn't come back out.
+pub fn Holding.in_wells(self) -> Gas { total(@wells) }
+
+fn total(by_equipment: Map<Int, Gas>) -> Gas {
+  claim result.co2 == by_equipment.values().sum(held => held.co2)
+  claim result.impurities == by_equipment.values().sum(held => held.impurities)
+
+  gas.total(by_equipment.values())
+}
+
+pub fn Holding.receive(edit self, tank_id: Int, delivered: Gas) {
+  claim identical(self, Holding { ..old self, received: @received, tanks: @tanks })
+  claim @received == (old @received).plus(delivered)
+  claim @gas_in(:tank(tank_id)) == (old self).gas_in(:tank(tank_id)).plus(delivered)
+  claim every id: Int { id == tank_id or @tanks.get(id) == (old @tanks).get(id) }
+
+  @tanks[tank_id] = @gas_in(:tank(tank_id)).plus(delivered)
+  @received = @received.plus(delivered)
+}
+
+// Moves `mass` of this customer's gas, at the purity that it has in `source`.
+pub fn Holding.send(edit self, source: Place, destination: Destination, mass: Mass) {
+  require mass <= @gas_in(source).mass()
+  claim @customer_id == old @customer_id and @received == old @received
+  claim if mass == 0 { identical(self, old self) }
+  claim @lost.mass() == (old @lost).mass() + if destination is :air { mass } else { 0 }
+  claim every place: Place {
+    @gas_in(place).mass()
+      == (old self).gas_in(place).mass()
+        - (if place == source { mass } else { 0 })
+        + (if destination == :into(place) { mass } else { 0 })
+  }
+
+  if mass == 0 { return }
+  held = @gas_in(source)
+  sent = held.portion(mass)
+  match source {
+    :tank(id) => @tanks[id] = held.minus(sent)
+    :well(id) => @wells[id] = held.minus(sent)
+  }
+
+  match destination {
+    :into(:tank(id)) => add(edit @tanks, id, sent)
+    :into(:well(id)) => add(edit @wells, id, sent)
+    :air => @lost = @lost.plus(sent)
+  }
+}
+
+fn add(edit by_equipment: Map<Int, Gas>, id: Int, added: Gas) {
+  by_equipment[id] = (by_equipment.get(id) else Gas {}).plus(added)
+}
