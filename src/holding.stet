@@ -5,6 +5,10 @@ import ./gas { Gas, Mass }
 pub type Place = tank(Int) | well(Int)
 pub type Destination = into(Place) | air
 
+pub fn Place.id(self) -> Int {
+  match self { :tank(id) | :well(id) => id }
+}
+
 pub type Holding {
   pub readonly customer_id: Int,
   pub readonly received: Gas = Gas {},

@@ -1,0 +1,102 @@
+// The site's books: whose gas is where, after the entries up to some time.
+import ./gas { Gas, Mass }
+import ./holding { Destination, Holding, Place }
+
+pub type Books {
+  pub readonly holdings: List<Holding> = [],
+
+  // By equipment: how much more was metered out of it than the books said it held.
+  pub readonly shortfalls: Map<Int, Mass> = Map(),
+}
+  // A customer has one holding, so looking it up finds all of their gas.
+  claim every i in 0..@holdings.size {
+    every j in 0..i { @holdings[i].customer_id != @holdings[j].customer_id }
+  }
+
+pub fn Books.new() -> Books { Books {} }
+
+pub fn Books.holding_of(self, customer_id: Int) -> Holding {
+  claim result.customer_id == customer_id
+  claim every holding in @holdings {
+    if holding.customer_id == customer_id { identical(result, holding) }
+  }
+
+  @holdings.first_where(holding => holding.customer_id == customer_id) else Holding(customer_id)
+}
+
+pub fn Books.shortfall(self) -> Mass { @shortfalls.values().sum() }
+
+pub fn Books.deliver(edit self, customer_id: Int, tank_id: Int, delivered: Gas) {
+  // The site receives just what was delivered, and nobody else is credited with it.
+  claim @holdings.sum(holding => holding.received.co2)
+    == (old @holdings).sum(holding => holding.received.co2) + delivered.co2
+  claim @holdings.sum(holding => holding.received.impurities)
+    == (old @holdings).sum(holding => holding.received.impurities) + delivered.impurities
+  claim every i, before in old @holdings {
+    before.customer_id == customer_id or identical(@holdings[i], before)
+  }
+
+  claim every i in (old @holdings).size..@holdings.size { @holdings[i].customer_id == customer_id }
+
+  if @holdings.find_where(holding => holding.customer_id == customer_id) is some(i) {
+    @holdings[i].receive(tank_id, delivered)
+  } else {
+    var holding = Holding(customer_id)
+    holding.receive(tank_id, delivered)
+    @holdings.push(holding)
+  }
+}
+
+spec fn grams_in(holding: Holding, place: Place) -> Int {
+  held = holding.gas_in(place)
+  held.co2.units + held.impurities.units
+}
+
+spec fn grams_lost(holding: Holding) -> Int {
+  holding.lost.co2.units + holding.lost.impurities.units
+}
+
+// Moves a metered mass out of `source`, taking from each customer in proportion to what they have
+// there. Whatever `source` doesn't hold is a shortfall, which is nobody's gas.
+pub fn Books.draw(edit self, source: Place, destination: Destination, metered: Mass) {
+  require destination != :into(source)
+  spec held = (old @holdings).sum(holding => grams_in(holding, source))
+  spec moved = min(metered.units, held)
+
+  claim @holdings.size == (old @holdings).size
+  claim every i, before in old @holdings {
+    @holdings[i].customer_id == before.customer_id and @holdings[i].received == before.received
+  }
+
+  // A customer with no gas in this equipment isn't touched.
+  claim every i, before in old @holdings {
+    if grams_in(before, source) == 0 { identical(@holdings[i], before) }
+  }
+
+  // The others give up their fair shares, which add up to what was moved.
+  claim every i, before in old @holdings {
+    taken = grams_in(before, source) - grams_in(@holdings[i], source)
+    gas.is_fair_share(taken, moved, grams_in(before, source), held)
+  }
+
+  claim @holdings.sum(holding => grams_in(holding, source)) == held - moved
+
+  // What a customer gives up arrives in their name.
+  claim every i, before in old @holdings {
+    taken = grams_in(before, source) - grams_in(@holdings[i], source)
+    match destination {
+      :into(place) => grams_in(@holdings[i], place) == grams_in(before, place) + taken
+        and grams_lost(@holdings[i]) == grams_lost(before)
+      :air => grams_lost(@holdings[i]) == grams_lost(before) + taken
+    }
+  }
+
+  weights = @holdings.map(holding => holding.gas_in(source).mass())
+  available = min(metered, weights.sum())
+  shares = gas.divide(available, weights)
+  for i in 0..@holdings.size { @holdings[i].send(source, destination, shares[i]) }
+
+  if available < metered {
+    @shortfalls.get_or_insert(source.id(), 0) += metered - available
+  }
+}
