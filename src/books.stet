@@ -1,4 +1,5 @@
 // The site's books: whose gas is where, after the entries up to some time.
+import time { YearMonth }
 import ./gas { Gas, Mass }
 import ./holding { Destination, Holding, Place }
 
@@ -7,7 +8,14 @@ pub type Books {
 
   // By equipment: how much more was metered out of it than the books said it held.
   pub readonly shortfalls: Map<Int, Mass> = Map(),
+
+  pub readonly emitted: Mass = 0,
+  pub readonly unshared_emissions: Mass = 0,  // These are shared when the month is closed.
+  open_month: YearMonth? = none,
 }
+  // No emission is dropped, or charged twice.
+  claim @emitted == @unshared_emissions + @holdings.sum(holding => holding.emissions)
+
   // A customer has one holding, so looking it up finds all of their gas.
   claim every i in 0..@holdings.size {
     every j in 0..i { @holdings[i].customer_id != @holdings[j].customer_id }
@@ -26,7 +34,40 @@ pub fn Books.holding_of(self, customer_id: Int) -> Holding {
 
 pub fn Books.shortfall(self) -> Mass { @shortfalls.values().sum() }
 
-pub fn Books.deliver(edit self, customer_id: Int, tank_id: Int, delivered: Gas) {
+pub type Event =
+  | delivery(customer_id: Int, tank_id: Int, gas: Gas)
+  | flow(source: Place, destination: Destination, mass: Mass)
+  | emission(Mass)
+
+// Events have to be applied in the order of their times.
+pub fn Books.apply(edit self, at: Moment, event: Event) {
+  claim @emitted == old @emitted + if event is :emission(mass) { mass } else { 0 }
+
+  // Only a delivery brings gas to the site.
+  claim @holdings.sum(holding => holding.received.co2)
+    == (old @holdings).sum(holding => holding.received.co2)
+      + if event is :delivery(_, _, delivered) { delivered.co2 } else { 0 }
+  claim @holdings.sum(holding => holding.received.impurities)
+    == (old @holdings).sum(holding => holding.received.impurities)
+      + if event is :delivery(_, _, delivered) { delivered.impurities } else { 0 }
+
+  month = time.date(at).year_month()
+  if @open_month != month {
+    @close_month()
+    @open_month = month
+  }
+
+  match event {
+    :delivery(customer_id, tank_id, delivered) => @deliver(customer_id, tank_id, delivered)
+    :flow(source, destination, mass) => @draw(source, destination, mass)
+    :emission(mass) => {
+      @emitted += mass
+      @unshared_emissions += mass
+    }
+  }
+}
+
+fn Books.deliver(edit self, customer_id: Int, tank_id: Int, delivered: Gas) {
   // The site receives just what was delivered, and nobody else is credited with it.
   claim @holdings.sum(holding => holding.received.co2)
     == (old @holdings).sum(holding => holding.received.co2) + delivered.co2
@@ -58,7 +99,7 @@ spec fn grams_lost(holding: Holding) -> Int {
 
 // Moves a metered mass out of `source`, taking from each customer in proportion to what they have
 // there. Whatever `source` doesn't hold is a shortfall, which is nobody's gas.
-pub fn Books.draw(edit self, source: Place, destination: Destination, metered: Mass) {
+fn Books.draw(edit self, source: Place, destination: Destination, metered: Mass) {
   require destination != :into(source)
   spec held = (old @holdings).sum(holding => grams_in(holding, source))
   spec moved = min(metered.units, held)
@@ -99,4 +140,47 @@ pub fn Books.draw(edit self, source: Place, destination: Destination, metered: M
   if available < metered {
     @shortfalls.get_or_insert(source.id(), 0) += metered - available
   }
+}
+
+// Shares the month's emissions by the CO2 that each customer had injected in it, or failing that,
+// by the CO2 that each has in the wells. If the wells are empty, they wait for a later month.
+pub fn Books.close_month(edit self) {
+  spec injected = (old @holdings).sum(holding => holding.co2_injected_this_month.units)
+  spec stored = (old @holdings).sum(holding => co2_grams_in_wells(holding))
+  spec amount = (old @unshared_emissions).units
+
+  claim @emitted == old @emitted and @holdings.size == (old @holdings).size
+  claim @unshared_emissions == if injected > 0 or stored > 0 { 0 } else { old @unshared_emissions }
+  claim every i, before in old @holdings {
+    after = @holdings[i]
+    after.customer_id == before.customer_id
+      and after.received == before.received
+      and after.lost == before.lost
+      and identical(after.tanks, before.tanks)
+      and identical(after.wells, before.wells)
+  }
+
+  claim every i, before in old @holdings {
+    charged = @holdings[i].emissions.units - before.emissions.units
+    if injected > 0 {
+      gas.is_fair_share(charged, amount, before.co2_injected_this_month.units, injected)
+    } else {
+      gas.is_fair_share(charged, amount, co2_grams_in_wells(before), stored)
+    }
+  }
+
+  injections = @holdings.map(holding => holding.co2_injected_this_month)
+  stores = @holdings.map(holding => holding.in_wells().co2)
+  prove every i, holding in @holdings { stores[i].units == co2_grams_in_wells(holding) }
+  prove stores.sum(store => store.units) == stored
+  weights = if injections.sum() > 0 { injections } else { stores }
+  if weights.sum() == 0 { return }
+
+  shares = gas.divide(@unshared_emissions, weights)
+  for i in 0..@holdings.size { @holdings[i].close_month(shares[i]) }
+  @unshared_emissions = 0
+}
+
+spec fn co2_grams_in_wells(holding: Holding) -> Int {
+  holding.wells.values().sum(held => held.co2.units)
 }

@@ -39,3 +39,38 @@ test "what a tank doesn't hold is a shortfall, and is nobody's" {
   expect books.co2_in_wells() == [600, 360, 0] and books.co2_lost() == [0, 0, 0]
   expect books.shortfalls.get(1) == 35 and books.shortfall() == 35
 }
+
+fn noon_on(date: Str) -> Moment { time.parse("{date}T12:00:00Z") else panic("that's a date") }
+
+fn Books.emissions_charged(self) -> List<Mass> {
+  var closed = copy self
+  closed.close_month()
+  closed.holdings.map(holding => holding.emissions)
+}
+
+test "a month's emissions go by the CO2 injected in that month, whichever came first" {
+  var books = three_customers()
+  books.apply(noon_on("2027-01-02"), :emission(48))
+  books.apply(noon_on("2027-01-31"), :flow(:tank(1), :into(:well(9)), 1000))
+  books.apply(noon_on("2027-02-01"), :flow(:tank(2), :into(:well(9)), 100))
+  books.apply(noon_on("2027-02-28"), :emission(7))
+  expect books.emissions_charged() == [30, 18, 7]
+}
+
+test "an idle month's emissions go by the CO2 in the wells" {
+  var books = three_customers()
+  books.apply(noon_on("2026-01-10"), :flow(:tank(1), :into(:well(9)), 1000))
+  books.apply(noon_on("2026-02-10"), :flow(:tank(2), :into(:well(9)), 40))
+  books.apply(noon_on("2027-02-10"), :emission(100))
+  expect books.emissions_charged() == [60, 36, 4]
+}
+
+test "emissions from before the first injection wait for it" {
+  var books = three_customers()
+  books.apply(noon_on("2026-11-10"), :emission(20))
+  books.apply(noon_on("2026-12-10"), :emission(5))
+  expect books.emissions_charged() == [0, 0, 0]
+
+  books.apply(noon_on("2027-01-10"), :flow(:tank(2), :into(:well(9)), 100))
+  expect books.emissions_charged() == [0, 0, 25]
+}

@@ -1,4 +1,4 @@
-// Where one customer's gas is.
+// Where one customer's gas is, and what they've been charged of the site's emissions.
 import ./gas { Gas, Mass }
 
 // A piece of equipment, by its id.
@@ -6,7 +6,9 @@ pub type Place = tank(Int) | well(Int)
 pub type Destination = into(Place) | air
 
 pub fn Place.id(self) -> Int {
-  match self { :tank(id) | :well(id) => id }
+  match self {
+    :tank(id) | :well(id) => id
+  }
 }
 
 pub type Holding {
@@ -15,6 +17,8 @@ pub type Holding {
   pub readonly tanks: Map<Int, Gas> = Map(),
   pub readonly wells: Map<Int, Gas> = Map(),
   pub readonly lost: Gas = Gas {},
+  pub readonly co2_injected_this_month: Mass = 0,
+  pub readonly emissions: Mass = 0,  // Of the months that have been closed.
 }
   // Kilograms received equal those in tanks, injected and lost.
   claim @received.co2
@@ -59,6 +63,7 @@ pub fn Holding.receive(edit self, tank_id: Int, delivered: Gas) {
 pub fn Holding.send(edit self, source: Place, destination: Destination, mass: Mass) {
   require mass <= @gas_in(source).mass()
   claim @customer_id == old @customer_id and @received == old @received
+  claim @emissions == old @emissions
   claim if mass == 0 { identical(self, old self) }
   claim @lost.mass() == (old @lost).mass() + if destination is :air { mass } else { 0 }
   claim every place: Place {
@@ -78,9 +83,20 @@ pub fn Holding.send(edit self, source: Place, destination: Destination, mass: Ma
 
   match destination {
     :into(:tank(id)) => add(edit @tanks, id, sent)
-    :into(:well(id)) => add(edit @wells, id, sent)
+    :into(:well(id)) => {
+      add(edit @wells, id, sent)
+      @co2_injected_this_month += sent.co2
+    }
     :air => @lost = @lost.plus(sent)
   }
+}
+
+pub fn Holding.close_month(edit self, share_of_emissions: Mass) {
+  claim identical(self, Holding { ..old self, co2_injected_this_month: 0, emissions: @emissions })
+  claim @emissions == old @emissions + share_of_emissions
+
+  @emissions += share_of_emissions
+  @co2_injected_this_month = 0
 }
 
 fn add(edit by_equipment: Map<Int, Gas>, id: Int, added: Gas) {
