@@ -146,7 +146,7 @@ fn Books.draw(edit self, source: Place, destination: Destination, metered: Mass)
 // by the CO2 that each has in the wells. If the wells are empty, they wait for a later month.
 pub fn Books.close_month(edit self) {
   spec injected = (old @holdings).sum(holding => holding.co2_injected_this_month.units)
-  spec stored = (old @holdings).sum(holding => co2_grams_in_wells(holding))
+  spec stored = (old @holdings).sum(holding => holding.co2_grams_in_wells())
   spec amount = (old @unshared_emissions).units
 
   claim @emitted == old @emitted and @holdings.size == (old @holdings).size
@@ -165,22 +165,24 @@ pub fn Books.close_month(edit self) {
     if injected > 0 {
       gas.is_fair_share(charged, amount, before.co2_injected_this_month.units, injected)
     } else {
-      gas.is_fair_share(charged, amount, co2_grams_in_wells(before), stored)
+      gas.is_fair_share(charged, amount, before.co2_grams_in_wells(), stored)
     }
   }
 
   injections = @holdings.map(holding => holding.co2_injected_this_month)
   stores = @holdings.map(holding => holding.in_wells().co2)
-  prove every i, holding in @holdings { stores[i].units == co2_grams_in_wells(holding) }
+  prove every i, holding in @holdings { stores[i].units == holding.co2_grams_in_wells() }
   prove stores.sum(store => store.units) == stored
   weights = if injections.sum() > 0 { injections } else { stores }
   if weights.sum() == 0 { return }
 
   shares = gas.divide(@unshared_emissions, weights)
-  for i in 0..@holdings.size { @holdings[i].close_month(shares[i]) }
-  @unshared_emissions = 0
-}
+  for i in 0..@holdings.size {
+    invariant @holdings.sum(holding => holding.emissions)
+      == (old @holdings).sum(holding => holding.emissions) + shares[..i].sum()
 
-spec fn co2_grams_in_wells(holding: Holding) -> Int {
-  holding.wells.values().sum(held => held.co2.units)
+    @holdings[i].close_month(shares[i])
+  }
+
+  @unshared_emissions = 0
 }

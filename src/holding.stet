@@ -42,6 +42,8 @@ pub fn Holding.in_tanks(self) -> Gas { total(@tanks) }
 // What has been injected and hasn't come back out.
 pub fn Holding.in_wells(self) -> Gas { total(@wells) }
 
+pub spec fn Holding.co2_grams_in_wells(self) -> Int { @wells.values().sum(held => held.co2.units) }
+
 fn total(by_equipment: Map<Int, Gas>) -> Gas {
   claim result.co2 == by_equipment.values().sum(held => held.co2)
   claim result.impurities == by_equipment.values().sum(held => held.impurities)

@@ -1,0 +1,81 @@
+// What the books come to for each customer.
+import json { Json }
+import ./books { Books }
+import ./gas { Gas, Kg, Mass }
+import ./holding { Holding }
+
+pub data Balance is Json {
+  customer_id: Int,
+  received: Gas = Gas {},
+  in_tanks: Gas = Gas {},
+  injected: Gas = Gas {},  // Less what has come back out of the wells, which is lost.
+  lost: Gas = Gas {},
+  emissions_kg: Mass = 0,
+  net_stored_kg: Kg = 0,
+}
+
+spec fn adds_up(balance: Balance) -> Bool {
+  balance.received.co2 == balance.in_tanks.co2 + balance.injected.co2 + balance.lost.co2
+    and balance.received.impurities
+      == balance.in_tanks.impurities + balance.injected.impurities + balance.lost.impurities
+}
+
+// Returns a balance for each customer who has delivered gas. The open month's emissions are shared
+// as if it ended here.
+pub fn all(books: Books) -> List<Balance> {
+  claim result.size == books.holdings.size
+  claim every i, balance in result {
+    balance.customer_id == books.holdings[i].customer_id
+      and balance.received == books.holdings[i].received
+      and balance.lost == books.holdings[i].lost
+  }
+
+  claim every balance in result { adds_up(balance) }
+  claim every balance in result {
+    balance.net_stored_kg == balance.injected.co2 - balance.emissions_kg
+  }
+
+  // Once anything is stored, the customers together are credited with the CO2 that's underground,
+  // less all that the site has emitted.
+  claim if result.any(balance => balance.injected.co2 > 0) {
+    result.sum(balance => balance.net_stored_kg)
+      == result.sum(balance => balance.injected.co2) - books.emitted
+  }
+
+  var closed = copy books
+  closed.close_month()
+  balances = closed.holdings.map(holding => of_holding(holding))
+  prove every i, balance in balances {
+    balance.injected.co2.units == books.holdings[i].co2_grams_in_wells()
+  }
+
+  prove balances.sum(balance => balance.injected.co2.units)
+    == books.holdings.sum(holding => holding.co2_grams_in_wells())
+  prove if balances.any(balance => balance.injected.co2 > 0) { closed.unshared_emissions == 0 }
+  prove balances.sum(balance => balance.emissions_kg)
+    == closed.holdings.sum(holding => holding.emissions)
+  prove balances.sum(balance => balance.net_stored_kg)
+    == balances.sum(balance => balance.injected.co2) - balances.sum(balance => balance.emissions_kg)
+  balances
+}
+
+fn of_holding(holding: Holding) -> Balance {
+  injected = holding.in_wells()
+  Balance {
+    customer_id: holding.customer_id,
+    received: holding.received,
+    in_tanks: holding.in_tanks(),
+    injected,
+    lost: holding.lost,
+    emissions_kg: holding.emissions,
+    net_stored_kg: injected.co2 - holding.emissions,
+  }
+}
+
+// A customer who has delivered nothing has a balance of zeros.
+pub fn of_customer(books: Books, customer_id: Int) -> Balance {
+  claim result.customer_id == customer_id and adds_up(result)
+  claim result.net_stored_kg == result.injected.co2 - result.emissions_kg
+
+  all(books).first_where(balance => balance.customer_id == customer_id) else Balance { customer_id }
+}

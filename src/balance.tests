@@ -1,0 +1,131 @@
+// Compares the balances with a plain model of NOTES.md, which keeps a list of parcels of gas in
+// floating point, and shares the emissions once, at the end.
+
+type CustomerId = Int where 0 <= it <= 2
+type TankId = Int where 0 <= it <= 1
+type WellId = Int where 2 <= it <= 3
+type Tonnes = Int where 1 <= it <= 20
+type Percent = Int where 50 <= it <= 100
+
+type Step =
+  | deliver(CustomerId, TankId, Tonnes, Percent)
+  | transfer(TankId, Tonnes)  // To the other tank.
+  | inject(TankId, WellId, Tonnes)
+  | vent(TankId, Tonnes)
+  | leak(WellId, Tonnes)
+  | emit(u8)
+  | next_month
+
+type Steps = List<Step> where it.size <= 40
+
+const air = 4
+
+data Parcel { customer_id: Int, place: Int, kg: F64, purity: F64 }
+data Month { emitted: F64, injected: List<F64>, stored: List<F64> }
+
+type Model {
+  parcels: List<Parcel> = [],
+  months: List<Month> = [],
+  emitted: F64 = 0.0,
+  injected: List<F64> = [0.0, 0.0, 0.0],
+}
+
+fn Model.co2(self, customer_id: Int, places: [Int]) -> F64 {
+  @parcels
+    .filter(parcel => parcel.customer_id == customer_id and places.has(parcel.place))
+    .sum(parcel => parcel.kg * parcel.purity)
+}
+
+fn Model.move(edit self, from: Int, to: Int, tonnes: Int) {
+  held = @parcels.filter(parcel => parcel.place == from).sum(parcel => parcel.kg).round()
+  if held == 0.0 { return }
+  fraction = min(F64(tonnes * 1000), held) / held
+  for i in 0..@parcels.size {
+    parcel = @parcels[i]
+    if parcel.place != from or parcel.kg == 0.0 { continue }
+    @parcels[i].kg = parcel.kg * (1.0 - fraction)
+    @parcels.push(Parcel { ..parcel, place: to, kg: parcel.kg * fraction })
+    if to is 2 | 3 {
+      @injected[parcel.customer_id] += parcel.kg * fraction * parcel.purity
+    }
+  }
+}
+
+fn Model.end_month(edit self) {
+  stored = List.filled_by(3, id => @co2(id, [2, 3]))
+  @months.push(Month { emitted: @emitted, injected: @injected, stored })
+  @emitted = 0.0
+  @injected = [0.0, 0.0, 0.0]
+}
+
+fn Model.emissions(self, customer_id: Int) -> F64 {
+  var charged = 0.0, waiting = 0.0
+  for month in @months {
+    waiting += month.emitted
+    weights = if month.injected.sum() > 0.0 { month.injected } else { month.stored }
+    if weights.sum() == 0.0 { continue }
+    charged += waiting * weights[customer_id] / weights.sum()
+    waiting = 0.0
+  }
+
+  charged
+}
+
+// Each of the 40 steps can round a customer's mass and its CO2 by a gram.
+fn is_near(exact: Kg, modeled: F64) -> Bool { (F64(exact) - modeled).abs() <= 0.08 }
+
+fn in_kg(tonnes: Tonnes) -> Mass { Kg(tonnes * 1000) }
+
+test "the balances agree with a model of parcels" (steps: Steps) {
+  var books = Books(), model = Model {}, at = Moment.epoch()
+  for step in steps {
+    match step {
+      :deliver(customer_id, tank, tonnes, percent) => {
+        books.apply(
+          at,
+          :delivery(customer_id, tank, Gas.of(in_kg(tonnes), gas.Purity.units(percent * 10_000))),
+        )
+        model.parcels.push(Parcel {
+          customer_id,
+          place: tank,
+          kg: F64(tonnes * 1000),
+          purity: F64(percent) / 100.0,
+        })
+      }
+      :transfer(tank, tonnes) => {
+        books.apply(at, :flow(:tank(tank), :into(:tank(1 - tank)), in_kg(tonnes)))
+        model.move(tank, 1 - tank, tonnes)
+      }
+      :inject(tank, well, tonnes) => {
+        books.apply(at, :flow(:tank(tank), :into(:well(well)), in_kg(tonnes)))
+        model.move(tank, well, tonnes)
+      }
+      :vent(tank, tonnes) => {
+        books.apply(at, :flow(:tank(tank), :air, in_kg(tonnes)))
+        model.move(tank, air, tonnes)
+      }
+      :leak(well, tonnes) => {
+        books.apply(at, :flow(:well(well), :air, in_kg(tonnes)))
+        model.move(well, air, tonnes)
+      }
+      :emit(kg) => {
+        books.apply(at, :emission(Kg(kg)))
+        model.emitted += F64(kg)
+      }
+      :next_month => {
+        at += 24h * 31
+        model.end_month()
+      }
+    }
+  }
+
+  model.end_month()
+  for id in 0..3 {
+    balance = of_customer(books, id)
+    expect is_near(balance.received.co2, model.co2(id, [0, 1, 2, 3, air]))
+    expect is_near(balance.in_tanks.co2, model.co2(id, [0, 1]))
+    expect is_near(balance.injected.co2, model.co2(id, [2, 3]))
+    expect is_near(balance.lost.co2, model.co2(id, [air]))
+    expect is_near(balance.net_stored_kg, model.co2(id, [2, 3]) - model.emissions(id))
+  }
+}
