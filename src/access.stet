@@ -1,37 +1,38 @@
-// Who is calling, and which rows they may reach. A statement takes each table from one of these
-// functions, and the library adds the owner's condition, so a handler can't forget it.
+// Who is calling, and which rows they may reach. A statement can only take a table from one of
+// these functions, and each asks for the kind of caller who may use it.
 
+import error
 import json { Json }
 import keys
 import sql { Row }
 import server/auth
-import server/http { Staff }
+import server/db { Tx }
+import server/http { SignedIn, Staff }
+import server/row
 import server/row_ids
 import server/tables
+import server/verbs { NoDatabase }
 
 // ## Callers
-// A handler's first parameter is a SignedIn, a Staff or a MaybeStaff. For another check, such as a
-// third role or a customer's own key, give a type a line for `verbs.Caller`
-// (`stet doc ROUTES.own`).
 
-// In order of rank, since the library knows a role by its number.
-pub type Role = member | staff
+// The library knows a role by its position. All from `operator` on are the site's staff.
+pub type Role = customer | operator | monitor | certifier | admin
 pub Role is Json
 pub Role is Row
 
-// The first migration adds this account, which is staff.
+// The first migration adds this account.
 const admin_id: Str = "1"
 
 data TokenOwner is Row { id: Int, role: Role }
 
-// The admin's token is a setting. Every other is stored, as its hash.
+// The first admin's token is a setting. Every other is stored, as its hash.
 pub fn sign_in(request: http.SignInRequest, admin_token: keys.Key) -> auth.SignIn<Text> {
   proof = auth.verify_key("ADMIN_TOKEN", request.bearer(), admin_token) catch e {
     return auth.key_unavailable(e)
   }
 
   if proof is not none {
-    return auth.by_proof_lookup(proof, _ => :found(copy admin_id, Int(Role.staff)))
+    return auth.by_proof_lookup(proof, _ => :found(copy admin_id, Int(Role.admin)))
   }
 
   auth.by_hash(request.bearer(), hash => {
@@ -40,9 +41,34 @@ pub fn sign_in(request: http.SignInRequest, admin_token: keys.Key) -> auth.SignI
   })
 }
 
+pub check Admin { staff: Staff<Text> }
+
+pub Admin is verbs.Caller<Text> {
+  checks = ["admin"]
+  fn admit(take by: Staff<Text>, _: (), edit _tx: NoDatabase) -> Admin {
+    if by.role != Int(Role.admin) { fail error.forbidden() }
+    Admin { staff: by }
+  }
+}
+
+// Anyone who's signed in. Staff see every customer, and a customer's account sees only that one.
+pub check Viewer { only_customer_id: Int? }
+
+data AccountScope is Row { customer_id: Int? }
+
+pub Viewer is verbs.Caller<Text> {
+  checks = ["account"]
+  fn admit(take by: SignedIn<Text>, _: (), edit tx: Tx) -> Viewer {
+    if by.role != Int(Role.customer) { return Viewer { only_customer_id: none } }
+    scope = row.required(tx.one<AccountScope>("select * from {Accounts.readable(by.owner())}"))
+    Viewer { only_customer_id: scope.customer_id else panic("its table requires a customer") }
+  }
+}
+
 // ## Tables
-// Each has a line that says whose its rows are. Here that's one member's or nobody's. For an
-// organization's, see `stet doc POSTGRES.tables`, and for several parties', `POSTGRES.several`.
+// A line for `row_ids.Table` allows an `Id`, which a change needs if it replies with a row's text.
+
+pub type Writable<T> = sql.Writable<T, sql.Everyone>
 
 pub type Accounts {}
 
@@ -51,19 +77,19 @@ Accounts is tables.OfMember {
   member_column = "id"
 }
 
-pub fn accounts_for_staff(staff: Staff<Text>) -> sql.Writable<Accounts, sql.Everyone> {
-  Accounts.whole().for_staff(staff)
-}
+pub fn accounts(admin: Admin) -> Writable<Accounts> { Accounts.whole().for_staff(admin.staff) }
 
 pub type Customers {}
 Customers is tables.Shared { name = "customer" }
 
-// This allows an `Id<Customers>`. A change that replies with a row's text needs one.
 pub Customers is row_ids.Table {
   Key = Int
   fn column() -> row_ids.Column { Customers.whole().ids_in("id") }
 }
 
-pub fn customers_to_add(_: Staff<Text>) -> sql.Writable<Customers, sql.Everyone> {
-  Customers.rows()
+pub fn customers(viewer: Viewer) -> sql.Rows<Customers> {
+  id = viewer.only_customer_id else return Customers.rows().read_only()
+  Customers.rows().where("id = {id}").read_only()
 }
+
+pub fn customers_to_add(_: Admin) -> Writable<Customers> { Customers.rows() }

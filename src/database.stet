@@ -28,5 +28,15 @@ pub Migrations is db.Schema {
       "create_customer",
       "create table customer (id bigserial primary key, name text not null unique)",
     ),
+    db.step(
+      "add_roles",
+      """
+        update account set role = 'admin' where role = 'staff';
+        alter table account
+          add customer_id bigint references customer,
+          add check (role in ('customer', 'operator', 'monitor', 'certifier', 'admin')),
+          add check ((role = 'customer') = (customer_id is not null))
+        """,
+    ),
   ]
 }

@@ -2,22 +2,28 @@
 import error
 import json { Json }
 import sql { Row }
-import server/db { Tx }
-import server/http { Created, Staff }
+import server/db { Page, Tx }
+import server/http { Created }
 import server/row_ids { Id }
 import server/verbs { Verbs }
-import ./access { Customers }
+import ./access { Admin, Customers, Viewer }
+import ./inputs { Name, Paging }
 
-pub fn add_routes(edit router: http.Router<Text>) { router.change("POST /customers", add_customer) }
-
-type Name = Text where 1 <= it.char_count() <= 100
+pub fn add_routes(edit router: http.Router<Text>) {
+  router.query("GET /customers", list_customers)
+  router.change("POST /customers", add_customer)
+}
 
 data Named is Json { name: Name }
 data Customer is Json, Row { id: Id<Customers>, name: Text }
 
-fn add_customer(staff: Staff<Text>, edit tx: Tx, new: Named) -> Created<Customer> {
+fn list_customers(viewer: Viewer, edit tx: Tx, paging: Paging) -> Page<Customer> {
+  tx.page<Customer>(access.customers(viewer), "id", paging.page())
+}
+
+fn add_customer(admin: Admin, edit tx: Tx, new: Named) -> Created<Customer> {
   added = tx.execute_one<Customer>("""
-    insert into {access.customers_to_add(staff)} (name) values ({new.name})
+    insert into {access.customers_to_add(admin)} (name) values ({new.name})
     on conflict (name) do nothing returning *
     """)
   Created(added else fail name_taken())

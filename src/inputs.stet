@@ -1,0 +1,12 @@
+// What several routes read from a request.
+import error
+import server/owned
+
+pub type Name = Text where 1 <= it.char_count() <= 100
+
+// A list's `after` and `limit`, from the query string.
+pub type Paging = owned.Wanted<100>
+
+pub fn invalid(field: Literal, problem: Literal) -> error.Error {
+  error.with_field(error.bad_request("{field} {problem}"), field)
+}
