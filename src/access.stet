@@ -93,3 +93,29 @@ pub fn customers(viewer: Viewer) -> sql.Rows<Customers> {
 }
 
 pub fn customers_to_add(_: Admin) -> Writable<Customers> { Customers.rows() }
+
+pub type Equipment {}
+
+Equipment is tables.Shared {
+  name = "equipment"
+  fixed = ["kind"]
+}
+
+pub Equipment is row_ids.Table {
+  Key = Int
+  fn column() -> row_ids.Column { Equipment.whole().ids_in("id") }
+}
+
+pub fn equipment(_: Staff<Text>) -> sql.Rows<Equipment> { Equipment.rows().read_only() }
+pub fn equipment_to_add(_: Admin) -> Writable<Equipment> { Equipment.rows() }
+
+pub type Meters {}
+Meters is tables.Shared { name = "meter" }
+
+pub Meters is row_ids.Table {
+  Key = Int
+  fn column() -> row_ids.Column { Meters.whole().ids_in("id") }
+}
+
+pub fn meters(_: Staff<Text>) -> sql.Rows<Meters> { Meters.rows().read_only() }
+pub fn meters_to_add(_: Admin) -> Writable<Meters> { Meters.rows() }

@@ -38,5 +38,15 @@ pub Migrations is db.Schema {
           add check ((role = 'customer') = (customer_id is not null))
         """,
     ),
+    db.step(
+      "create_equipment_and_meter",
+      """
+        create table equipment (
+          id bigserial primary key,
+          name text not null unique,
+          kind text not null check (kind in ('tank', 'well')));
+        create table meter (id bigserial primary key, name text not null unique)
+        """,
+    ),
   ]
 }

@@ -1,17 +1,21 @@
-// The routes that describe the site.
+// The site's customers, tanks, wells and meters. None is ever removed, since entries name them.
 import error
 import json { Json }
 import sql { Row }
 import server/db { Page, Tx }
-import server/http { Created }
+import server/http { Created, Staff }
 import server/row_ids { Id }
 import server/verbs { Verbs }
-import ./access { Admin, Customers, Viewer }
+import ./access { Admin, Customers, Equipment, Meters, Viewer }
 import ./inputs { Name, Paging }
 
 pub fn add_routes(edit router: http.Router<Text>) {
   router.query("GET /customers", list_customers)
   router.change("POST /customers", add_customer)
+  router.query("GET /equipment", list_equipment)
+  router.change("POST /equipment", add_equipment)
+  router.query("GET /meters", list_meters)
+  router.change("POST /meters", add_meter)
 }
 
 data Named is Json { name: Name }
@@ -24,6 +28,41 @@ fn list_customers(viewer: Viewer, edit tx: Tx, paging: Paging) -> Page<Customer>
 fn add_customer(admin: Admin, edit tx: Tx, new: Named) -> Created<Customer> {
   added = tx.execute_one<Customer>("""
     insert into {access.customers_to_add(admin)} (name) values ({new.name})
+    on conflict (name) do nothing returning *
+    """)
+  Created(added else fail name_taken())
+}
+
+pub type EquipmentKind = tank | well
+pub EquipmentKind is Json
+pub EquipmentKind is Row
+
+data NewVessel is Json { name: Name, kind: EquipmentKind }
+
+// A tank or a well.
+pub data Vessel is Json, Row { id: Id<Equipment>, name: Text, kind: EquipmentKind }
+
+fn list_equipment(staff: Staff<Text>, edit tx: Tx, paging: Paging) -> Page<Vessel> {
+  tx.page<Vessel>(access.equipment(staff), "id", paging.page())
+}
+
+fn add_equipment(admin: Admin, edit tx: Tx, new: NewVessel) -> Created<Vessel> {
+  added = tx.execute_one<Vessel>("""
+    insert into {access.equipment_to_add(admin)} (name, kind) values ({new.name}, {new.kind})
+    on conflict (name) do nothing returning *
+    """)
+  Created(added else fail name_taken())
+}
+
+data Meter is Json, Row { id: Id<Meters>, name: Text }
+
+fn list_meters(staff: Staff<Text>, edit tx: Tx, paging: Paging) -> Page<Meter> {
+  tx.page<Meter>(access.meters(staff), "id", paging.page())
+}
+
+fn add_meter(admin: Admin, edit tx: Tx, new: Named) -> Created<Meter> {
+  added = tx.execute_one<Meter>("""
+    insert into {access.meters_to_add(admin)} (name) values ({new.name})
     on conflict (name) do nothing returning *
     """)
   Created(added else fail name_taken())

@@ -21,3 +21,22 @@ test "staff see every customer, and a customer only itself" {
     expect scene.add_account("bo", :operator).get("/customers").int_at("items.size") == 2
   })
 }
+
+test "an admin adds tanks, wells and meters, which only staff can list" {
+  with_server(() => {
+    operator = scene.add_account("bo", :operator)
+    customer = scene.add_account("ann", :customer, scene.add_customer("Cement"))
+    for (path, body) in [
+      ("/equipment", `{"name":"North","kind":"well"}`),
+      ("/meters", `{"name":"North"}`),
+    ] {
+      expect operator.post(path, body).status() == 403
+      expect admin().post(path, body).status() == 201
+      expect admin().post(path, body).text_at("code") == "name_taken"
+      expect operator.get(path).text_at("items.0.name") == "North"
+      expect customer.get(path).status() == 403
+    }
+
+    expect admin().post("/equipment", `{"name":"Pipe","kind":"pipe"}`).status() == 400
+  })
+}
