@@ -41,12 +41,43 @@ pub fn sign_in(request: http.SignInRequest, admin_token: keys.Key) -> auth.SignI
   })
 }
 
-pub check Admin { staff: Staff<Text> }
+pub fn account_id(staff: Staff<Text>) -> Int {
+  staff.id.to_int() else panic("sign_in names an account by its number")
+}
+
+// An admin may do all that the other roles may.
+fn check_role(staff: Staff<Text>, role: Role) {
+  claim succeeds == (staff.role == Int(role) or staff.role == Int(Role.admin))
+
+  if staff.role != Int(role) and staff.role != Int(Role.admin) { fail error.forbidden() }
+}
+
+pub check Operator { pub staff: Staff<Text> }
+
+pub Operator is verbs.Caller<Text> {
+  checks = ["operator"]
+  fn admit(take by: Staff<Text>, _: (), edit _tx: NoDatabase) -> Operator {
+    check_role(by, :operator)
+    Operator { staff: by }
+  }
+}
+
+pub check Monitor { pub staff: Staff<Text> }
+
+pub Monitor is verbs.Caller<Text> {
+  checks = ["monitor"]
+  fn admit(take by: Staff<Text>, _: (), edit _tx: NoDatabase) -> Monitor {
+    check_role(by, :monitor)
+    Monitor { staff: by }
+  }
+}
+
+pub check Admin { pub staff: Staff<Text> }
 
 pub Admin is verbs.Caller<Text> {
   checks = ["admin"]
   fn admit(take by: Staff<Text>, _: (), edit _tx: NoDatabase) -> Admin {
-    if by.role != Int(Role.admin) { fail error.forbidden() }
+    check_role(by, :admin)
     Admin { staff: by }
   }
 }
@@ -92,6 +123,7 @@ pub fn customers(viewer: Viewer) -> sql.Rows<Customers> {
   Customers.rows().where("id = {id}").read_only()
 }
 
+pub fn all_customers(_: Staff<Text>) -> sql.Rows<Customers> { Customers.rows().read_only() }
 pub fn customers_to_add(_: Admin) -> Writable<Customers> { Customers.rows() }
 
 pub type Equipment {}
@@ -119,3 +151,19 @@ pub Meters is row_ids.Table {
 
 pub fn meters(_: Staff<Text>) -> sql.Rows<Meters> { Meters.rows().read_only() }
 pub fn meters_to_add(_: Admin) -> Writable<Meters> { Meters.rows() }
+
+pub type Entries {}
+Entries is tables.Shared { name = "entry" }
+
+pub Entries is row_ids.Table {
+  Key = Int
+  fn column() -> row_ids.Column { Entries.whole().ids_in("id") }
+}
+
+// A customer sees its own deliveries.
+pub fn entries(viewer: Viewer) -> sql.Rows<Entries> {
+  id = viewer.only_customer_id else return Entries.rows().read_only()
+  Entries.rows().where("customer_id = {id}").read_only()
+}
+
+pub fn entries_to_write(_: Staff<Text>) -> Writable<Entries> { Entries.rows() }

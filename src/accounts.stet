@@ -8,6 +8,7 @@ import server/row
 import server/verbs { Verbs }
 import ./access { Admin, Role }
 import ./inputs { Name, Paging }
+import ./site
 
 pub fn add_routes(edit router: http.Router<Text>) {
   router.query("GET /accounts", list_accounts)
@@ -32,9 +33,7 @@ fn add_account(admin: Admin, edit tx: Tx, new: NewAccount) -> Created<Added> {
     fail inputs.invalid("customer_id", "is needed for a customer's account, and for no other")
   }
 
-  if new.customer_id is some(id) and tx.find<Added>(access.customers_to_add(admin), id) is none {
-    fail inputs.invalid("customer_id", "isn't a customer")
-  }
+  if new.customer_id is some(id) { site.check_customer(edit tx, admin.staff, id) }
 
   Created(row.required(tx.execute_one<Added>("""
     insert into {access.accounts(admin)} (name, role, customer_id)

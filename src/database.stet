@@ -48,5 +48,31 @@ pub Migrations is db.Schema {
         create table meter (id bigserial primary key, name text not null unique)
         """,
     ),
+    db.step(
+      "create_entry",
+      """
+        create table entry (
+          id bigserial primary key,
+          kind text not null,
+          at timestamptz not null,
+          kg numeric(13, 3) not null check (kg between 0 and 1000000000),
+          purity numeric(7, 6) check (purity between 0 and 1),
+          meter_id bigint references meter,
+          customer_id bigint references customer,
+          from_id bigint references equipment,
+          to_id bigint references equipment check (to_id <> from_id),
+          note text,
+          entered_by bigint not null references account,
+          entered_at timestamptz not null default now(),
+          check (kind in ('delivery', 'transfer', 'injection', 'vent', 'leak', 'emission')),
+          check ((purity is not null) = (kind = 'delivery')),
+          check ((customer_id is not null) = (kind = 'delivery')),
+          check ((from_id is null) = (kind in ('delivery', 'emission'))),
+          check ((to_id is not null) = (kind in ('delivery', 'transfer', 'injection'))));
+        create unique index entry_once on entry (meter_id, at);
+        create index entry_in_order on entry (at, id);
+        create index entry_by_customer on entry (customer_id, at, id)
+        """,
+    ),
   ]
 }

@@ -11,11 +11,13 @@ import server/http
 import ./access { Role }
 import ./accounts
 import ./database
+import ./journal
 import ./site
 
 fn add_routes(edit router: http.Router<Text>) {
   accounts.add_routes(edit router)
   site.add_routes(edit router)
+  journal.add_routes(edit router)
   router.health("/healthz", () => true)
 }
 

@@ -7,6 +7,7 @@ import server/scenarios { Reply, TestClient, as_user }
 import server/test_db
 import ./access { Role }
 import ./database
+import ./gas { Kg }
 import ./main
 
 const admin_token: Str = "the admin's token for tests"
@@ -39,3 +40,72 @@ pub fn add_account(name: Str, role: Role, customer_id: Int? = none) -> TestClien
   id = created(admin().post("/accounts", body.finish()))
   with_token(name, admin().post("/accounts/{id}/token", "").text_at("token"))
 }
+
+// ## A small site
+// These are the ids that `with_site` makes.
+
+pub const cement = 1
+pub const steel = 2
+pub const main_tank = 1
+pub const spare_tank = 2
+pub const well = 3
+pub const cement_meter = 1
+pub const steel_meter = 2
+pub const well_meter = 3
+pub const pipe_meter = 4
+
+pub fn with_site(scene: fn()) {
+  with_server(() => {
+    for name in ["Cement", "Steel"] { _ = add_customer(name) }
+    for (name, kind) in [("Main", "tank"), ("Spare", "tank"), ("North", "well")] {
+      _ = created(
+        admin().post("/equipment", json.object().put("name", name).put("kind", kind).finish())
+      )
+    }
+
+    for name in ["Cement inlet", "Steel inlet", "Wellhead", "Pipe"] {
+      _ = created(admin().post("/meters", json.object().put("name", name).finish()))
+    }
+
+    scene()
+  })
+}
+
+// Takes a day such as "01-31", and returns its start in 2027.
+pub fn start_of(day: Str) -> Text { "2027-{day}T00:00:00Z" }
+
+fn entry_on(day: Str, kg: Kg) -> json.Writer {
+  json.object().put("at", start_of(day)).put("kg", kg)
+}
+
+// Each customer has its own meter.
+pub fn deliver(
+  day: Str,
+  customer_id: Int,
+  kg: Kg,
+  purity: gas.Purity = 1,
+  tank: Int = main_tank,
+) -> Reply {
+  body = entry_on(day, kg)
+    .put("purity", purity)
+    .put("customer_id", customer_id)
+    .put("meter_id", customer_id)
+    .put("to_id", tank)
+  admin().post("/deliveries", body.finish())
+}
+
+pub fn transfer(day: Str, kg: Kg, from: Int, to: Int) -> Reply {
+  body = entry_on(day, kg).put("meter_id", pipe_meter).put("from_id", from).put("to_id", to)
+  admin().post("/transfers", body.finish())
+}
+
+pub fn inject(day: Str, kg: Kg, from: Int = main_tank, to: Int = well) -> Reply {
+  body = entry_on(day, kg).put("meter_id", well_meter).put("from_id", from).put("to_id", to)
+  admin().post("/injections", body.finish())
+}
+
+pub fn vent(day: Str, kg: Kg, from: Int = main_tank) -> Reply {
+  admin().post("/vents", entry_on(day, kg).put("from_id", from).finish())
+}
+
+pub fn emit(day: Str, kg: Kg) -> Reply { admin().post("/emissions", entry_on(day, kg).finish()) }

@@ -33,6 +33,12 @@ fn add_customer(admin: Admin, edit tx: Tx, new: Named) -> Created<Customer> {
   Created(added else fail name_taken())
 }
 
+pub fn check_customer(edit tx: Tx, staff: Staff<Text>, id: Int) {
+  if tx.find<Customer>(access.all_customers(staff), id) is none {
+    fail inputs.invalid("customer_id", "isn't a customer")
+  }
+}
+
 pub type EquipmentKind = tank | well
 pub EquipmentKind is Json
 pub EquipmentKind is Row
@@ -40,7 +46,7 @@ pub EquipmentKind is Row
 data NewVessel is Json { name: Name, kind: EquipmentKind }
 
 // A tank or a well.
-pub data Vessel is Json, Row { id: Id<Equipment>, name: Text, kind: EquipmentKind }
+data Vessel is Json, Row { id: Id<Equipment>, name: Text, kind: EquipmentKind }
 
 fn list_equipment(staff: Staff<Text>, edit tx: Tx, paging: Paging) -> Page<Vessel> {
   tx.page<Vessel>(access.equipment(staff), "id", paging.page())
@@ -52,6 +58,10 @@ fn add_equipment(admin: Admin, edit tx: Tx, new: NewVessel) -> Created<Vessel> {
     on conflict (name) do nothing returning *
     """)
   Created(added else fail name_taken())
+}
+
+pub fn kind_of(edit tx: Tx, staff: Staff<Text>, id: Int) -> EquipmentKind? {
+  tx.find<Vessel>(access.equipment(staff), id)?.kind
 }
 
 data Meter is Json, Row { id: Id<Meters>, name: Text }
@@ -66,6 +76,12 @@ fn add_meter(admin: Admin, edit tx: Tx, new: Named) -> Created<Meter> {
     on conflict (name) do nothing returning *
     """)
   Created(added else fail name_taken())
+}
+
+pub fn check_meter(edit tx: Tx, staff: Staff<Text>, id: Int) {
+  if tx.find<Meter>(access.meters(staff), id) is none {
+    fail inputs.invalid("meter_id", "isn't a meter")
+  }
 }
 
 fn name_taken() -> error.Error { error.conflict("that name is taken", code: "name_taken") }

@@ -1,0 +1,41 @@
+// An entry in the site's journal, which records something that happened to gas. The books are
+// worked out from the journal alone.
+import format
+import json { Json }
+import sql { Row }
+import server/row_ids { Id }
+import ./access { Entries }
+import ./gas { Kg, Purity }
+
+// A leak is a vent from a well.
+pub type Kind = delivery | transfer | injection | vent | leak | emission
+pub Kind is Json
+pub Kind is Row
+
+// A million tonnes is more than a large site takes in a month, and leaves totals room in 64 bits.
+pub type Amount = Kg where 0 <= it <= 1_000_000_000
+
+pub type Note = Text where it.char_count() <= 1000
+
+// What was entered. The table's constraints say which of the optional fields each kind has.
+pub data Facts is Json, Row {
+  kind: Kind,
+  at: Moment,
+  kg: Amount,
+  purity: Purity? = none,
+  meter_id: Int? = none,
+  customer_id: Int? = none,
+  from_id: Int? = none,
+  to_id: Int? = none,
+  note: Note? = none,
+}
+
+pub data Entry is Json, Row {
+  id: Id<Entries>,
+  facts: format.Flat<Facts>,
+  entered_by: Int,
+  entered_at: Moment,
+}
+
+// The facts are columns of the entry's own row.
+pub Entry is row_ids.Searchable { skip facts }

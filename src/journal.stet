@@ -1,0 +1,140 @@
+// The routes by which operators and the monitoring team make entries.
+import error
+import json { Json }
+import server/db { Page, Tx }
+import server/http { Created, Staff }
+import server/verbs { Verbs }
+import ./access { Monitor, Operator }
+import ./entry { Amount, Entry, Facts, Kind, Note }
+import ./gas { Purity }
+import ./inputs { Paging }
+import ./site { EquipmentKind }
+
+pub fn add_routes(edit router: http.Router<Text>) {
+  router.query("GET /entries", list_entries)
+  router.change("POST /deliveries", add_delivery)
+  router.change("POST /transfers", add_transfer)
+  router.change("POST /injections", add_injection)
+  router.change("POST /vents", add_vent)
+  router.change("POST /emissions", add_emission)
+}
+
+data Filter is http.Query {
+  kind: Kind? = none,
+  meter_id: Int? = none,
+  from: Moment? = none,
+  until: Moment? = none,
+}
+
+fn list_entries(viewer: access.Viewer, edit tx: Tx, filter: Filter, paging: Paging) -> Page<Entry> {
+  var rows = access.entries(viewer)
+  if filter.kind is some(kind) { rows = rows.where("kind = {kind}") }
+  if filter.meter_id is some(id) { rows = rows.where("meter_id = {id}") }
+  if filter.from is some(from) { rows = rows.where("at >= {from}") }
+  if filter.until is some(until) { rows = rows.where("at < {until}") }
+  tx.page<Entry>(rows, "at, id", paging.page())
+}
+
+data NewDelivery is Json {
+  at: Moment,
+  kg: Amount,
+  purity: Purity,
+  meter_id: Int,
+  customer_id: Int,
+  to_id: Int,
+  note: Note? = none,
+}
+
+fn add_delivery(operator: Operator, edit tx: Tx, new: NewDelivery) -> Created<Entry> {
+  NewDelivery { at, kg, purity, meter_id, customer_id, to_id, note } = new
+  site.check_customer(edit tx, operator.staff, customer_id)
+  check_kind(edit tx, operator.staff, "to_id", to_id, :tank)
+  enter(edit tx, operator.staff, Facts {
+    kind: :delivery,
+    at,
+    kg,
+    purity,
+    meter_id,
+    customer_id,
+    to_id,
+    note,
+  })
+}
+
+data NewFlow is Json {
+  at: Moment,
+  kg: Amount,
+  meter_id: Int,
+  from_id: Int,
+  to_id: Int,
+  note: Note? = none,
+}
+
+fn add_transfer(operator: Operator, edit tx: Tx, new: NewFlow) -> Created<Entry> {
+  NewFlow { at, kg, meter_id, from_id, to_id, note } = new
+  check_kind(edit tx, operator.staff, "from_id", from_id, :tank)
+  check_kind(edit tx, operator.staff, "to_id", to_id, :tank)
+  if from_id == to_id {
+    fail inputs.invalid("to_id", "is the tank that the gas leaves")
+  }
+
+  enter(edit tx, operator.staff, Facts { kind: :transfer, at, kg, meter_id, from_id, to_id, note })
+}
+
+fn add_injection(operator: Operator, edit tx: Tx, new: NewFlow) -> Created<Entry> {
+  NewFlow { at, kg, meter_id, from_id, to_id, note } = new
+  check_kind(edit tx, operator.staff, "from_id", from_id, :tank)
+  check_kind(edit tx, operator.staff, "to_id", to_id, :well)
+  enter(edit tx, operator.staff, Facts { kind: :injection, at, kg, meter_id, from_id, to_id, note })
+}
+
+// A vent that was estimated has no meter.
+data NewVent is Json {
+  at: Moment,
+  kg: Amount,
+  meter_id: Int? = none,
+  from_id: Int,
+  note: Note? = none,
+}
+
+fn add_vent(operator: Operator, edit tx: Tx, new: NewVent) -> Created<Entry> {
+  NewVent { at, kg, meter_id, from_id, note } = new
+  kind: Kind = match site.kind_of(edit tx, operator.staff, from_id) {
+    some(:tank) => :vent
+    some(:well) => :leak
+    none => fail inputs.invalid("from_id", "isn't a tank or a well")
+  }
+
+  enter(edit tx, operator.staff, Facts { kind, at, kg, meter_id, from_id, note })
+}
+
+data NewEmission is Json { at: Moment, kg: Amount, note: Note? = none }
+
+fn add_emission(monitor: Monitor, edit tx: Tx, new: NewEmission) -> Created<Entry> {
+  enter(edit tx, monitor.staff, Facts { kind: :emission, at: new.at, kg: new.kg, note: new.note })
+}
+
+fn check_kind(edit tx: Tx, staff: Staff<Text>, field: Literal, id: Int, wanted: EquipmentKind) {
+  if site.kind_of(edit tx, staff, id) == wanted { return }
+  fail inputs.invalid(field, match wanted {
+    :tank => "isn't a tank"
+    :well => "isn't a well"
+  })
+}
+
+fn enter(edit tx: Tx, staff: Staff<Text>, facts: Facts) -> Created<Entry> {
+  if facts.at > Clock.now() { fail inputs.invalid("at", "is in the future") }
+  if facts.meter_id is some(id) { site.check_meter(edit tx, staff, id) }
+
+  Facts { kind, at, kg, purity, meter_id, customer_id, from_id, to_id, note } = facts
+  added = tx.execute_one<Entry>("""
+    insert into {access.entries_to_write(staff)}
+      (kind, at, kg, purity, meter_id, customer_id, from_id, to_id, note, entered_by)
+    values ({kind}, {at}, {kg}, {purity}, {meter_id}, {customer_id}, {from_id}, {to_id}, {note},
+      {access.account_id(staff)})
+    on conflict do nothing returning *
+    """)
+  Created(
+    added else fail error.conflict("that meter has an entry for that time", code: "already_entered")
+  )
+}

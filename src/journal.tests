@@ -1,0 +1,76 @@
+import keys { KeyChecks }
+import server/scenarios
+import ./scene {
+  admin, cement, created, deliver, emit, inject, main_tank, spare_tank, steel, transfer, vent, well,
+  with_site,
+}
+
+with scenarios
+with Keys, KeyChecks = scene.server_keys()
+
+test "entries are listed in the order of their times, and a customer sees only its deliveries" {
+  with_site(() => {
+    _ = created(deliver("01-02", steel, 400, purity: 0.9))
+    _ = created(deliver("01-01", cement, 600))
+    _ = created(transfer("01-03", 100, main_tank, spare_tank))
+    _ = created(inject("01-04", 500))
+    _ = created(vent("01-05", 10))
+    _ = created(vent("01-06", 10, from: well))
+    _ = created(emit("01-07", 10))
+
+    listed = admin().get("/entries")
+    kinds = List.filled_by(7, i => listed.text_at("items.{i}.kind"))
+    expect kinds.join(" ") == "delivery delivery transfer injection vent leak emission"
+    expect listed.int_at("items.0.customer_id") == cement
+
+    period = "from={scene.start_of("01-03")}&until={scene.start_of("01-05")}"
+    expect admin().get("/entries?{period}").int_at("items.size") == 2
+    expect admin().get("/entries?kind=delivery&meter_id=2").int_at("items.size") == 1
+
+    own = scene.add_account("ann", :customer, steel).get("/entries")
+    expect own.int_at("items.size") == 1 and own.text_at("items.0.purity") == "0.900000"
+  })
+}
+
+test "an entry that can't be true is refused" {
+  with_site(() => {
+    expect deliver("01-01", cement, -1).text_at("field") == "kg"
+    expect deliver("01-01", cement, 1_000_000_001).text_at("field") == "kg"
+    expect deliver("03-02", cement, 1).text_at("field") == "at"
+    expect deliver("01-01", 9, 1).text_at("field") == "customer_id"
+    expect deliver("01-01", cement, 1, tank: well).text_at("field") == "to_id"
+    expect transfer("01-01", 1, main_tank, main_tank).text_at("field") == "to_id"
+    expect transfer("01-01", 1, main_tank, well).text_at("field") == "to_id"
+    expect transfer("01-01", 1, well, main_tank).text_at("field") == "from_id"
+    expect inject("01-01", 1, to: spare_tank).text_at("field") == "to_id"
+    expect inject("01-01", 1, from: well).text_at("field") == "from_id"
+    expect vent("01-01", 1, from: 9).text_at("field") == "from_id"
+
+    delivery =
+      `{"at":"2027-01-01T00:00:00Z","kg":1,"purity":0.9,"meter_id":1,"customer_id":1,"to_id":1}`
+    expect admin().post("/deliveries", delivery.replace("0.9", "90")).text_at("field") == "purity"
+    expect admin().post("/deliveries", delivery.replace(`ter_id":1`, `ter_id":9`)).text_at("field")
+      == "meter_id"
+    expect admin().get("/entries").int_at("items.size") == 0
+  })
+}
+
+test "a meter's reading is entered once" {
+  with_site(() => {
+    _ = created(deliver("01-01", cement, 600))
+    expect deliver("01-01", cement, 600).text_at("code") == "already_entered"
+  })
+}
+
+test "operators enter gas, and the monitoring team enters emissions" {
+  with_site(() => {
+    for role in access.Role.all {
+      client = scene.add_account(role.name, role, if role == :customer { cement } else { none })
+      for path in ["/deliveries", "/transfers", "/injections", "/vents", "/emissions"] {
+        owner: access.Role = if path == "/emissions" { :monitor } else { :operator }
+        expect client.post(path, `{}`).status()
+          == if role == owner or role == :admin { 400 } else { 403 }
+      }
+    }
+  })
+}
