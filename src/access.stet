@@ -167,3 +167,6 @@ pub fn entries(viewer: Viewer) -> sql.Rows<Entries> {
 }
 
 pub fn entries_to_write(_: Staff<Text>) -> Writable<Entries> { Entries.rows() }
+
+// Anyone's share depends on everyone's entries. package.stet lets only replay.stet call this.
+pub fn journal_to_replay() -> sql.Rows<Entries> { Entries.rows().read_only() }

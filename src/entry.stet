@@ -5,7 +5,8 @@ import json { Json }
 import sql { Row }
 import server/row_ids { Id }
 import ./access { Entries }
-import ./gas { Kg, Purity }
+import ./books { Event }
+import ./gas { Gas, Kg, Purity }
 
 // A leak is a vent from a well.
 pub type Kind = delivery | transfer | injection | vent | leak | emission
@@ -29,6 +30,19 @@ pub data Facts is Json, Row {
   to_id: Int? = none,
   note: Note? = none,
 }
+
+pub fn Facts.event(self) -> Event {
+  match @kind {
+    :delivery => :delivery(known(@customer_id), known(@to_id), Gas.of(@kg, known(@purity)))
+    :transfer => :flow(:tank(known(@from_id)), :into(:tank(known(@to_id))), @kg)
+    :injection => :flow(:tank(known(@from_id)), :into(:well(known(@to_id))), @kg)
+    :vent => :flow(:tank(known(@from_id)), :air, @kg)
+    :leak => :flow(:well(known(@from_id)), :air, @kg)
+    :emission => :emission(@kg)
+  }
+}
+
+fn known<T>(take field: T?) -> T { field else panic("the table requires it for this kind") }
 
 pub data Entry is Json, Row {
   id: Id<Entries>,

@@ -8,6 +8,7 @@ import ./access { Monitor, Operator }
 import ./entry { Amount, Entry, Facts, Kind, Note }
 import ./gas { Purity }
 import ./inputs { Paging }
+import ./replay
 import ./site { EquipmentKind }
 
 pub fn add_routes(edit router: http.Router<Text>) {
@@ -124,6 +125,7 @@ fn check_kind(edit tx: Tx, staff: Staff<Text>, field: Literal, id: Int, wanted: 
 
 fn enter(edit tx: Tx, staff: Staff<Text>, facts: Facts) -> Created<Entry> {
   if facts.at > Clock.now() { fail inputs.invalid("at", "is in the future") }
+  if facts.at < replay.beginning.at { fail inputs.invalid("at", "is before the year 0") }
   if facts.meter_id is some(id) { site.check_meter(edit tx, staff, id) }
 
   Facts { kind, at, kg, purity, meter_id, customer_id, from_id, to_id, note } = facts

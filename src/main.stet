@@ -12,12 +12,14 @@ import ./access { Role }
 import ./accounts
 import ./database
 import ./journal
+import ./reports
 import ./site
 
 fn add_routes(edit router: http.Router<Text>) {
   accounts.add_routes(edit router)
   site.add_routes(edit router)
   journal.add_routes(edit router)
+  reports.add_routes(edit router)
   router.health("/healthz", () => true)
 }
 

@@ -109,3 +109,18 @@ pub fn vent(day: Str, kg: Kg, from: Int = main_tank) -> Reply {
 }
 
 pub fn emit(day: Str, kg: Kg) -> Reply { admin().post("/emissions", entry_on(day, kg).finish()) }
+
+// Leaves Cement with 300 kg of CO2 in the well, and Steel with 180 kg. Each has 80% as much in the
+// main tank.
+pub fn store_some() {
+  _ = created(deliver("01-01", cement, 600))
+  _ = created(deliver("01-02", steel, 400, purity: 0.9))
+  _ = created(vent("01-03", 100))
+  _ = created(inject("01-04", 500))
+}
+
+pub fn balance_of(customer_id: Int) -> Reply { admin().get("/customers/{customer_id}/balance") }
+
+pub fn kg_at(reply: Reply, path: Str) -> Kg {
+  Kg.read(reply.text_at(path)) else panic("that isn't an amount")
+}

@@ -33,6 +33,10 @@ fn add_customer(admin: Admin, edit tx: Tx, new: Named) -> Created<Customer> {
   Created(added else fail name_taken())
 }
 
+pub fn sees_customer(edit tx: Tx, viewer: Viewer, id: Int) -> Bool {
+  tx.find<Customer>(access.customers(viewer), id) is not none
+}
+
 pub fn check_customer(edit tx: Tx, staff: Staff<Text>, id: Int) {
   if tx.find<Customer>(access.all_customers(staff), id) is none {
     fail inputs.invalid("customer_id", "isn't a customer")

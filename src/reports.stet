@@ -1,0 +1,89 @@
+// The routes that show the books, as they are now or as they stood at an earlier time.
+import error
+import format
+import json { Json }
+import server/db { Tx }
+import server/http { Staff }
+import server/verbs { Verbs }
+import ./access { Viewer }
+import ./balance { Balance }
+import ./books { Books }
+import ./gas { Gas, Kg, Mass }
+import ./holding { Place }
+import ./replay
+import ./site
+
+pub fn add_routes(edit router: http.Router<Text>) {
+  router.query("GET /balance", show_site_balance)
+  router.query("GET /customers/:id/balance", show_customer_balance)
+  router.query("GET /equipment/:id/contents", show_contents)
+}
+
+data AsOf is http.Query { until: Moment? = none }
+
+fn AsOf.books(self, edit tx: Tx) -> Books {
+  replay.books_before(edit tx, @until.map(until => replay.start_of(until)) else replay.the_end)
+}
+
+data SiteBalance is Json {
+  received: Gas,
+  in_tanks: Gas,
+  injected: Gas,
+  lost: Gas,
+  emissions_kg: Mass,
+  net_stored_kg: Kg,
+  shortfall_kg: Mass,
+  customers: List<Balance>,
+}
+
+fn show_site_balance(_: Staff<Text>, edit tx: Tx, as_of: AsOf) -> SiteBalance {
+  site_balance(as_of.books(edit tx))
+}
+
+fn site_balance(books: Books) -> SiteBalance {
+  claim result.received.co2 == result.in_tanks.co2 + result.injected.co2 + result.lost.co2
+  claim result.received.impurities
+    == result.in_tanks.impurities + result.injected.impurities + result.lost.impurities
+
+  customers = balance.all(books)
+  injected = gas.total(customers.map(customer => customer.injected))
+  SiteBalance {
+    received: gas.total(customers.map(customer => customer.received)),
+    in_tanks: gas.total(customers.map(customer => customer.in_tanks)),
+    injected,
+    lost: gas.total(customers.map(customer => customer.lost)),
+    emissions_kg: books.emitted,
+    net_stored_kg: injected.co2 - books.emitted,
+    shortfall_kg: books.shortfall(),
+    customers: customers.sorted_by(customer => customer.customer_id),
+  }
+}
+
+fn show_customer_balance(viewer: Viewer, edit tx: Tx, id: Int, as_of: AsOf) -> Balance {
+  if not site.sees_customer(edit tx, viewer, id) { fail error.not_found() }
+  balance.of_customer(as_of.books(edit tx), id)
+}
+
+data Share is Json { customer_id: Int, gas: format.Flat<Gas> }
+data Contents is Json { total: Gas, customers: List<Share>, shortfall_kg: Mass }
+
+fn show_contents(staff: Staff<Text>, edit tx: Tx, id: Int, as_of: AsOf) -> Contents {
+  place: Place = match error.found(site.kind_of(edit tx, staff, id)) {
+    :tank => :tank(id)
+    :well => :well(id)
+  }
+
+  books = as_of.books(edit tx)
+  shares = books.holdings.map(holding => share(holding.customer_id, holding.gas_in(place)))
+  Contents {
+    total: gas.total(shares.map(one => one.gas.value)),
+    customers: listed(shares),
+    shortfall_kg: books.shortfalls.get(id) else 0,
+  }
+}
+
+fn share(customer_id: Int, part: Gas) -> Share { Share { customer_id, gas: format.Flat(part) } }
+
+fn listed(shares: [Share]) -> List<Share> {
+  shares.filter(one => one.gas.value.mass() > 0).sorted_by(one => one.customer_id)
+}
