@@ -152,6 +152,18 @@ pub Meters is row_ids.Table {
 pub fn meters(_: Staff<Text>) -> sql.Rows<Meters> { Meters.rows().read_only() }
 pub fn meters_to_add(_: Admin) -> Writable<Meters> { Meters.rows() }
 
+type BooksLocks {}
+BooksLocks is tables.Shared { name = "books_lock" }
+
+// Shows that nobody else can change the books until this transaction ends. Whatever the books
+// depend on can only be written with one. Take it before reading them.
+pub check BooksLock { pub staff: Staff<Text> }
+
+pub fn lock_books(edit tx: Tx, staff: Staff<Text>) -> BooksLock {
+  _ = row.required(tx.one<Int>("select id from {BooksLocks.rows()} for update"))
+  BooksLock { staff }
+}
+
 pub type Entries {}
 Entries is tables.Shared { name = "entry" }
 
@@ -166,7 +178,12 @@ pub fn entries(viewer: Viewer) -> sql.Rows<Entries> {
   Entries.rows().where("customer_id = {id}").read_only()
 }
 
-pub fn entries_to_write(_: Staff<Text>) -> Writable<Entries> { Entries.rows() }
+pub fn entries_to_write(_: BooksLock) -> Writable<Entries> { Entries.rows() }
 
-// Anyone's share depends on everyone's entries. package.stet lets only replay.stet call this.
+pub type Checkpoints {}
+Checkpoints is tables.Shared { name = "checkpoint" }
+
+// Anyone's share depends on everyone's entries. package.stet lets only replay.stet call these.
 pub fn journal_to_replay() -> sql.Rows<Entries> { Entries.rows().read_only() }
+pub fn checkpoints() -> sql.Rows<Checkpoints> { Checkpoints.rows().read_only() }
+pub fn checkpoints_to_write(_: BooksLock) -> Writable<Checkpoints> { Checkpoints.rows() }

@@ -1,4 +1,5 @@
 // The site's books: whose gas is where, after the entries up to some time.
+import json { Json }
 import time { YearMonth }
 import ./gas { Gas, Mass }
 import ./holding { Destination, Holding, Place }
@@ -17,9 +18,12 @@ pub type Books {
   claim @emitted == @unshared_emissions + @holdings.sum(holding => holding.emissions)
 
   // A customer has one holding, so looking it up finds all of their gas.
+  // allow(slow-guard): a site has several customers, and only an admin adds one.
   claim every i in 0..@holdings.size {
     every j in 0..i { @holdings[i].customer_id != @holdings[j].customer_id }
   }
+
+pub Books is Json { is_saved = true }
 
 pub fn Books.new() -> Books { Books {} }
 

@@ -74,5 +74,19 @@ pub Migrations is db.Schema {
         create index entry_by_customer on entry (customer_id, at, id)
         """,
     ),
+    // Checkpoints can be made again from the journal. A change to how the books are worked out
+    // needs a step that deletes them.
+    db.step(
+      "create_checkpoint",
+      """
+        create table checkpoint (
+          at timestamptz not null,
+          id bigint not null references entry,
+          books text not null,
+          primary key (at, id));
+        create table books_lock (id bigint primary key check (id = 1));
+        insert into books_lock values (1)
+        """,
+    ),
   ]
 }

@@ -1,4 +1,5 @@
 // Where one customer's gas is, and what they've been charged of the site's emissions.
+import json { Json }
 import ./gas { Gas, Mass }
 
 // A piece of equipment, by its id.
@@ -27,6 +28,8 @@ pub type Holding {
     == @tanks.values().sum(held => held.impurities)
       + @wells.values().sum(held => held.impurities)
       + @lost.impurities
+
+pub Holding is Json
 
 pub fn Holding.new(customer_id: Int) -> Holding { Holding { customer_id } }
 

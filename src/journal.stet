@@ -128,15 +128,17 @@ fn enter(edit tx: Tx, staff: Staff<Text>, facts: Facts) -> Created<Entry> {
   if facts.at < replay.beginning.at { fail inputs.invalid("at", "is before the year 0") }
   if facts.meter_id is some(id) { site.check_meter(edit tx, staff, id) }
 
+  lock = access.lock_books(edit tx, staff)
   Facts { kind, at, kg, purity, meter_id, customer_id, from_id, to_id, note } = facts
   added = tx.execute_one<Entry>("""
-    insert into {access.entries_to_write(staff)}
+    insert into {access.entries_to_write(lock)}
       (kind, at, kg, purity, meter_id, customer_id, from_id, to_id, note, entered_by)
     values ({kind}, {at}, {kg}, {purity}, {meter_id}, {customer_id}, {from_id}, {to_id}, {note},
       {access.account_id(staff)})
     on conflict do nothing returning *
     """)
-  Created(
-    added else fail error.conflict("that meter has an entry for that time", code: "already_entered")
-  )
+    else fail error.conflict("that meter has an entry for that time", code: "already_entered")
+
+  _ = replay.recalculate(edit tx, lock, replay.position_of(added))
+  Created(added)
 }

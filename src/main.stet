@@ -12,6 +12,7 @@ import ./access { Role }
 import ./accounts
 import ./database
 import ./journal
+import ./replay
 import ./reports
 import ./site
 
@@ -33,21 +34,25 @@ pub fn main() {
     fail config.invalid("ADMIN_TOKEN", "it's under 16 bytes, so it could be guessed")
   }
 
+  spacing = replay.Spacing {
+    entries_per_checkpoint: settings.int("ENTRIES_PER_CHECKPOINT", 1, 2000) else 200,
+  }
+
   http_config = http.Config { max_body: 65_536, staff_role: Int(Role.operator) }
 
   // Check the settings first, since a migration can't be undone.
   http_config.validate(host)
 
-  // Transactions behave as if they ran one at a time, across all copies of the server. So what a
-  // handler has checked is still true when it commits.
-  var opened = db.open_from_settings(db.all_serializable())
+  // Every change to the books depends on every other, so they queue for one lock
+  // (`access.lock_books`). Serializable transactions would only conflict and start again.
+  var opened = db.open_from_settings(db.all_read_committed())
   opened.migrate<database.Migrations>()
 
   // Up to four cores serve requests. They share what's created above, and the database's
   // connections. Each has its own copy of anything that's created inside this call
   // (`stet doc SERVICE.cores`).
   cores.each(config.core_count(port), _ => {
-    with Db = opened {
+    with Db = opened, settings.Given = settings.give(spacing) {
       http.serve(
         host,
         port,

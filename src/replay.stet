@@ -1,10 +1,13 @@
-// Works out the books from the journal.
+// Works out the books from the journal. They're saved at regular checkpoints, so a request only
+// replays what it affects, or the few entries since the last one.
+import json
+import settings
 import sql { Row }
 import time
 import server/db { Tx }
-import ./access
+import ./access { BooksLock }
 import ./books { Books }
-import ./entry { Facts }
+import ./entry { Entry, Facts }
 
 // A place in the journal, whose order is by time and then by id.
 pub data Position is Row { at: Moment, id: Int }
@@ -12,30 +15,60 @@ pub data Position is Row { at: Moment, id: Int }
 // This comes before every entry at that time, since ids start at 1.
 pub fn start_of(at: Moment) -> Position { Position { at, id: 0 } }
 
+pub fn position_of(entry: Entry) -> Position {
+  Position { at: entry.facts.value.at, id: entry.id.value }
+}
+
 // No entry may be before this.
 pub const beginning = start_of(Moment.from_ms(time.min_millis))
 
 // No entry is after this, since none may be in the future.
 pub const the_end = start_of(Moment.from_ms(time.max_millis))
 
-const batch_size = 500
+// A wider spacing stores fewer checkpoints, and makes each request replay more entries.
+pub data Spacing { entries_per_checkpoint: Int }
 
+data Checkpoint is Row { last: Position, books: json.AsText<Books> }
 data Line is Row { id: Int, facts: Facts }
 
 // Returns the books after all the entries that come before `end`.
 pub fn books_before(edit tx: Tx, end: Position) -> Books {
-  var books = Books(), done = beginning
-  loop {
-    lines = tx.all<Line>("""
-      select * from {access.journal_to_replay()}
-      where (at, id) > ({done.at}, {done.id}) and (at, id) < ({end.at}, {end.id})
-      order by at, id limit {batch_size}
-      """)
-    for line in lines {
-      books.apply(line.facts.at, line.facts.event())
-      done = Position { at: line.facts.at, id: line.id }
-    }
+  var reached = checkpoint_before(edit tx, end)
+  while reached.advance(edit tx, end) {}
+  reached.books.value
+}
 
-    if lines.size < batch_size { return books }
+// Whatever changes the journal has to call this in the same transaction, with a position that's no
+// later than the first entry it affects. Returns the books as they now are.
+pub fn recalculate(edit tx: Tx, lock: BooksLock, from: Position) -> Books {
+  checkpoints = access.checkpoints_to_write(lock)
+  tx.execute("delete from {checkpoints} where (at, id) >= ({from.at}, {from.id})")
+
+  var reached = checkpoint_before(edit tx, from)
+  while reached.advance(edit tx, the_end) { tx.insert(checkpoints, reached) }
+  reached.books.value
+}
+
+fn checkpoint_before(edit tx: Tx, end: Position) -> Checkpoint {
+  found = tx.one<Checkpoint>("""
+    select * from {access.checkpoints()} where (at, id) < ({end.at}, {end.id})
+    order by at desc, id desc limit 1
+    """)
+  found else Checkpoint { last: beginning, books: json.AsText(Books()) }
+}
+
+// Applies the entries up to the next checkpoint. Returns false if it got to `end` first.
+fn Checkpoint.advance(edit self, edit tx: Tx, end: Position) -> Bool {
+  wanted = settings.Given<Spacing>.get().entries_per_checkpoint
+  lines = tx.all<Line>("""
+    select * from {access.journal_to_replay()}
+    where (at, id) > ({@last.at}, {@last.id}) and (at, id) < ({end.at}, {end.id})
+    order by at, id limit {wanted}
+    """)
+  for line in lines {
+    @books.value.apply(line.facts.at, line.facts.event())
+    @last = Position { at: line.facts.at, id: line.id }
   }
+
+  lines.size == wanted
 }

@@ -1,0 +1,43 @@
+import keys { KeyChecks }
+import tasks
+import server/scenarios
+import server/test_db
+import ./scene {
+  admin, balance_of, cement, created, deliver, inject, kg_at, steel, vent, with_site,
+}
+
+with scenarios
+with Keys, KeyChecks = scene.server_keys()
+
+fn checkpoint_ids() -> Text {
+  test_db.rows("select id from checkpoint order by at, id")
+    .map(found => found[0] else "null")
+    .join(" ")
+}
+
+test "a late entry replaces the checkpoints after it, and keeps those before" {
+  with_site(() => {
+    for day in ["01-01", "01-02", "01-04", "01-05"] { _ = created(deliver(day, cement, 100)) }
+    expect checkpoint_ids() == "2 4"
+
+    _ = created(deliver("01-03", steel, 100))
+    expect checkpoint_ids() == "2 3"
+    expect kg_at(admin().get("/balance"), "received.co2_kg") == 500
+  })
+}
+
+test "entries that are made at once all count, in the order of their times" {
+  with_site(() => {
+    _ = created(deliver("01-01", cement, 1000))
+    _ = tasks.map_index(4, i => created(match i {
+      0 => vent("01-05", 100)
+      1 => deliver("01-04", steel, 500)
+      2 => inject("01-03", 400)
+      else => vent("01-02", 100)
+    }))
+
+    expect kg_at(balance_of(cement), "lost.co2_kg") == 150
+    expect kg_at(balance_of(cement), "injected.co2_kg") == 400
+    expect kg_at(balance_of(steel), "lost.co2_kg") == 50
+  })
+}
