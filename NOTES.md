@@ -36,3 +36,6 @@ The spec is a brief, so these were decided here. Each changes how much a custome
 - Entries count in the order of their times, whenever they were entered. Those with the same time
   count in the order in which they were entered.
 - A period includes its start and not its end.
+- An entry can't be dated in the future, and a meter has one entry for any one time.
+- A new outflow is refused if it would make any shortfall grow, even a later one, unless the operator
+  insists.

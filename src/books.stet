@@ -38,6 +38,11 @@ pub fn Books.holding_of(self, customer_id: Int) -> Holding {
 
 pub fn Books.shortfall(self) -> Mass { @shortfalls.values().sum() }
 
+// One tank's shortfall falling doesn't make up for another's growing.
+pub fn Books.shortfall_since(self, before: Books) -> Mass {
+  @shortfalls.map((id, now) => max(now - (before.shortfalls.get(id) else 0), 0)).sum()
+}
+
 pub type Event =
   | delivery(customer_id: Int, tank_id: Int, gas: Gas)
   | flow(source: Place, destination: Destination, mass: Mass)

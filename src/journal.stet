@@ -4,7 +4,7 @@ import json { Json }
 import server/db { Page, Tx }
 import server/http { Created, Staff }
 import server/verbs { Verbs }
-import ./access { Monitor, Operator }
+import ./access { BooksLock, Monitor, Operator }
 import ./entry { Amount, Entry, Facts, Kind, Note }
 import ./gas { Purity }
 import ./inputs { Paging }
@@ -50,17 +50,11 @@ fn add_delivery(operator: Operator, edit tx: Tx, new: NewDelivery) -> Created<En
   NewDelivery { at, kg, purity, meter_id, customer_id, to_id, note } = new
   site.check_customer(edit tx, operator.staff, customer_id)
   check_kind(edit tx, operator.staff, "to_id", to_id, :tank)
-  enter(edit tx, operator.staff, Facts {
-    kind: :delivery,
-    at,
-    kg,
-    purity,
-    meter_id,
-    customer_id,
-    to_id,
-    note,
-  })
+  facts = Facts { kind: :delivery, at, kg, purity, meter_id, customer_id, to_id, note }
+  Created(enter(edit tx, access.lock_books(edit tx, operator.staff), facts))
 }
+
+data Options is http.Query { allow_shortfall: Bool = false }
 
 data NewFlow is Json {
   at: Moment,
@@ -71,7 +65,7 @@ data NewFlow is Json {
   note: Note? = none,
 }
 
-fn add_transfer(operator: Operator, edit tx: Tx, new: NewFlow) -> Created<Entry> {
+fn add_transfer(operator: Operator, edit tx: Tx, new: NewFlow, options: Options) -> Created<Entry> {
   NewFlow { at, kg, meter_id, from_id, to_id, note } = new
   check_kind(edit tx, operator.staff, "from_id", from_id, :tank)
   check_kind(edit tx, operator.staff, "to_id", to_id, :tank)
@@ -79,14 +73,21 @@ fn add_transfer(operator: Operator, edit tx: Tx, new: NewFlow) -> Created<Entry>
     fail inputs.invalid("to_id", "is the tank that the gas leaves")
   }
 
-  enter(edit tx, operator.staff, Facts { kind: :transfer, at, kg, meter_id, from_id, to_id, note })
+  facts = Facts { kind: :transfer, at, kg, meter_id, from_id, to_id, note }
+  enter_outflow(edit tx, operator.staff, facts, options)
 }
 
-fn add_injection(operator: Operator, edit tx: Tx, new: NewFlow) -> Created<Entry> {
+fn add_injection(
+  operator: Operator,
+  edit tx: Tx,
+  new: NewFlow,
+  options: Options,
+) -> Created<Entry> {
   NewFlow { at, kg, meter_id, from_id, to_id, note } = new
   check_kind(edit tx, operator.staff, "from_id", from_id, :tank)
   check_kind(edit tx, operator.staff, "to_id", to_id, :well)
-  enter(edit tx, operator.staff, Facts { kind: :injection, at, kg, meter_id, from_id, to_id, note })
+  facts = Facts { kind: :injection, at, kg, meter_id, from_id, to_id, note }
+  enter_outflow(edit tx, operator.staff, facts, options)
 }
 
 // A vent that was estimated has no meter.
@@ -98,7 +99,7 @@ data NewVent is Json {
   note: Note? = none,
 }
 
-fn add_vent(operator: Operator, edit tx: Tx, new: NewVent) -> Created<Entry> {
+fn add_vent(operator: Operator, edit tx: Tx, new: NewVent, options: Options) -> Created<Entry> {
   NewVent { at, kg, meter_id, from_id, note } = new
   kind: Kind = match site.kind_of(edit tx, operator.staff, from_id) {
     some(:tank) => :vent
@@ -106,13 +107,15 @@ fn add_vent(operator: Operator, edit tx: Tx, new: NewVent) -> Created<Entry> {
     none => fail inputs.invalid("from_id", "isn't a tank or a well")
   }
 
-  enter(edit tx, operator.staff, Facts { kind, at, kg, meter_id, from_id, note })
+  facts = Facts { kind, at, kg, meter_id, from_id, note }
+  enter_outflow(edit tx, operator.staff, facts, options)
 }
 
 data NewEmission is Json { at: Moment, kg: Amount, note: Note? = none }
 
 fn add_emission(monitor: Monitor, edit tx: Tx, new: NewEmission) -> Created<Entry> {
-  enter(edit tx, monitor.staff, Facts { kind: :emission, at: new.at, kg: new.kg, note: new.note })
+  facts = Facts { kind: :emission, at: new.at, kg: new.kg, note: new.note }
+  Created(enter(edit tx, access.lock_books(edit tx, monitor.staff), facts))
 }
 
 fn check_kind(edit tx: Tx, staff: Staff<Text>, field: Literal, id: Int, wanted: EquipmentKind) {
@@ -123,22 +126,43 @@ fn check_kind(edit tx: Tx, staff: Staff<Text>, field: Literal, id: Int, wanted: 
   })
 }
 
-fn enter(edit tx: Tx, staff: Staff<Text>, facts: Facts) -> Created<Entry> {
+// An outflow that the books can't cover is usually a slip, or is ahead of the delivery that fed it.
+// But meters do disagree, so the operator can insist.
+fn enter_outflow(
+  edit tx: Tx,
+  staff: Staff<Text>,
+  facts: Facts,
+  options: Options,
+) -> Created<Entry> {
+  lock = access.lock_books(edit tx, staff)
+  before = replay.books_before(edit tx, replay.the_end)
+  added = enter(edit tx, lock, facts)
+  missing = replay.books_before(edit tx, replay.the_end).shortfall_since(before)
+  if missing > 0 and not options.allow_shortfall {
+    fail error.conflict(
+      "the meters would then have taken {missing} kg more than was there",
+      code: "shortfall",
+    )
+  }
+
+  Created(added)
+}
+
+fn enter(edit tx: Tx, lock: BooksLock, facts: Facts) -> Entry {
   if facts.at > Clock.now() { fail inputs.invalid("at", "is in the future") }
   if facts.at < replay.beginning.at { fail inputs.invalid("at", "is before the year 0") }
-  if facts.meter_id is some(id) { site.check_meter(edit tx, staff, id) }
+  if facts.meter_id is some(id) { site.check_meter(edit tx, lock.staff, id) }
 
-  lock = access.lock_books(edit tx, staff)
   Facts { kind, at, kg, purity, meter_id, customer_id, from_id, to_id, note } = facts
   added = tx.execute_one<Entry>("""
     insert into {access.entries_to_write(lock)}
       (kind, at, kg, purity, meter_id, customer_id, from_id, to_id, note, entered_by)
     values ({kind}, {at}, {kg}, {purity}, {meter_id}, {customer_id}, {from_id}, {to_id}, {note},
-      {access.account_id(staff)})
+      {access.account_id(lock.staff)})
     on conflict do nothing returning *
     """)
     else fail error.conflict("that meter has an entry for that time", code: "already_entered")
 
   _ = replay.recalculate(edit tx, lock, replay.position_of(added))
-  Created(added)
+  added
 }

@@ -1,4 +1,5 @@
 import keys { KeyChecks }
+import tasks
 import server/scenarios
 import ./scene {
   admin, cement, created, deliver, emit, inject, main_tank, spare_tank, steel, transfer, vent, well,
@@ -72,5 +73,48 @@ test "operators enter gas, and the monitoring team enters emissions" {
           == if role == owner or role == :admin { 400 } else { 403 }
       }
     }
+  })
+}
+
+test "an outflow is refused if it, or a later one, would take more than was there" {
+  with_site(() => {
+    _ = created(deliver("01-02", cement, 600))
+    _ = created(inject("01-04", 550))
+    expect vent("01-01", 1).text_at("code") == "shortfall"
+    expect vent("01-03", 60).text_at("error").contains("10.000 kg")
+    expect inject("01-05", 50.001).text_at("code") == "shortfall"
+    expect vent("01-05", 551, from: well).text_at("code") == "shortfall"
+    expect admin().get("/entries").int_at("items.size") == 2
+    _ = created(inject("01-05", 50))
+  })
+}
+
+test "an operator can insist on an outflow, and what wasn't there is nobody's" {
+  with_site(() => {
+    _ = created(deliver("01-01", cement, 600))
+    body = `{"at":"2027-01-03T00:00:00Z","kg":610,"meter_id":3,"from_id":1,"to_id":3}`
+    _ = created(admin().post("/injections?allow_shortfall=true", body))
+    expect scene.kg_at(admin().get("/balance"), "injected.co2_kg") == 600
+    expect scene.kg_at(admin().get("/equipment/{main_tank}/contents"), "shortfall_kg") == 10
+
+    // An old shortfall doesn't stop an outflow that's covered.
+    _ = created(deliver("01-04", cement, 5))
+    _ = created(vent("01-05", 5))
+
+    // This would mend the main tank's shortfall, but only by making one in the spare.
+    _ = created(deliver("01-01", steel, 5, tank: spare_tank))
+    _ = created(vent("01-06", 5, from: spare_tank))
+    expect transfer("01-02", 5, spare_tank, main_tank).text_at("code") == "shortfall"
+
+    _ = created(deliver("01-02", steel, 10))
+    expect scene.kg_at(admin().get("/balance"), "shortfall_kg") == 0
+  })
+}
+
+test "when two operators inject the same gas at once, one is refused" {
+  with_site(() => {
+    _ = created(deliver("01-01", cement, 600))
+    statuses = tasks.map_index(2, i => inject("01-0{i + 2}", 400).status())
+    expect statuses.sorted() == [201, 409]
   })
 }
