@@ -39,3 +39,5 @@ The spec is a brief, so these were decided here. Each changes how much a custome
 - An entry can't be dated in the future, and a meter has one entry for any one time.
 - A new outflow is refused if it would make any shortfall grow, even a later one, unless the operator
   insists.
+- An entry is never edited. A wrong one, such as a wrong purity, is voided and entered again. It then
+  comes last among those with its time. Voiding is never refused for leaving a shortfall.

@@ -46,7 +46,7 @@ pub fn account_id(staff: Staff<Text>) -> Int {
 }
 
 // An admin may do all that the other roles may.
-fn check_role(staff: Staff<Text>, role: Role) {
+pub fn check_role(staff: Staff<Text>, role: Role) {
   claim succeeds == (staff.role == Int(role) or staff.role == Int(Role.admin))
 
   if staff.role != Int(role) and staff.role != Int(Role.admin) { fail error.forbidden() }
@@ -184,6 +184,9 @@ pub type Checkpoints {}
 Checkpoints is tables.Shared { name = "checkpoint" }
 
 // Anyone's share depends on everyone's entries. package.stet lets only replay.stet call these.
-pub fn journal_to_replay() -> sql.Rows<Entries> { Entries.rows().read_only() }
+pub fn journal_to_replay() -> sql.Rows<Entries> {
+  Entries.rows().where("voided_at is null").read_only()
+}
+
 pub fn checkpoints() -> sql.Rows<Checkpoints> { Checkpoints.rows().read_only() }
 pub fn checkpoints_to_write(_: BooksLock) -> Writable<Checkpoints> { Checkpoints.rows() }

@@ -1,5 +1,6 @@
 // The tables. `stet test` checks every statement in the program against them.
 import server/db
+import server/db_rules
 import server/idempotency_sql
 
 pub type Migrations {}
@@ -88,5 +89,29 @@ pub Migrations is db.Schema {
         insert into books_lock values (1)
         """,
     ),
+    db.step(
+      "add_voiding",
+      """
+        alter table entry
+          add voided_at timestamptz,
+          add voided_by bigint references account,
+          add void_reason text,
+          add check (num_nulls(voided_at, voided_by, void_reason) in (0, 3));
+        drop index entry_once;
+        create unique index entry_once on entry (meter_id, at) where voided_at is null
+        """,
+    ),
+    db_rules.on_update(
+      "entry_is_only_voided",
+      "entry",
+      """
+        old.voided_at is null
+        and (new.id, new.kind, new.at, new.kg, new.purity, new.meter_id, new.customer_id,
+          new.from_id, new.to_id, new.note, new.entered_by, new.entered_at)
+        is not distinct from (old.id, old.kind, old.at, old.kg, old.purity, old.meter_id,
+          old.customer_id, old.from_id, old.to_id, old.note, old.entered_by, old.entered_at)
+        """,
+    ),
+    db_rules.on_delete("entry_is_kept", "entry", "false"),
   ]
 }

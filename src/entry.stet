@@ -49,6 +49,9 @@ pub data Entry is Json, Row {
   facts: format.Flat<Facts>,
   entered_by: Int,
   entered_at: Moment,
+  voided_at: Moment?,
+  voided_by: Int?,
+  void_reason: Text?,
 }
 
 // The facts are columns of the entry's own row.

@@ -3,6 +3,7 @@ import error
 import server/owned
 
 pub type Name = Text where 1 <= it.char_count() <= 100
+pub type Reason = Text where not it.is_blank() and it.char_count() <= 1000
 
 // A list's `after` and `limit`, from the query string.
 pub type Paging = owned.Wanted<100>

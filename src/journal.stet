@@ -3,11 +3,12 @@ import error
 import json { Json }
 import server/db { Page, Tx }
 import server/http { Created, Staff }
+import server/row
 import server/verbs { Verbs }
 import ./access { BooksLock, Monitor, Operator }
 import ./entry { Amount, Entry, Facts, Kind, Note }
 import ./gas { Purity }
-import ./inputs { Paging }
+import ./inputs { Paging, Reason }
 import ./replay
 import ./site { EquipmentKind }
 
@@ -18,6 +19,7 @@ pub fn add_routes(edit router: http.Router<Text>) {
   router.change("POST /injections", add_injection)
   router.change("POST /vents", add_vent)
   router.change("POST /emissions", add_emission)
+  router.change("POST /entries/:id/void", void_entry)
 }
 
 data Filter is http.Query {
@@ -165,4 +167,26 @@ fn enter(edit tx: Tx, lock: BooksLock, facts: Facts) -> Entry {
 
   _ = replay.recalculate(edit tx, lock, replay.position_of(added))
   added
+}
+
+data Voiding is Json { reason: Reason }
+
+// A mistaken entry stays in the journal, but no longer counts. This is never refused for leaving a
+// shortfall, or gas that was never delivered could go on being certified.
+fn void_entry(staff: Staff<Text>, edit tx: Tx, id: Int, voiding: Voiding) -> Entry {
+  lock = access.lock_books(edit tx, staff)
+  entries = access.entries_to_write(lock)
+  found = error.found(tx.find<Entry>(entries, id))
+  access.check_role(staff, if found.facts.value.kind == :emission { :monitor } else { :operator })
+  if found.voided_at is not none {
+    fail error.conflict("that entry is already void", code: "already_void")
+  }
+
+  voided = row.required(tx.execute_one<Entry>("""
+    update {entries}
+    set voided_at = now(), voided_by = {access.account_id(staff)}, void_reason = {voiding.reason}
+    where id = {id} returning *
+    """))
+  _ = replay.recalculate(edit tx, lock, replay.position_of(voided))
+  voided
 }

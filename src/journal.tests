@@ -118,3 +118,44 @@ test "when two operators inject the same gas at once, one is refused" {
     expect statuses.sorted() == [201, 409]
   })
 }
+
+test "a voided entry stays in the journal, stops counting, and can be entered again" {
+  with_site(() => {
+    scene.store_some()
+    expect scene.void(admin(), 2).text_at("void_reason") == "a slip"
+    expect scene.void(admin(), 2).text_at("code") == "already_void"
+    expect scene.void(admin(), 9).status() == 404
+    expect admin().get("/entries").int_at("items.1.voided_by") == 1
+    expect scene.kg_at(scene.balance_of(cement), "injected.co2_kg") == 500
+
+    _ = created(deliver("01-02", steel, 400, purity: 0.8))
+    expect scene.kg_at(scene.balance_of(steel), "injected.co2_kg") == 160
+  })
+}
+
+test "an entry is voided only by the role that makes its kind" {
+  with_site(() => {
+    (delivery, emission) = (created(deliver("01-01", cement, 1)), created(emit("01-01", 1)))
+    (operator, monitor) = (scene.add_account("bo", :operator), scene.add_account("cy", :monitor))
+    expect scene.void(scene.add_account("ann", :customer, cement), delivery).status() == 403
+    expect scene.void(operator, emission).status() == 403
+    expect scene.void(monitor, delivery).status() == 403
+    expect scene.void(operator, delivery).status() == 200
+    expect scene.void(monitor, emission).status() == 200
+  })
+}
+
+test "the database refuses to alter, restore or delete an entry" {
+  with_site(() => {
+    _ = scene.void(admin(), created(emit("01-01", 1)))
+    _ = created(emit("01-02", 1))
+    expect scene.is_refused("update entry set kg = 0 where id = 2")
+    expect scene.is_refused(
+      "update entry set voided_at = null, voided_by = null, void_reason = null where id = 1"
+    )
+    expect scene.is_refused("delete from entry where id = 2")
+    expect not scene.is_refused(
+      "update entry set voided_at = now(), voided_by = 1, void_reason = 'x' where id = 2"
+    )
+  })
+}

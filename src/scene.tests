@@ -2,6 +2,7 @@
 // clock. The clock starts on 2027-03-01.
 import json
 import keys { FakeKeys }
+import sql
 import server/db { Schema }
 import server/scenarios { Reply, TestClient, as_user }
 import server/test_db
@@ -126,4 +127,17 @@ pub fn balance_of(customer_id: Int) -> Reply { admin().get("/customers/{customer
 
 pub fn kg_at(reply: Reply, path: Str) -> Kg {
   Kg.read(reply.text_at(path)) else panic("that isn't an amount")
+}
+
+pub fn void(client: TestClient, id: Int) -> Reply {
+  client.post("/entries/{id}/void", `{"reason":"a slip"}`)
+}
+
+// Whether the database itself refuses a statement, as it should whichever program sends it.
+pub fn is_refused(statement: Sql) -> Bool {
+  with db.Pool = db.new_pool(), db.Db = test_db.of_scene() {
+    _ = db.execute(db.unchecked(statement)) catch _ { return true }
+  }
+
+  false
 }
