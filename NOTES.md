@@ -41,3 +41,6 @@ The spec is a brief, so these were decided here. Each changes how much a custome
   insists.
 - An entry is never edited. A wrong one, such as a wrong purity, is voided and entered again. It then
   comes last among those with its time. Voiding is never refused for leaving a shortfall.
+- A correction multiplies what one meter read in a period, including entries that are made later.
+  Where corrections overlap, the latest replaces the others, and they don't compound. It's never
+  refused for leaving a shortfall.

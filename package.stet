@@ -7,5 +7,6 @@ limits src/main.stet
 
   // One file says which rows a statement can reach. Plain SQL can reach any (stet doc POSTGRES).
   only src/access may use server/tables
-  only src/replay may use src/access.journal_to_replay, src/access.checkpoints, src/access.checkpoints_to_write
+  only src/replay may use src/access.journal_to_replay, src/access.corrections_to_replay
+  only src/replay may use src/access.checkpoints, src/access.checkpoints_to_write
   nobody may use db.unchecked

@@ -180,6 +180,17 @@ pub fn entries(viewer: Viewer) -> sql.Rows<Entries> {
 
 pub fn entries_to_write(_: BooksLock) -> Writable<Entries> { Entries.rows() }
 
+pub type Corrections {}
+Corrections is tables.Shared { name = "correction" }
+
+pub Corrections is row_ids.Table {
+  Key = Int
+  fn column() -> row_ids.Column { Corrections.whole().ids_in("id") }
+}
+
+pub fn corrections(_: Staff<Text>) -> sql.Rows<Corrections> { Corrections.rows().read_only() }
+pub fn corrections_to_write(_: BooksLock) -> Writable<Corrections> { Corrections.rows() }
+
 pub type Checkpoints {}
 Checkpoints is tables.Shared { name = "checkpoint" }
 
@@ -188,5 +199,6 @@ pub fn journal_to_replay() -> sql.Rows<Entries> {
   Entries.rows().where("voided_at is null").read_only()
 }
 
+pub fn corrections_to_replay() -> sql.Rows<Corrections> { Corrections.rows().read_only() }
 pub fn checkpoints() -> sql.Rows<Checkpoints> { Checkpoints.rows().read_only() }
 pub fn checkpoints_to_write(_: BooksLock) -> Writable<Checkpoints> { Checkpoints.rows() }

@@ -113,5 +113,21 @@ pub Migrations is db.Schema {
         """,
     ),
     db_rules.on_delete("entry_is_kept", "entry", "false"),
+    db.step(
+      "create_correction",
+      """
+        create table correction (
+          id bigserial primary key,
+          meter_id bigint not null references meter,
+          starts_at timestamptz not null,
+          ends_at timestamptz not null check (ends_at > starts_at),
+          factor numeric(8, 6) not null check (factor > 0 and factor <= 10),
+          reason text not null,
+          entered_by bigint not null references account,
+          entered_at timestamptz not null default now())
+        """,
+    ),
+    db_rules.on_update("correction_is_final", "correction", "false"),
+    db_rules.on_delete("correction_is_kept", "correction", "false"),
   ]
 }

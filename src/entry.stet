@@ -1,10 +1,11 @@
 // An entry in the site's journal, which records something that happened to gas. The books are
-// worked out from the journal alone.
+// worked out from the journal and the corrections to its meters.
 import format
 import json { Json }
 import sql { Row }
 import server/row_ids { Id }
 import ./access { Entries }
+import ./bias { Bias }
 import ./books { Event }
 import ./gas { Gas, Kg, Purity }
 
@@ -31,14 +32,15 @@ pub data Facts is Json, Row {
   note: Note? = none,
 }
 
-pub fn Facts.event(self) -> Event {
+pub fn Facts.event(self, biases: [Bias]) -> Event {
+  kg = bias.corrected(@kg, @meter_id, @at, biases)
   match @kind {
-    :delivery => :delivery(known(@customer_id), known(@to_id), Gas.of(@kg, known(@purity)))
-    :transfer => :flow(:tank(known(@from_id)), :into(:tank(known(@to_id))), @kg)
-    :injection => :flow(:tank(known(@from_id)), :into(:well(known(@to_id))), @kg)
-    :vent => :flow(:tank(known(@from_id)), :air, @kg)
-    :leak => :flow(:well(known(@from_id)), :air, @kg)
-    :emission => :emission(@kg)
+    :delivery => :delivery(known(@customer_id), known(@to_id), Gas.of(kg, known(@purity)))
+    :transfer => :flow(:tank(known(@from_id)), :into(:tank(known(@to_id))), kg)
+    :injection => :flow(:tank(known(@from_id)), :into(:well(known(@to_id))), kg)
+    :vent => :flow(:tank(known(@from_id)), :air, kg)
+    :leak => :flow(:well(known(@from_id)), :air, kg)
+    :emission => :emission(kg)
   }
 }
 

@@ -10,6 +10,7 @@ import server/db { Db, Tx }
 import server/http
 import ./access { Role }
 import ./accounts
+import ./corrections
 import ./database
 import ./journal
 import ./replay
@@ -20,6 +21,7 @@ fn add_routes(edit router: http.Router<Text>) {
   accounts.add_routes(edit router)
   site.add_routes(edit router)
   journal.add_routes(edit router)
+  corrections.add_routes(edit router)
   reports.add_routes(edit router)
   router.health("/healthz", () => true)
 }

@@ -6,6 +6,7 @@ import sql { Row }
 import time
 import server/db { Tx }
 import ./access { BooksLock }
+import ./bias { Bias }
 import ./books { Books }
 import ./entry { Entry, Facts }
 
@@ -38,8 +39,8 @@ pub fn books_before(edit tx: Tx, end: Position) -> Books {
   reached.books.value
 }
 
-// Whatever changes the journal has to call this in the same transaction, with a position that's no
-// later than the first entry it affects. Returns the books as they now are.
+// Whatever changes the journal or the corrections has to call this in the same transaction, with a
+// position that's no later than the first entry it affects. Returns the books as they now are.
 pub fn recalculate(edit tx: Tx, lock: BooksLock, from: Position) -> Books {
   checkpoints = access.checkpoints_to_write(lock)
   tx.execute("delete from {checkpoints} where (at, id) >= ({from.at}, {from.id})")
@@ -65,8 +66,13 @@ fn Checkpoint.advance(edit self, edit tx: Tx, end: Position) -> Bool {
     where (at, id) > ({@last.at}, {@last.id}) and (at, id) < ({end.at}, {end.id})
     order by at, id limit {wanted}
     """)
+  newest = lines.last() else return false
+  biases = tx.all<Bias>("""
+    select * from {access.corrections_to_replay()}
+    where starts_at <= {newest.facts.at} and ends_at > {@last.at} order by id
+    """)
   for line in lines {
-    @books.value.apply(line.facts.at, line.facts.event())
+    @books.value.apply(line.facts.at, line.facts.event(biases))
     @last = Position { at: line.facts.at, id: line.id }
   }
 

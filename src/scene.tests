@@ -141,3 +141,16 @@ pub fn is_refused(statement: Sql) -> Bool {
 
   false
 }
+
+// Unlike a `bias.Factor`, this can be out of range.
+pub type Number = Decimal(6)
+
+pub fn correct(meter_id: Int, from: Str, until: Str, factor: Number) -> Reply {
+  body = json.object()
+    .put("meter_id", meter_id)
+    .put("from", start_of(from))
+    .put("until", start_of(until))
+    .put("factor", factor)
+    .put("reason", "recalibrated")
+  admin().post("/corrections", body.finish())
+}
