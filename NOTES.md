@@ -44,3 +44,7 @@ The spec is a brief, so these were decided here. Each changes how much a custome
 - A correction multiplies what one meter read in a period, including entries that are made later.
   Where corrections overlap, the latest replaces the others, and they don't compound. It's never
   refused for leaving a shortfall.
+- A customer's statements cover consecutive periods. One for an earlier period is also limited by
+  what's stored on the day it's issued, so gas that has since leaked isn't certified.
+- If a correction shows that too little was certified, the next statement adds it.
+- In the middle of a month, the emissions so far are shared as if the month ended there.

@@ -72,6 +72,16 @@ pub Monitor is verbs.Caller<Text> {
   }
 }
 
+pub check Certifier { pub staff: Staff<Text> }
+
+pub Certifier is verbs.Caller<Text> {
+  checks = ["certifier"]
+  fn admit(take by: Staff<Text>, _: (), edit _tx: NoDatabase) -> Certifier {
+    check_role(by, :certifier)
+    Certifier { staff: by }
+  }
+}
+
 pub check Admin { pub staff: Staff<Text> }
 
 pub Admin is verbs.Caller<Text> {
@@ -190,6 +200,17 @@ pub Corrections is row_ids.Table {
 
 pub fn corrections(_: Staff<Text>) -> sql.Rows<Corrections> { Corrections.rows().read_only() }
 pub fn corrections_to_write(_: BooksLock) -> Writable<Corrections> { Corrections.rows() }
+
+pub type Statements {}
+Statements is tables.Shared { name = "statement" }
+
+pub fn statements(viewer: Viewer) -> sql.Rows<Statements> {
+  id = viewer.only_customer_id else return Statements.rows().read_only()
+  Statements.rows().where("customer_id = {id}").read_only()
+}
+
+// The lock keeps the books still between working a statement out and saving it.
+pub fn statements_to_issue(_: Certifier, _: BooksLock) -> Writable<Statements> { Statements.rows() }
 
 pub type Checkpoints {}
 Checkpoints is tables.Shared { name = "checkpoint" }

@@ -129,5 +129,40 @@ pub Migrations is db.Schema {
     ),
     db_rules.on_update("correction_is_final", "correction", "false"),
     db_rules.on_delete("correction_is_kept", "correction", "false"),
+    db.step(
+      "create_statement",
+      """
+        create table statement (
+          id bigserial primary key,
+          customer_id bigint not null references customer,
+          starts_at timestamptz,
+          ends_at timestamptz not null check (ends_at > starts_at),
+          injected_co2_kg numeric(19, 3) not null,
+          emissions_kg numeric(19, 3) not null,
+          net_stored_kg numeric(19, 3) not null,
+          stored_in_period_kg numeric(19, 3) not null,
+          adjustment_kg numeric(19, 3) not null,
+          withheld_kg numeric(19, 3) not null check (withheld_kg >= 0),
+          certified_kg numeric(19, 3) not null check (certified_kg >= 0),
+          certified_total_kg numeric(19, 3) not null,
+          excess_kg numeric(19, 3) not null,
+          issued_by bigint not null references account,
+          issued_at timestamptz not null,
+          unique (customer_id, ends_at),
+          check (net_stored_kg = injected_co2_kg - emissions_kg),
+          constraint within_net_stored
+            check (certified_kg = 0 or certified_total_kg <= net_stored_kg - withheld_kg))
+        """,
+    ),
+    db_rules.on_insert(
+      "statement_total_adds_up",
+      "statement",
+      """
+        new.certified_total_kg =
+          (select sum(certified_kg) from statement where customer_id = new.customer_id)
+        """,
+    ),
+    db_rules.on_update("statement_is_final", "statement", "false"),
+    db_rules.on_delete("statement_is_kept", "statement", "false"),
   ]
 }

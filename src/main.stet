@@ -16,6 +16,7 @@ import ./journal
 import ./replay
 import ./reports
 import ./site
+import ./statements
 
 fn add_routes(edit router: http.Router<Text>) {
   accounts.add_routes(edit router)
@@ -23,6 +24,7 @@ fn add_routes(edit router: http.Router<Text>) {
   journal.add_routes(edit router)
   corrections.add_routes(edit router)
   reports.add_routes(edit router)
+  statements.add_routes(edit router)
   router.health("/healthz", () => true)
 }
 

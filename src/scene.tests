@@ -154,3 +154,8 @@ pub fn correct(meter_id: Int, from: Str, until: Str, factor: Number) -> Reply {
     .put("reason", "recalibrated")
   admin().post("/corrections", body.finish())
 }
+
+pub fn issue_until(customer_id: Int, day: Str) -> Reply {
+  body = json.object().put("customer_id", customer_id).put("until", start_of(day))
+  admin().post("/statements", body.finish())
+}

@@ -1,0 +1,54 @@
+// How much a new statement may certify.
+import json { Json }
+import sql { Row }
+import ./gas { Kg, Mass }
+
+// A customer's net stored amount at three times, all by the books as they're now corrected.
+pub data NetStored {
+  at_start: Kg,  // Of the statement's period, which is where the last one ended.
+  at_end: Kg,
+  now: Kg,
+}
+
+pub data Figures is Json, Row {
+  net_stored_kg: Kg,  // At the end of the period.
+  stored_in_period_kg: Kg,
+  adjustment_kg: Kg,  // Below zero if earlier statements certified too much.
+  withheld_kg: Mass,  // How far the net amount has fallen since the period ended.
+  certified_kg: Mass,
+  certified_total_kg: Mass,
+  excess_kg: Mass,  // What's still to be deducted from later statements.
+}
+
+pub fn figures(net: NetStored, certified_before: Mass) -> Figures {
+  claim result.certified_total_kg == certified_before + result.certified_kg
+
+  // It doesn't take the total above what's stored, whether at the period's end or now.
+  claim if result.certified_kg > 0 {
+    result.certified_total_kg <= net.at_end and result.certified_total_kg <= net.now
+  }
+
+  // Nor does it keep back anything that it could certify.
+  claim result.certified_total_kg >= min(net.at_end, net.now)
+
+  // The figures explain the amount, and what can't be deducted yet is carried forward.
+  claim result.stored_in_period_kg + result.adjustment_kg - result.withheld_kg
+    == result.certified_kg - result.excess_kg
+  claim result.certified_kg == 0 or result.excess_kg == 0
+
+  allowed = min(net.at_end, net.now)
+  certified = max(allowed - certified_before, 0)
+  Figures {
+    net_stored_kg: net.at_end,
+    stored_in_period_kg: net.at_end - net.at_start,
+    adjustment_kg: net.at_start - certified_before,
+    withheld_kg: net.at_end - allowed,
+    certified_kg: certified,
+    certified_total_kg: certified_before + certified,
+    excess_kg: excess(certified_before, allowed),
+  }
+}
+
+pub fn excess(certified_total: Mass, net_stored: Kg) -> Mass {
+  max(certified_total - net_stored, 0)
+}

@@ -1,0 +1,131 @@
+import keys { KeyChecks }
+import tasks
+import server/scenarios
+import ./scene {
+  admin, cement, correct, created, deliver, emit, inject, issue_until, kg_at, steel, vent, well,
+  well_meter, with_site,
+}
+
+with scenarios
+with Keys, KeyChecks = scene.server_keys()
+
+test "a statement certifies the CO2 injected in its period, less emissions" {
+  with_site(() => {
+    scene.store_some()
+    _ = created(emit("01-31", 16))
+    _ = created(inject("02-01", 100))
+
+    january = issue_until(steel, "02-01")
+    expect kg_at(january, "injected_co2_kg") == 180 and kg_at(january, "emissions_kg") == 6
+    expect kg_at(january, "certified_kg") == 174
+
+    since = admin().post("/statements", `{"customer_id":2}`)
+    expect since.text_at("from") == january.text_at("until")
+    expect kg_at(since, "certified_kg") == 36 and kg_at(since, "certified_total_kg") == 210
+  })
+}
+
+test "a correction's excess is deducted from later statements, and the old one stands" {
+  with_site(() => {
+    _ = created(deliver("01-01", cement, 2000))
+    _ = created(inject("01-02", 1000))
+    first = issue_until(cement, "02-01")
+    _ = created(correct(well_meter, "01-01", "02-01", 0.9))
+    expect admin().get("/statements/1").body == first.body
+
+    _ = created(inject("02-02", 30))
+    second = issue_until(cement, "02-10")
+    expect kg_at(second, "stored_in_period_kg") == 30 and kg_at(second, "adjustment_kg") == -100
+    expect kg_at(second, "certified_kg") == 0 and kg_at(second, "excess_kg") == 70
+
+    _ = created(inject("02-12", 200))
+    third = issue_until(cement, "02-20")
+    expect kg_at(third, "adjustment_kg") == -70 and kg_at(third, "certified_kg") == 130
+    expect kg_at(third, "certified_total_kg") == 1130 and kg_at(third, "excess_kg") == 0
+  })
+}
+
+test "what a meter missed is added to the next statement" {
+  with_site(() => {
+    scene.store_some()
+    _ = created(issue_until(cement, "02-01"))
+    _ = created(correct(well_meter, "01-01", "02-01", 1.1))
+    expect kg_at(issue_until(cement, "02-02"), "certified_kg") == 30
+  })
+}
+
+test "a statement for an old period doesn't certify gas that has since leaked" {
+  with_site(() => {
+    scene.store_some()
+    _ = created(vent("02-10", 100, from: well))
+    january = issue_until(cement, "02-01")
+    expect kg_at(january, "withheld_kg") == 60 and kg_at(january, "certified_kg") == 240
+  })
+}
+
+test "nothing is certified while emissions outweigh what's stored" {
+  with_site(() => {
+    scene.store_some()
+    _ = created(emit("01-05", 960))
+    issued = issue_until(cement, "02-01")
+    expect kg_at(issued, "net_stored_kg") == -300 and kg_at(issued, "certified_kg") == 0
+  })
+}
+
+test "a certifier issues statements, for periods that have ended and have none" {
+  with_site(() => {
+    body = `{"customer_id":1,"until":"2027-02-01T00:00:00Z"}`
+    expect scene.add_account("bo", :operator).post("/statements", body).status() == 403
+    expect scene.add_account("cy", :monitor).post("/statements", body).status() == 403
+    expect scene.add_account("di", :certifier).post("/statements", body).status() == 201
+    expect issue_until(cement, "02-01").text_at("code") == "already_issued"
+    expect issue_until(cement, "01-15").text_at("code") == "already_issued"
+    expect issue_until(cement, "03-02").text_at("field") == "until"
+    expect issue_until(9, "02-01").text_at("field") == "customer_id"
+  })
+}
+
+test "a customer sees only its own statements" {
+  with_site(() => {
+    for id in [cement, steel] { _ = created(issue_until(id, "02-01")) }
+    ann = scene.add_account("ann", :customer, steel)
+    expect ann.get("/statements").int_at("items.size") == 1
+    expect ann.get("/statements?customer_id={cement}").int_at("items.size") == 0
+    expect ann.get("/statements/1").status() == 404 and ann.get("/statements/2").status() == 200
+    expect admin().get("/statements?customer_id={cement}").int_at("items.size") == 1
+  })
+}
+
+test "statements that are issued at once don't certify the same gas twice" {
+  with_site(() => {
+    scene.store_some()
+    replies = tasks.map_index(3, i => issue_until(cement, "02-0{i + 1}"))
+    expect replies.all(reply => reply.status() == 201 or reply.text_at("code") == "already_issued")
+    issued = replies.filter(reply => reply.status() == 201)
+    expect issued.sum(reply => kg_at(reply, "certified_kg")) == 300
+  })
+}
+
+// A statement that follows the first, with this much certified, in all, and stored.
+fn is_insert_refused(certified: Int, total: Int, net_stored: Int) -> Bool {
+  scene.is_refused("""
+    insert into statement
+      (customer_id, starts_at, ends_at, injected_co2_kg, emissions_kg, net_stored_kg,
+        stored_in_period_kg, adjustment_kg, withheld_kg, certified_kg, certified_total_kg,
+        excess_kg, issued_by, issued_at)
+    values (1, '2027-02-01Z', '2027-02-02Z', {net_stored}, 0, {net_stored}, 0, 0, 0, {certified},
+      {total}, 0, 1, now())
+    """)
+}
+
+test "the database refuses to rewrite a statement, or to add one that certifies too much" {
+  with_site(() => {
+    scene.store_some()
+    expect kg_at(issue_until(cement, "02-01"), "certified_kg") == 300
+    expect scene.is_refused("update statement set issued_at = now()")
+    expect scene.is_refused("delete from statement")
+    expect is_insert_refused(certified: 10, total: 310, net_stored: 309)
+    expect is_insert_refused(certified: 10, total: 10, net_stored: 309)
+    expect not is_insert_refused(certified: 10, total: 310, net_stored: 310)
+  })
+}
