@@ -8,10 +8,12 @@ import server/verbs { Verbs }
 import ./access { Viewer }
 import ./balance { Balance }
 import ./books { Books }
+import ./certify
 import ./gas { Gas, Kg, Mass }
 import ./holding { Place }
 import ./replay
 import ./site
+import ./statements
 
 pub fn add_routes(edit router: http.Router<Text>) {
   router.query("GET /balance", show_site_balance)
@@ -21,9 +23,8 @@ pub fn add_routes(edit router: http.Router<Text>) {
 
 data AsOf is http.Query { until: Moment? = none }
 
-fn AsOf.books(self, edit tx: Tx) -> Books {
-  replay.books_before(edit tx, @until.map(until => replay.start_of(until)) else replay.the_end)
-}
+fn AsOf.end(self) -> Moment { @until else replay.the_end.at }
+fn AsOf.books(self, edit tx: Tx) -> Books { replay.books_before(edit tx, replay.start_of(@end())) }
 
 data SiteBalance is Json {
   received: Gas,
@@ -59,9 +60,21 @@ fn site_balance(books: Books) -> SiteBalance {
   }
 }
 
-fn show_customer_balance(viewer: Viewer, edit tx: Tx, id: Int, as_of: AsOf) -> Balance {
+data CustomerBalance is Json {
+  balance: format.Flat<Balance>,
+  certified_total_kg: Mass,
+  excess_kg: Mass,
+}
+
+fn show_customer_balance(viewer: Viewer, edit tx: Tx, id: Int, as_of: AsOf) -> CustomerBalance {
   if not site.sees_customer(edit tx, viewer, id) { fail error.not_found() }
-  balance.of_customer(as_of.books(edit tx), id)
+  found = balance.of_customer(as_of.books(edit tx), id)
+  certified = statements.certified_total(edit tx, viewer, id, as_of.end())
+  CustomerBalance {
+    balance: format.Flat(found),
+    certified_total_kg: certified,
+    excess_kg: certify.excess(certified, found.net_stored_kg),
+  }
 }
 
 data Share is Json { customer_id: Int, gas: format.Flat<Gas> }

@@ -84,3 +84,19 @@ test "a customer sees its own balance, and nobody else's" {
     expect ann.get("/equipment/{main_tank}/contents").status() == 403
   })
 }
+
+test "a customer's balance shows an excess as soon as a correction makes one" {
+  with_site(() => {
+    scene.store_some()
+    _ = created(scene.issue_until(cement, "02-01"))
+    expect kg_at(balance_of(cement), "excess_kg") == 0
+
+    _ = created(scene.correct(scene.well_meter, "01-01", "02-01", 0.9))
+    expect kg_at(balance_of(cement), "certified_total_kg") == 300
+    expect kg_at(balance_of(cement), "excess_kg") == 30
+    expect kg_at(balance_of(steel), "certified_total_kg") == 0
+
+    earlier = admin().get("/customers/{cement}/balance?until={start_of("01-31")}")
+    expect kg_at(earlier, "certified_total_kg") == 0
+  })
+}

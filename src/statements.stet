@@ -100,3 +100,11 @@ fn issue(certifier: Certifier, edit tx: Tx, new: NewStatement) -> Created<Statem
 fn balance_before(edit tx: Tx, customer_id: Int, end: Position) -> Balance {
   balance.of_customer(replay.books_before(edit tx, end), customer_id)
 }
+
+// Returns what a customer's statements certify, for the periods that ended no later than `until`.
+pub fn certified_total(edit tx: Tx, viewer: Viewer, customer_id: Int, until: Moment) -> Mass {
+  row.required(tx.one<Mass>("""
+    select coalesce(sum(certified_kg), 0) from {access.statements(viewer)}
+    where customer_id = {customer_id} and ends_at <= {until}
+    """))
+}
