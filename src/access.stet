@@ -188,6 +188,7 @@ pub fn entries(viewer: Viewer) -> sql.Rows<Entries> {
   Entries.rows().where("customer_id = {id}").read_only()
 }
 
+pub fn all_entries(_: Staff<Text>) -> sql.Rows<Entries> { Entries.rows().read_only() }
 pub fn entries_to_write(_: BooksLock) -> Writable<Entries> { Entries.rows() }
 
 pub type Corrections {}

@@ -8,6 +8,7 @@ import ./access { Entries }
 import ./bias { Bias }
 import ./books { Event }
 import ./gas { Gas, Kg, Purity }
+import ./holding { Place }
 
 // A leak is a vent from a well.
 pub type Kind = delivery | transfer | injection | vent | leak | emission
@@ -42,6 +43,12 @@ pub fn Facts.event(self, biases: [Bias]) -> Event {
     :leak => :flow(:well(known(@from_id)), :air, kg)
     :emission => :emission(kg)
   }
+}
+
+// Returns the tank or the well that this takes gas out of.
+pub fn Facts.source(self) -> Place? {
+  :flow(source, _, _) = @event([]) else return none
+  source
 }
 
 fn known<T>(take field: T?) -> T { field else panic("the table requires it for this kind") }

@@ -20,6 +20,9 @@ pub fn position_of(entry: Entry) -> Position {
   Position { at: entry.facts.value.at, id: entry.id.value }
 }
 
+// This comes after the entry at this position, and before any other that follows it.
+pub fn Position.next(self) -> Position { Position { at: @at, id: @id + 1 } }
+
 // No entry may be before this.
 pub const beginning = start_of(Moment.from_ms(time.min_millis))
 

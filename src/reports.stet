@@ -9,6 +9,7 @@ import ./access { Viewer }
 import ./balance { Balance }
 import ./books { Books }
 import ./certify
+import ./entry { Entry }
 import ./gas { Gas, Kg, Mass }
 import ./holding { Place }
 import ./replay
@@ -19,6 +20,7 @@ pub fn add_routes(edit router: http.Router<Text>) {
   router.query("GET /balance", show_site_balance)
   router.query("GET /customers/:id/balance", show_customer_balance)
   router.query("GET /equipment/:id/contents", show_contents)
+  router.query("GET /entries/:id/shares", show_shares)
 }
 
 data AsOf is http.Query { until: Moment? = none }
@@ -78,9 +80,9 @@ fn show_customer_balance(viewer: Viewer, edit tx: Tx, id: Int, as_of: AsOf) -> C
 }
 
 data Share is Json { customer_id: Int, gas: format.Flat<Gas> }
-data Contents is Json { total: Gas, customers: List<Share>, shortfall_kg: Mass }
+data Division is Json { total: Gas, customers: List<Share>, shortfall_kg: Mass }
 
-fn show_contents(staff: Staff<Text>, edit tx: Tx, id: Int, as_of: AsOf) -> Contents {
+fn show_contents(staff: Staff<Text>, edit tx: Tx, id: Int, as_of: AsOf) -> Division {
   place: Place = match error.found(site.kind_of(edit tx, staff, id)) {
     :tank => :tank(id)
     :well => :well(id)
@@ -88,15 +90,33 @@ fn show_contents(staff: Staff<Text>, edit tx: Tx, id: Int, as_of: AsOf) -> Conte
 
   books = as_of.books(edit tx)
   shares = books.holdings.map(holding => share(holding.customer_id, holding.gas_in(place)))
-  Contents {
-    total: gas.total(shares.map(one => one.gas.value)),
-    customers: listed(shares),
-    shortfall_kg: books.shortfalls.get(id) else 0,
-  }
+  division(shares, books.shortfalls.get(id) else 0)
+}
+
+// Shows how an outflow was divided, by the books as they're now corrected.
+fn show_shares(staff: Staff<Text>, edit tx: Tx, id: Int) -> Division {
+  found = error.found(tx.find<Entry>(access.all_entries(staff), id))
+  source = found.facts.value.source()
+    else fail error.not_found("that entry takes no gas out of a tank or a well")
+
+  position = replay.position_of(found)
+  before = replay.books_before(edit tx, position)
+  after = replay.books_before(edit tx, position.next())
+  division(
+    before.holdings.map(holding => {
+      left = after.holding_of(holding.customer_id).gas_in(source)
+      share(holding.customer_id, holding.gas_in(source).minus(left))
+    }),
+    after.shortfall_since(before),
+  )
 }
 
 fn share(customer_id: Int, part: Gas) -> Share { Share { customer_id, gas: format.Flat(part) } }
 
-fn listed(shares: [Share]) -> List<Share> {
-  shares.filter(one => one.gas.value.mass() > 0).sorted_by(one => one.customer_id)
+fn division(shares: [Share], shortfall_kg: Mass) -> Division {
+  Division {
+    total: gas.total(shares.map(one => one.gas.value)),
+    customers: shares.filter(one => one.gas.value.mass() > 0).sorted_by(one => one.customer_id),
+    shortfall_kg,
+  }
 }

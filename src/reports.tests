@@ -100,3 +100,23 @@ test "a customer's balance shows an excess as soon as a correction makes one" {
     expect kg_at(earlier, "certified_total_kg") == 0
   })
 }
+
+test "staff can see how each outflow was divided" {
+  with_site(() => {
+    scene.store_some()
+    vented = admin().get("/entries/3/shares")
+    expect vented.json_at("customers.0")
+      == `{"customer_id":1,"co2_kg":60.000,"impurities_kg":0.000}`
+    expect vented.json_at("customers.1")
+      == `{"customer_id":2,"co2_kg":36.000,"impurities_kg":4.000}`
+    expect admin().get("/entries/1/shares").status() == 404
+    expect scene.add_account("ann", :customer, steel).get("/entries/3/shares").status() == 403
+
+    _ = scene.void(admin(), 1)
+    injected = admin().get("/entries/4/shares")
+    expect injected.int_at("customers.size") == 1 and kg_at(injected, "shortfall_kg") == 200
+
+    _ = scene.void(admin(), 3)
+    expect admin().get("/entries/3/shares").int_at("customers.size") == 0
+  })
+}
