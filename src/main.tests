@@ -1,0 +1,244 @@
+// Tests of the whole server: against a model, under faults, and for leaks between customers.
+import json
+import keys { KeyChecks }
+import time
+import server/access_test { Customer }
+import server/scenarios { Reply, kill, start }
+import ./balance
+import ./books { Books, Event }
+import ./gas { Gas, Kg, Mass }
+import ./scene {
+  admin, cement, created, kg_at, main_tank, spare_tank, start_of, steel, well, with_site,
+}
+
+with scenarios
+with Keys, KeyChecks = scene.server_keys()
+
+// ## A model
+// It keeps what a true meter would have read, and works the books out from the start each time, so
+// it has no corrections and no checkpoints. balance.tests checks the books themselves.
+
+const days: List<Text> = ["01-01", "01-02", "01-31", "02-01", "02-02", "02-28"]
+
+type Day = Int where 0 <= it <= 4
+type CustomerId = Int where 1 <= it <= 2
+type MeterId = Int where 1 <= it <= 4
+type Bulk = Int where 1 <= it <= 9
+type Tenths = Int where 5 <= it <= 15
+type Happening = deliver(CustomerId) | transfer | inject(Bool) | vent | leak | emit
+
+type Action =
+  | enter(Day, Happening, Bulk)
+  | void(u8)
+  | correct(MeterId, Day, Day, Tenths)
+  | issue(CustomerId, Day)
+  | restart
+
+type Actions = List<Action> where it.size <= 16
+
+data Reading { id: Int, day: Day, happening: Happening, metered: Mass }
+data Issued { customer_id: Int, day: Day, kg: Kg, reply: Reply }
+
+type Model {
+  readings: List<Reading> = [],
+  true_tenths: Map<(Int, Int), Int> = Map(),  // By meter and day.
+  issued: List<Issued> = [],
+}
+
+fn Happening.meter_id(self) -> Int? {
+  match self {
+    :deliver(customer_id) => customer_id
+    :transfer => scene.pipe_meter
+    :inject(_) => scene.well_meter
+    :vent | :leak | :emit => none
+  }
+}
+
+fn tank(is_spare: Bool) -> Int {
+  if is_spare { spare_tank } else { main_tank }
+}
+
+fn Happening.event(self, kg: Mass) -> Event {
+  match self {
+    :deliver(customer_id) => :delivery(customer_id, main_tank, Gas.of(kg, 0.97))
+    :transfer => :flow(:tank(main_tank), :into(:tank(spare_tank)), kg)
+    :inject(is_spare) => :flow(:tank(tank(is_spare)), :into(:well(well)), kg)
+    :vent => :flow(:tank(main_tank), :air, kg)
+    :leak => :flow(:well(well), :air, kg)
+    :emit => :emission(kg)
+  }
+}
+
+fn Happening.send(self, day: Str, kg: Mass) -> Reply {
+  match self {
+    :deliver(customer_id) => scene.deliver(day, customer_id, kg, purity: 0.97)
+    :transfer => scene.transfer(day, kg, main_tank, spare_tank)
+    :inject(is_spare) => scene.inject(day, kg, from: tank(is_spare))
+    :vent => scene.vent(day, kg)
+    :leak => scene.vent(day, kg, from: well)
+    :emit => scene.emit(day, kg)
+  }
+}
+
+fn Model.books(self, until_day: Int = 5) -> Books {
+  var books = Books()
+  for reading in @readings.filter(one => one.day < until_day).sorted_by(one => one.day) {
+    tenths = @true_tenths.get((reading.happening.meter_id() else 0, reading.day)) else 10
+    at = time.parse(start_of(days[reading.day])) else panic("that's a time")
+    books.apply(at, reading.happening.event(Kg.units(reading.metered.units * tenths / 10)))
+  }
+
+  books
+}
+
+fn Model.enter(edit self, day: Day, happening: Happening, bulk: Bulk) {
+  metered = Kg(bulk * if happening is :deliver(_) { 310 } else { 70 })
+  reply = happening.send(days[day], metered)
+  if happening.meter_id() is some(meter_id)
+      and @readings.any(one => one.day == day and one.happening.meter_id() == meter_id) {
+    expect reply.text_at("code") == "already_entered"
+    return
+  }
+
+  before = @books()
+  @readings.push(Reading { id: 0, day, happening, metered })
+  if @books().shortfalls.any((id, kg) => kg > (before.shortfalls.get(id) else 0)) {
+    expect reply.text_at("code") == "shortfall"
+    _ = @readings.pop()
+  } else {
+    @readings[@readings.size - 1].id = created(reply)
+  }
+}
+
+fn Model.issue(edit self, customer_id: Int, day: Day) {
+  reply = scene.issue_until(customer_id, days[day])
+  earlier = @issued.filter(one => one.customer_id == customer_id)
+  if earlier.any(one => one.day >= day) {
+    expect reply.text_at("code") == "already_issued"
+    return
+  }
+
+  room = [Int(day), 5]
+    .map(end => balance.of_customer(@books(end), customer_id).net_stored_kg)
+    .map(net => net - earlier.sum(one => one.kg))
+  kg = kg_at(reply, "certified_kg")
+  expect kg == if room.any(left => left <= 0) { 0 } else { min(room[0], room[1]) }
+  @issued.push(Issued { customer_id, day, kg, reply })
+}
+
+fn Model.act(edit self, action: Action) {
+  match action {
+    :enter(day, happening, bulk) => @enter(day, happening, bulk)
+    :void(choice) => if not @readings.is_empty() {
+      expect scene.void(admin(), @readings.remove(Int(choice) % @readings.size).id).status() == 200
+    }
+    :correct(meter_id, a, b, tenths) => {
+      (from, until) = (min(a, b), max(a, b) + 1)
+      _ = created(
+        scene.correct(meter_id, days[from], days[until], scene.Number.units(tenths * 100_000))
+      )
+      for day in from..until { @true_tenths[(meter_id, day)] = tenths }
+    }
+    :issue(customer_id, day) => @issue(customer_id, day)
+    :restart => {
+      kill()
+      start([])
+    }
+  }
+}
+
+// Random actions seldom store anything by themselves, so these come first.
+const opening: List<Action> = [
+  :enter(0, :deliver(cement), 5),
+  :enter(1, :deliver(steel), 3),
+  :enter(1, :inject(false), 9),
+  :issue(cement, 2),
+]
+
+test "the server agrees with books that are kept from true readings" (actions: Actions) {
+  set_time_limit(5m)
+  with_site(() => {
+    var model = Model {}
+    for action in opening + actions {
+      model.act(action)
+      shown = admin().get("/balance")
+      expected = balance.all(model.books()).sorted_by(one => one.customer_id)
+      expect shown.json_at("customers") == json.encode(expected)
+      expect kg_at(shown, "shortfall_kg") == model.books().shortfall()
+    }
+
+    for one in model.issued {
+      expect admin().get("/statements/{one.reply.int_at("id")}").body == one.reply.body
+    }
+  })
+}
+
+// ## Faults
+
+test "whatever fails, a correction is saved with its recalculation or not at all" {
+  set_time_limit(5m)
+  with_site(() => {
+    scene.store_some()
+    _ = simulate(() => scene.correct(scene.well_meter, "01-01", "02-01", 0.9))
+    is_saved = admin().get("/corrections").int_at("items.size") > 0
+    expect kg_at(scene.balance_of(cement), "net_stored_kg") == if is_saved { 270 } else { 300 }
+  })
+}
+
+test "a retry under the same key doesn't vent or certify twice, even if a reply is lost" {
+  set_time_limit(5m)
+  with_site(() => {
+    scene.store_some()
+    for (key, path, body) in [
+      ("a", "/vents", `{"at":"2027-01-05T00:00:00Z","kg":50,"from_id":3}`),
+      ("b", "/statements", `{"customer_id":1}`),
+    ] {
+      client = admin().with_header("idempotency-key", key)
+      _ = simulate(only: [:lost_reply], () => client.post(path, body))
+      _ = created(client.post(path, body))
+    }
+
+    listed = admin().get("/statements")
+    expect listed.int_at("items.size") == 1 and kg_at(listed, "items.0.certified_kg") == 270
+  })
+}
+
+// ## Keeping customers apart
+
+fn set_up_customer(name: Str) -> Customer {
+  id = scene.add_customer(name)
+  meter_id = created(admin().post("/meters", json.object().put("name", name).finish()))
+  for day in ["01-01", "01-02"] {
+    body = json.object()
+      .put("at", start_of(day))
+      .put("kg", 100)
+      .put("purity", 1)
+      .put("note", name)
+      .put("customer_id", id)
+      .put("meter_id", meter_id)
+      .put("to_id", main_tank)
+    _ = created(admin().post("/deliveries", body.finish()))
+    _ = created(scene.issue_until(id, day))
+  }
+
+  member = scene.add_account(name, :customer, id)
+  for path in ["/entries", "/statements"] {
+    _ = member.get("{path}?after={member.get("{path}?limit=1").text_at("next")}")
+  }
+
+  Customer {
+    people: [member],
+    staff: [admin()],
+    staff_only: [
+      "/accounts/*", "POST /customers", "/equipment/*", "/meters", "/deliveries", "/transfers",
+      "/injections", "/vents", "/emissions", "/entries/:id/*", "/corrections", "/balance",
+      "POST /statements",
+    ],
+  }
+}
+
+// This finds each route by itself, including any that's added later.
+test "each route keeps customers apart" {
+  set_time_limit(5m)
+  access_test.run(with_site, set_up_customer)
+}
