@@ -48,3 +48,5 @@ The spec is a brief, so these were decided here. Each changes how much a custome
   what's stored on the day it's issued, so gas that has since leaked isn't certified.
 - If a correction shows that too little was certified, the next statement adds it.
 - In the middle of a month, the emissions so far are shared as if the month ended there.
+- Changes to the books take turns. One that has waited 5 seconds, as behind a long recalculation,
+  gets 503 and saves nothing.

@@ -21,11 +21,15 @@ import ./statements
 fn add_routes(edit router: http.Router<Text>) {
   accounts.add_routes(edit router)
   site.add_routes(edit router)
-  journal.add_routes(edit router)
-  corrections.add_routes(edit router)
   reports.add_routes(edit router)
   statements.add_routes(edit router)
   router.health("/healthz", () => true)
+
+  // A correction or a late entry may have years of the journal to recalculate.
+  router.with(http.Options { time_limit: 10m }, group => {
+    journal.add_routes(edit group)
+    corrections.add_routes(edit group)
+  })
 }
 
 // HOSTS lists the names that the server answers to, and DATABASE_URL names the database.
@@ -51,6 +55,9 @@ pub fn main() {
   // (`access.lock_books`). Serializable transactions would only conflict and start again.
   var opened = db.open_from_settings(db.all_read_committed())
   opened.migrate<database.Migrations>()
+
+  // Writes that queue behind a long recalculation each hold a connection, which reads need too.
+  opened.lock_timeout = 5s
 
   // Up to four cores serve requests. They share what's created above, and the database's
   // connections. Each has its own copy of anything that's created inside this call

@@ -22,6 +22,12 @@ START = datetime(2001, 1, 1, tzinfo=timezone.utc)
 LARGEST_KG = 1_000_000_000
 
 
+class Refused(Exception):
+    def __init__(self, path, reply):
+        super().__init__(f"{path}: {reply.code} {reply.read()}")
+        self.status = reply.code
+
+
 def call(path, body=None, copy=0):
     request = urllib.request.Request(
         f"http://127.0.0.1:{PORTS[copy % 2]}{path}",
@@ -31,8 +37,8 @@ def call(path, body=None, copy=0):
     try:
         with urllib.request.urlopen(request, timeout=600) as reply:
             return json.load(reply, parse_float=Decimal)
-    except urllib.error.HTTPError as refusal:
-        raise AssertionError(f"{path}: {refusal.code} {refusal.read()}") from None
+    except urllib.error.HTTPError as reply:
+        raise Refused(path, reply) from None
 
 
 def hour(n):
@@ -114,6 +120,20 @@ def recalculate_a_long_journal():
     assert statement["certified_total_kg"] - statement["excess_kg"] == site["customers"][0]["net_stored_kg"]
 
 
+def give_up_behind_a_long_change():
+    with subprocess.Popen(["psql", "-qAt", os.environ["DATABASE_URL"]], text=True,
+                          stdin=subprocess.PIPE, stdout=subprocess.PIPE) as holder:
+        print("begin; select id from books_lock for update;", file=holder.stdin, flush=True)
+        assert holder.stdout.readline() == "1\n"
+        before = checked_balance()
+        try:
+            call("/emissions", {"at": hour(0), "kg": 1})
+            raise AssertionError("an entry was made without the lock")
+        except Refused as refused:
+            assert refused.status == 503
+    assert checked_balance() == before
+
+
 def main():
     servers = []
     try:
@@ -128,6 +148,7 @@ def main():
         with ThreadPoolExecutor(8) as pool:
             race_with_the_largest_amounts(pool)
         recalculate_a_long_journal()
+        give_up_behind_a_long_change()
     finally:
         for server in servers:
             server.terminate()
