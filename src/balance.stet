@@ -30,6 +30,10 @@ pub fn all(books: Books) -> List<Balance> {
       and balance.lost == books.holdings[i].lost
   }
 
+  claim every i, balance in result {
+    balance.injected.co2.units == books.holdings[i].co2_grams_in_wells()
+  }
+
   claim every balance in result { adds_up(balance) }
   claim every balance in result {
     balance.net_stored_kg == balance.injected.co2 - balance.emissions_kg
@@ -76,6 +80,9 @@ fn of_holding(holding: Holding) -> Balance {
 pub fn of_customer(books: Books, customer_id: Int) -> Balance {
   claim result.customer_id == customer_id and adds_up(result)
   claim result.net_stored_kg == result.injected.co2 - result.emissions_kg
+  claim every balance in all(books) {
+    if balance.customer_id == customer_id { result == balance }
+  }
 
   all(books).first_where(balance => balance.customer_id == customer_id) else Balance { customer_id }
 }

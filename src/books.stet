@@ -141,6 +141,19 @@ fn Books.draw(edit self, source: Place, destination: Destination, metered: Mass)
     }
   }
 
+  // Gas in other equipment stays where it is.
+  claim every i, before in old @holdings {
+    every place: Place {
+      if place != source and destination != :into(place) {
+        grams_in(@holdings[i], place) == grams_in(before, place)
+      }
+    }
+  }
+
+  // What couldn't be moved is recorded.
+  claim (@shortfalls.get(source.id()) else 0).units
+    == ((old @shortfalls).get(source.id()) else 0).units + metered.units - moved
+
   weights = @holdings.map(holding => holding.gas_in(source).mass())
   available = min(metered, weights.sum())
   shares = gas.divide(available, weights)
