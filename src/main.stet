@@ -60,8 +60,7 @@ pub fn main() {
   opened.lock_timeout = 5s
 
   // Up to four cores serve requests. They share what's created above, and the database's
-  // connections. Each has its own copy of anything that's created inside this call
-  // (`stet doc SERVICE.cores`).
+  // connections. Each has its own copy of anything that's created inside this call.
   cores.each(config.core_count(port), _ => {
     with Db = opened, settings.Given = settings.give(spacing) {
       http.serve(
