@@ -2,8 +2,8 @@ import keys { KeyChecks }
 import server/scenarios
 import ./gas { Kg }
 import ./scene {
-  admin, balance_of, cement, cement_meter, correct, created, deliver, inject, kg_at, steel,
-  well_meter, with_site,
+  admin, balance_of, cement, cement_meter, correct, created, deliver, inject, kg_at, main_tank,
+  pipe_meter, spare_tank, steel, transfer, vent, well, well_meter, with_site,
 }
 
 with scenarios
@@ -35,6 +35,22 @@ test "a correction covers its own meter and period, even for entries that come l
 
     _ = created(deliver("01-03", cement, 100))
     expect received_from_cement() == 380
+  })
+}
+
+test "a correction covers the vents, leaks and transfers that its meter read" {
+  with_site(() => {
+    _ = created(deliver("01-01", cement, 1000))
+    _ = created(inject("01-02", 300))
+    _ = created(vent("01-03", 100, meter_id: pipe_meter))
+    _ = created(vent("01-04", 20, from: well, meter_id: pipe_meter))
+    _ = created(vent("01-05", 1))
+    _ = created(transfer("01-06", 200, main_tank, spare_tank))
+    _ = created(correct(pipe_meter, "01-01", "02-01", 1.5))
+
+    expect kg_at(balance_of(cement), "lost.co2_kg") == 150 + 30 + 1
+    expect kg_at(balance_of(cement), "net_stored_kg") == 300 - 30
+    expect kg_at(admin().get("/equipment/{spare_tank}/contents"), "total.co2_kg") == 300
   })
 }
 

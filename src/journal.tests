@@ -33,6 +33,28 @@ test "entries are listed in the order of their times, and a customer sees only i
   })
 }
 
+test "every kind of entry is saved with all that was sent, and with who sent it" {
+  with_site(() => {
+    (operator, monitor) = (scene.add_account("bo", :operator), scene.add_account("cy", :monitor))
+    for i, (path, fields) in [
+      ("/deliveries", `"kg":9.001,"purity":0.987654,"meter_id":4,"customer_id":2,"to_id":1`),
+      ("/transfers", `"kg":8.001,"meter_id":3,"from_id":1,"to_id":2`),
+      ("/injections", `"kg":7.001,"meter_id":1,"from_id":2,"to_id":3`),
+      ("/vents", `"kg":0.501,"meter_id":4,"from_id":2`),
+      ("/vents", `"kg":0.401,"meter_id":2,"from_id":3`),
+      ("/emissions", `"kg":5.001`),
+    ] {
+      (client, account_id) = if path == "/emissions" { (monitor, 3) } else { (operator, 2) }
+      sent = `"at":"2027-01-0` + "{i + 1}" + `T01:02:03.456789Z",` + fields + `,"note":"checked"`
+      _ = created(client.post(path, "\{{sent}}"))
+
+      saved = admin().get("/entries")
+      expect saved.json_at("items.{i}").contains(sent)
+      expect saved.int_at("items.{i}.entered_by") == account_id
+    }
+  })
+}
+
 test "an entry that can't be true is refused" {
   with_site(() => {
     expect deliver("01-01", cement, -1).text_at("field") == "kg"
@@ -46,6 +68,7 @@ test "an entry that can't be true is refused" {
     expect inject("01-01", 1, to: spare_tank).text_at("field") == "to_id"
     expect inject("01-01", 1, from: well).text_at("field") == "from_id"
     expect vent("01-01", 1, from: 9).text_at("field") == "from_id"
+    expect vent("01-01", 1, meter_id: 9).text_at("field") == "meter_id"
 
     delivery =
       `{"at":"2027-01-01T00:00:00Z","kg":1,"purity":0.9,"meter_id":1,"customer_id":1,"to_id":1}`

@@ -108,8 +108,8 @@ pub fn inject(day: Str, kg: Kg, from: Int = main_tank, to: Int = well) -> Reply 
   admin().post("/injections", body.finish())
 }
 
-pub fn vent(day: Str, kg: Kg, from: Int = main_tank) -> Reply {
-  admin().post("/vents", entry_on(day, kg).put("from_id", from).finish())
+pub fn vent(day: Str, kg: Kg, from: Int = main_tank, meter_id: Int? = none) -> Reply {
+  admin().post("/vents", entry_on(day, kg).put("from_id", from).put("meter_id", meter_id).finish())
 }
 
 pub fn emit(day: Str, kg: Kg) -> Reply { admin().post("/emissions", entry_on(day, kg).finish()) }
