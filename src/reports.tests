@@ -1,5 +1,6 @@
 import keys { KeyChecks }
 import server/scenarios
+import ./gas { Kg }
 import ./scene {
   admin, balance_of, cement, created, deliver, emit, inject, kg_at, main_tank, spare_tank, start_of,
   steel, transfer, vent, well, with_site,
@@ -98,6 +99,27 @@ test "a customer's balance shows an excess as soon as a correction makes one" {
 
     earlier = admin().get("/customers/{cement}/balance?until={start_of("01-31")}")
     expect kg_at(earlier, "certified_total_kg") == 0
+  })
+}
+
+test "a balance at a statement's end counts that statement and its excess, and no later one" {
+  with_site(() => {
+    scene.store_some()
+    _ = created(scene.issue_until(cement, "02-01"))
+    _ = created(inject("02-01", 100))
+    _ = created(scene.issue_until(cement, "02-02"))
+    _ = created(scene.correct(scene.well_meter, "01-01", "02-01", 0.9))
+
+    for (until, certified, excess) in [
+      ("2027-01-31T23:59:59.999999Z", 0, 0),
+      ("2027-02-01T00:00:00Z", 300, 30),
+      ("2027-02-01T23:59:59.999999Z", 300, 0),
+      ("2027-02-02T00:00:00Z", 360, 30),
+    ] {
+      shown = admin().get("/customers/{cement}/balance?until={until}")
+      expect kg_at(shown, "certified_total_kg") == Kg(certified)
+      expect kg_at(shown, "excess_kg") == Kg(excess)
+    }
   })
 }
 
