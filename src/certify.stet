@@ -36,6 +36,16 @@ pub fn figures(net: NetStored, certified_before: Mass) -> Figures {
     == result.certified_kg - result.excess_kg
   claim result.certified_kg == 0 or result.excess_kg == 0
 
+  // The period's amount is how far the net amount rose in it.
+  claim result.net_stored_kg == net.at_end
+  claim net.at_start + result.stored_in_period_kg == net.at_end
+
+  // The adjustment brings the earlier statements to what was really stored before this period.
+  claim certified_before + result.adjustment_kg == net.at_start
+
+  // Only what has been lost since the period ended is withheld.
+  claim result.withheld_kg == if net.now < net.at_end { net.at_end - net.now } else { 0 }
+
   allowed = min(net.at_end, net.now)
   certified = max(allowed - certified_before, 0)
   Figures {
@@ -50,5 +60,12 @@ pub fn figures(net: NetStored, certified_before: Mass) -> Figures {
 }
 
 pub fn excess(certified_total: Mass, net_stored: Kg) -> Mass {
+  // Deducting it leaves just what's stored, and nobody within that amount has one.
+  claim if certified_total > net_stored {
+    certified_total - result == net_stored
+  } else {
+    result == 0
+  }
+
   max(certified_total - net_stored, 0)
 }
