@@ -2,7 +2,7 @@
 import json { Json }
 import time { YearMonth }
 import ./gas { Gas, Mass }
-import ./holding { Destination, Holding, Place }
+import ./holding { Destination, Holding, Place, co2_taken }
 
 pub type Books {
   pub readonly holdings: List<Holding> = [],
@@ -97,20 +97,11 @@ fn Books.deliver(edit self, customer_id: Int, tank_id: Int, delivered: Gas) {
   }
 }
 
-spec fn grams_in(holding: Holding, place: Place) -> Int {
-  held = holding.gas_in(place)
-  held.co2.units + held.impurities.units
-}
-
-spec fn grams_lost(holding: Holding) -> Int {
-  holding.lost.co2.units + holding.lost.impurities.units
-}
-
 // Moves a metered mass out of `source`, taking from each customer in proportion to what they have
 // there. Whatever `source` doesn't hold is a shortfall, which is nobody's gas.
 fn Books.draw(edit self, source: Place, destination: Destination, metered: Mass) {
   require destination != :into(source)
-  spec held = (old @holdings).sum(holding => grams_in(holding, source))
+  spec held = (old @holdings).sum(holding => holding.grams_in(source))
   spec moved = min(metered.units, held)
 
   claim @holdings.size == (old @holdings).size
@@ -120,24 +111,24 @@ fn Books.draw(edit self, source: Place, destination: Destination, metered: Mass)
 
   // A customer with no gas in this equipment isn't touched.
   claim every i, before in old @holdings {
-    if grams_in(before, source) == 0 { identical(@holdings[i], before) }
+    if before.grams_in(source) == 0 { identical(@holdings[i], before) }
   }
 
   // The others give up their fair shares, which add up to what was moved.
   claim every i, before in old @holdings {
-    taken = grams_in(before, source) - grams_in(@holdings[i], source)
-    gas.is_fair_share(taken, moved, grams_in(before, source), held)
+    taken = before.grams_in(source) - @holdings[i].grams_in(source)
+    gas.is_fair_share(taken, moved, before.grams_in(source), held)
   }
 
-  claim @holdings.sum(holding => grams_in(holding, source)) == held - moved
+  claim @holdings.sum(holding => holding.grams_in(source)) == held - moved
 
   // What a customer gives up arrives in their name.
   claim every i, before in old @holdings {
-    taken = grams_in(before, source) - grams_in(@holdings[i], source)
+    taken = before.grams_in(source) - @holdings[i].grams_in(source)
     match destination {
-      :into(place) => grams_in(@holdings[i], place) == grams_in(before, place) + taken
-        and grams_lost(@holdings[i]) == grams_lost(before)
-      :air => grams_lost(@holdings[i]) == grams_lost(before) + taken
+      :into(place) => @holdings[i].grams_in(place) == before.grams_in(place) + taken
+        and @holdings[i].grams_lost() == before.grams_lost()
+      :air => @holdings[i].grams_lost() == before.grams_lost() + taken
     }
   }
 
@@ -145,8 +136,24 @@ fn Books.draw(edit self, source: Place, destination: Destination, metered: Mass)
   claim every i, before in old @holdings {
     every place: Place {
       if place != source and destination != :into(place) {
-        grams_in(@holdings[i], place) == grams_in(before, place)
+        @holdings[i].gas_in(place) == before.gas_in(place)
       }
+    }
+  }
+
+  // What a customer gives up is as pure as its own gas there, and that CO2 arrives in its name.
+  claim every i, before in old @holdings {
+    taken = before.grams_in(source) - @holdings[i].grams_in(source)
+    co2 = co2_taken(before, @holdings[i], source)
+    gas.is_fair_share(co2, taken, before.co2_grams_in(source), before.grams_in(source))
+  }
+
+  claim every i, before in old @holdings {
+    co2 = co2_taken(before, @holdings[i], source)
+    match destination {
+      :into(place) => @holdings[i].co2_grams_in(place) == before.co2_grams_in(place) + co2
+        and @holdings[i].lost.co2 == before.lost.co2
+      :air => @holdings[i].lost.co2.units == before.lost.co2.units + co2
     }
   }
 

@@ -40,6 +40,19 @@ pub fn Holding.gas_in(self, place: Place) -> Gas {
   }
 }
 
+pub spec fn Holding.co2_grams_in(self, place: Place) -> Int { @gas_in(place).co2.units }
+
+pub spec fn Holding.grams_in(self, place: Place) -> Int {
+  @gas_in(place).co2.units + @gas_in(place).impurities.units
+}
+
+pub spec fn Holding.grams_lost(self) -> Int { @lost.co2.units + @lost.impurities.units }
+
+// How many grams of CO2 have left `source`, between two states of one customer's holding.
+pub spec fn co2_taken(before: Holding, after: Holding, source: Place) -> Int {
+  before.co2_grams_in(source) - after.co2_grams_in(source)
+}
+
 pub fn Holding.in_tanks(self) -> Gas { total(@tanks) }
 
 // What has been injected and hasn't come back out.
@@ -66,7 +79,7 @@ pub fn Holding.receive(edit self, tank_id: Int, delivered: Gas) {
 
 // Moves `mass` of this customer's gas, at the purity that it has in `source`.
 pub fn Holding.send(edit self, source: Place, destination: Destination, mass: Mass) {
-  require mass <= @gas_in(source).mass()
+  require mass <= @gas_in(source).mass(), destination != :into(source)
   claim @customer_id == old @customer_id and @received == old @received
   claim @emissions == old @emissions
   claim if mass == 0 { identical(self, old self) }
@@ -77,6 +90,25 @@ pub fn Holding.send(edit self, source: Place, destination: Destination, mass: Ma
         - (if place == source { mass } else { 0 })
         + (if destination == :into(place) { mass } else { 0 })
   }
+
+  // What leaves is as pure as what was there, to the gram.
+  claim gas.is_fair_share(
+    co2_taken(old self, self, source),
+    mass.units,
+    (old self).co2_grams_in(source),
+    (old self).grams_in(source),
+  )
+
+  // That CO2 arrives or is lost, and counts as injected only if it goes into a well.
+  claim every place: Place {
+    arrived = if destination == :into(place) { co2_taken(old self, self, source) } else { 0 }
+    place == source or @co2_grams_in(place) == (old self).co2_grams_in(place) + arrived
+  }
+
+  claim @lost.co2.units - (old @lost).co2.units
+    == if destination is :air { co2_taken(old self, self, source) } else { 0 }
+  claim @co2_injected_this_month.units - (old @co2_injected_this_month).units
+    == if destination is :into(:well(_)) { co2_taken(old self, self, source) } else { 0 }
 
   if mass == 0 { return }
   held = @gas_in(source)
