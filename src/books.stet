@@ -48,9 +48,20 @@ pub type Event =
   | flow(source: Place, destination: Destination, mass: Mass)
   | emission(Mass)
 
+spec fn Event.delivered_to(self, customer_id: Int, place: Place) -> Gas {
+  :delivery(sender_id, tank_id, delivered) = self else return Gas {}
+  if sender_id == customer_id and place == :tank(tank_id) { delivered } else { Gas {} }
+}
+
+spec fn Event.flows_through(self, place: Place) -> Bool {
+  self is :flow(source, destination, _) and (source == place or destination == :into(place))
+}
+
 // Events have to be applied in the order of their times.
 pub fn Books.apply(edit self, at: Moment, event: Event) {
   claim @emitted == old @emitted + if event is :emission(mass) { mass } else { 0 }
+
+  claim @holdings.size >= (old @holdings).size
 
   // Only a delivery brings gas to the site.
   claim @holdings.sum(holding => holding.received.co2)
@@ -59,6 +70,53 @@ pub fn Books.apply(edit self, at: Moment, event: Event) {
   claim @holdings.sum(holding => holding.received.impurities)
     == (old @holdings).sum(holding => holding.received.impurities)
       + if event is :delivery(_, _, delivered) { delivered.impurities } else { 0 }
+
+  // An outflow takes what was metered, or else all that's there. The rest is a shortfall.
+  claim if event is :flow(source, _, metered) {
+    @grams_in(source) == max((old self).grams_in(source) - metered.units, 0)
+  }
+
+  claim every id: Int {
+    @grams_short(id) - (old self).grams_short(id)
+      == if event is :flow(source, _, metered) and source.id() == id {
+        max(metered.units - (old self).grams_in(source), 0)
+      } else {
+        0
+      }
+  }
+
+  // Each customer gives up its share of that, which arrives or is lost in its name.
+  claim if event is :flow(source, destination, metered) {
+    held = (old self).grams_in(source)
+    every i, before in old @holdings {
+      gave_its_share(before, @holdings[i], source, min(metered.units, held), held)
+        and has_arrived(before, @holdings[i], source, destination)
+    }
+  }
+
+  // Nobody loses gas, except by a vent from equipment that they had gas in.
+  claim every i, before in old @holdings {
+    @holdings[i].lost == before.lost
+      or (event is :flow(source, :air, _) and before.grams_in(source) > 0)
+  }
+
+  // A customer's first delivery opens its holding, and nothing else does.
+  claim if event is :delivery(customer_id, _, _) {
+    any holding in @holdings { holding.customer_id == customer_id }
+  } else {
+    @holdings.size == (old @holdings).size
+  }
+
+  // A delivery goes into its tank, in its sender's name. No other gas moves, except in an outflow.
+  claim every i, after in @holdings {
+    before = (old @holdings).get(i) else Holding(after.customer_id)
+    after.customer_id == before.customer_id and every place: Place {
+      added = event.delivered_to(after.customer_id, place)
+      event.flows_through(place)
+        or (after.gas_in(place).co2 == before.gas_in(place).co2 + added.co2
+          and after.gas_in(place).impurities == before.gas_in(place).impurities + added.impurities)
+    }
+  }
 
   month = time.date(at).year_month()
   if @open_month != month {
@@ -97,11 +155,51 @@ fn Books.deliver(edit self, customer_id: Int, tank_id: Int, delivered: Gas) {
   }
 }
 
+pub spec fn Books.grams_in(self, place: Place) -> Int {
+  @holdings.sum(holding => holding.grams_in(place))
+}
+
+spec fn Books.grams_short(self, equipment_id: Int) -> Int {
+  (@shortfalls.get(equipment_id) else 0).units
+}
+
+// Whether one customer gave up its fair share, when `moved` of the `held` grams left `source`.
+spec fn gave_its_share(
+  before: Holding,
+  after: Holding,
+  source: Place,
+  moved: Int,
+  held: Int,
+) -> Bool {
+  taken = before.grams_in(source) - after.grams_in(source)
+  co2 = co2_taken(before, after, source)
+  gas.is_fair_share(taken, moved, before.grams_in(source), held)
+    and gas.is_fair_share(co2, taken, before.co2_grams_in(source), before.grams_in(source))
+}
+
+// Whether what a customer gave up has arrived, or been lost, in its name.
+spec fn has_arrived(
+  before: Holding,
+  after: Holding,
+  source: Place,
+  destination: Destination,
+) -> Bool {
+  taken = before.grams_in(source) - after.grams_in(source)
+  co2 = co2_taken(before, after, source)
+  match destination {
+    :into(place) => after.grams_in(place) == before.grams_in(place) + taken
+      and after.co2_grams_in(place) == before.co2_grams_in(place) + co2
+      and after.lost == before.lost
+    :air => after.grams_lost() == before.grams_lost() + taken
+      and after.lost.co2.units == before.lost.co2.units + co2
+  }
+}
+
 // Moves a metered mass out of `source`, taking from each customer in proportion to what they have
 // there. Whatever `source` doesn't hold is a shortfall, which is nobody's gas.
 fn Books.draw(edit self, source: Place, destination: Destination, metered: Mass) {
   require destination != :into(source)
-  spec held = (old @holdings).sum(holding => holding.grams_in(source))
+  spec held = (old self).grams_in(source)
   spec moved = min(metered.units, held)
 
   claim @holdings.size == (old @holdings).size
@@ -116,21 +214,11 @@ fn Books.draw(edit self, source: Place, destination: Destination, metered: Mass)
 
   // The others give up their fair shares, which add up to what was moved.
   claim every i, before in old @holdings {
-    taken = before.grams_in(source) - @holdings[i].grams_in(source)
-    gas.is_fair_share(taken, moved, before.grams_in(source), held)
+    gave_its_share(before, @holdings[i], source, moved, held)
   }
 
-  claim @holdings.sum(holding => holding.grams_in(source)) == held - moved
-
-  // What a customer gives up arrives in their name.
-  claim every i, before in old @holdings {
-    taken = before.grams_in(source) - @holdings[i].grams_in(source)
-    match destination {
-      :into(place) => @holdings[i].grams_in(place) == before.grams_in(place) + taken
-        and @holdings[i].grams_lost() == before.grams_lost()
-      :air => @holdings[i].grams_lost() == before.grams_lost() + taken
-    }
-  }
+  claim @grams_in(source) == held - moved
+  claim every i, before in old @holdings { has_arrived(before, @holdings[i], source, destination) }
 
   // Gas in other equipment stays where it is.
   claim every i, before in old @holdings {
@@ -141,30 +229,24 @@ fn Books.draw(edit self, source: Place, destination: Destination, metered: Mass)
     }
   }
 
-  // What a customer gives up is as pure as its own gas there, and that CO2 arrives in its name.
-  claim every i, before in old @holdings {
-    taken = before.grams_in(source) - @holdings[i].grams_in(source)
-    co2 = co2_taken(before, @holdings[i], source)
-    gas.is_fair_share(co2, taken, before.co2_grams_in(source), before.grams_in(source))
+  // What couldn't be moved is recorded, against this equipment alone.
+  claim every id: Int {
+    @grams_short(id)
+      == (old self).grams_short(id) + if id == source.id() { metered.units - moved } else { 0 }
   }
-
-  claim every i, before in old @holdings {
-    co2 = co2_taken(before, @holdings[i], source)
-    match destination {
-      :into(place) => @holdings[i].co2_grams_in(place) == before.co2_grams_in(place) + co2
-        and @holdings[i].lost.co2 == before.lost.co2
-      :air => @holdings[i].lost.co2.units == before.lost.co2.units + co2
-    }
-  }
-
-  // What couldn't be moved is recorded.
-  claim (@shortfalls.get(source.id()) else 0).units
-    == ((old @shortfalls).get(source.id()) else 0).units + metered.units - moved
 
   weights = @holdings.map(holding => holding.gas_in(source).mass())
   available = min(metered, weights.sum())
   shares = gas.divide(available, weights)
-  for i in 0..@holdings.size { @holdings[i].send(source, destination, shares[i]) }
+  prove weights.sum(weight => weight.units) == held
+  prove shares.sum(share => share.units) == moved
+  for i in 0..@holdings.size {
+    // Without this, the proof that the shares add up needs a long search.
+    invariant @holdings.sum(holding => holding.grams_in(source))
+      == held - shares[..i].sum(share => share.units)
+
+    @holdings[i].send(source, destination, shares[i])
+  }
 
   if available < metered {
     @shortfalls.get_or_insert(source.id(), 0) += metered - available
