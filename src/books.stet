@@ -59,6 +59,9 @@ spec fn Event.flows_through(self, place: Place) -> Bool {
 
 // Events have to be applied in the order of their times.
 pub fn Books.apply(edit self, at: Moment, event: Event) {
+  spec opens_month = old @open_month != some(time.date(at).year_month())
+
+  claim @open_month == some(time.date(at).year_month())
   claim @emitted == old @emitted + if event is :emission(mass) { mass } else { 0 }
 
   claim @holdings.size >= (old @holdings).size
@@ -118,6 +121,30 @@ pub fn Books.apply(edit self, at: Moment, event: Event) {
     }
   }
 
+  // A month's injected CO2 is what has gone into the wells in it. A leak doesn't take it back.
+  claim every i, after in @holdings {
+    before = (old @holdings).get(i) else Holding(after.customer_id)
+    so_far = if opens_month { 0 } else { before.co2_injected_this_month.units }
+    after.co2_injected_this_month.units
+      == so_far
+        + if event is :flow(source, :into(:well(_)), _) {
+          co2_taken(before, after, source)
+        } else {
+          0
+        }
+  }
+
+  // Emissions are charged only when a month ends, and before the next month's first event counts.
+  claim every i, after in @holdings {
+    before = (old @holdings).get(i) else Holding(after.customer_id)
+    charged = after.emissions.units - before.emissions.units
+    if opens_month { (old self).is_fair_charge(before, charged) } else { charged == 0 }
+  }
+
+  claim @unshared_emissions
+    == (if opens_month and (old self).can_share_emissions() { 0 } else { old @unshared_emissions })
+      + if event is :emission(mass) { mass } else { 0 }
+
   month = time.date(at).year_month()
   if @open_month != month {
     @close_month()
@@ -145,6 +172,14 @@ fn Books.deliver(edit self, customer_id: Int, tank_id: Int, delivered: Gas) {
   }
 
   claim every i in (old @holdings).size..@holdings.size { @holdings[i].customer_id == customer_id }
+  claim any holding in @holdings { holding.customer_id == customer_id }
+
+  // It's neither injected nor charged for.
+  claim every i, after in @holdings {
+    before = (old @holdings).get(i) else Holding(customer_id)
+    after.emissions == before.emissions
+      and after.co2_injected_this_month == before.co2_injected_this_month
+  }
 
   if @holdings.find_where(holding => holding.customer_id == customer_id) is some(i) {
     @holdings[i].receive(tank_id, delivered)
@@ -220,6 +255,18 @@ fn Books.draw(edit self, source: Place, destination: Destination, metered: Mass)
   claim @grams_in(source) == held - moved
   claim every i, before in old @holdings { has_arrived(before, @holdings[i], source, destination) }
 
+  // It counts as injected only if it goes into a well, and nobody's emissions change.
+  claim every i, before in old @holdings {
+    injected = if destination is :into(:well(_)) {
+      co2_taken(before, @holdings[i], source)
+    } else {
+      0
+    }
+
+    @holdings[i].co2_injected_this_month.units == before.co2_injected_this_month.units + injected
+      and @holdings[i].emissions == before.emissions
+  }
+
   // Gas in other equipment stays where it is.
   claim every i, before in old @holdings {
     every place: Place {
@@ -253,15 +300,37 @@ fn Books.draw(edit self, source: Place, destination: Destination, metered: Mass)
   }
 }
 
+spec fn Books.co2_grams_injected_this_month(self) -> Int {
+  @holdings.sum(holding => holding.co2_injected_this_month.units)
+}
+
+spec fn Books.co2_grams_in_wells(self) -> Int {
+  @holdings.sum(holding => holding.co2_grams_in_wells())
+}
+
+spec fn Books.can_share_emissions(self) -> Bool {
+  @co2_grams_injected_this_month() > 0 or @co2_grams_in_wells() > 0
+}
+
+// Whether `grams` is this holding's share of the emissions that haven't been shared yet.
+pub spec fn Books.is_fair_charge(self, holding: Holding, grams: Int) -> Bool {
+  amount = @unshared_emissions.units
+  injected = @co2_grams_injected_this_month()
+  if injected > 0 {
+    gas.is_fair_share(grams, amount, holding.co2_injected_this_month.units, injected)
+  } else {
+    gas.is_fair_share(grams, amount, holding.co2_grams_in_wells(), @co2_grams_in_wells())
+  }
+}
+
 // Shares the month's emissions by the CO2 that each customer had injected in it, or failing that,
 // by the CO2 that each has in the wells. If the wells are empty, they wait for a later month.
 pub fn Books.close_month(edit self) {
-  spec injected = (old @holdings).sum(holding => holding.co2_injected_this_month.units)
-  spec stored = (old @holdings).sum(holding => holding.co2_grams_in_wells())
-  spec amount = (old @unshared_emissions).units
+  spec stored = (old self).co2_grams_in_wells()
 
   claim @emitted == old @emitted and @holdings.size == (old @holdings).size
-  claim @unshared_emissions == if injected > 0 or stored > 0 { 0 } else { old @unshared_emissions }
+  claim @unshared_emissions
+    == if (old self).can_share_emissions() { 0 } else { old @unshared_emissions }
   claim every i, before in old @holdings {
     after = @holdings[i]
     after.customer_id == before.customer_id
@@ -272,13 +341,10 @@ pub fn Books.close_month(edit self) {
   }
 
   claim every i, before in old @holdings {
-    charged = @holdings[i].emissions.units - before.emissions.units
-    if injected > 0 {
-      gas.is_fair_share(charged, amount, before.co2_injected_this_month.units, injected)
-    } else {
-      gas.is_fair_share(charged, amount, before.co2_grams_in_wells(), stored)
-    }
+    (old self).is_fair_charge(before, @holdings[i].emissions.units - before.emissions.units)
   }
+
+  claim every holding in @holdings { holding.co2_injected_this_month == 0 }
 
   injections = @holdings.map(holding => holding.co2_injected_this_month)
   stores = @holdings.map(holding => holding.in_wells().co2)
