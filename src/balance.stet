@@ -20,20 +20,21 @@ spec fn adds_up(balance: Balance) -> Bool {
       == balance.in_tanks.impurities + balance.injected.impurities + balance.lost.impurities
 }
 
+// Whether a balance shows this holding's own gas, and its own share of the site's emissions.
+pub spec fn shows(balance: Balance, holding: Holding, books: Books) -> Bool {
+  balance.customer_id == holding.customer_id
+    and balance.received == holding.received
+    and balance.lost == holding.lost
+    and balance.injected.co2.units == holding.co2_grams_in_wells()
+    and balance.injected.impurities == holding.wells.values().sum(held => held.impurities)
+    and books.is_fair_charge(holding, balance.emissions_kg.units - holding.emissions.units)
+}
+
 // Returns a balance for each customer who has delivered gas. The open month's emissions are shared
 // as if it ended here.
 pub fn all(books: Books) -> List<Balance> {
   claim result.size == books.holdings.size
-  claim every i, balance in result {
-    balance.customer_id == books.holdings[i].customer_id
-      and balance.received == books.holdings[i].received
-      and balance.lost == books.holdings[i].lost
-  }
-
-  claim every i, balance in result {
-    balance.injected.co2.units == books.holdings[i].co2_grams_in_wells()
-  }
-
+  claim every i, balance in result { shows(balance, books.holdings[i], books) }
   claim every balance in result { adds_up(balance) }
   claim every balance in result {
     balance.net_stored_kg == balance.injected.co2 - balance.emissions_kg
@@ -83,6 +84,17 @@ pub fn of_customer(books: Books, customer_id: Int) -> Balance {
   claim every balance in all(books) {
     if balance.customer_id == customer_id { result == balance }
   }
+
+  claim every holding in books.holdings {
+    if holding.customer_id == customer_id { shows(result, holding, books) }
+  }
+
+  claim if every holding in books.holdings { holding.customer_id != customer_id } {
+    result == Balance { customer_id }
+  }
+
+  // Nobody is credited with more CO2 than they delivered and haven't lost.
+  claim result.net_stored_kg <= result.received.co2 - result.lost.co2
 
   all(books).first_where(balance => balance.customer_id == customer_id) else Balance { customer_id }
 }

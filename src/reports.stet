@@ -48,6 +48,14 @@ fn site_balance(books: Books) -> SiteBalance {
   claim result.received.impurities
     == result.in_tanks.impurities + result.injected.impurities + result.lost.impurities
 
+  // The site's figures are its customers', added up.
+  claim result.received.co2 == result.customers.sum(customer => customer.received.co2)
+  claim result.injected.co2 == result.customers.sum(customer => customer.injected.co2)
+  claim result.lost.co2 == result.customers.sum(customer => customer.lost.co2)
+  claim if result.customers.any(customer => customer.injected.co2 > 0) {
+    result.net_stored_kg == result.customers.sum(customer => customer.net_stored_kg)
+  }
+
   customers = balance.all(books)
   injected = gas.total(customers.map(customer => customer.injected))
   SiteBalance {
