@@ -48,6 +48,13 @@ pub type Event =
   | flow(source: Place, destination: Destination, mass: Mass)
   | emission(Mass)
 
+pub spec fn Event.grams(self) -> Int {
+  match self {
+    :delivery(_, _, delivered) => delivered.co2.units + delivered.impurities.units
+    :flow(_, _, mass) | :emission(mass) => mass.units
+  }
+}
+
 spec fn Event.delivered_to(self, customer_id: Int, place: Place) -> Gas {
   :delivery(sender_id, tank_id, delivered) = self else return Gas {}
   if sender_id == customer_id and place == :tank(tank_id) { delivered } else { Gas {} }

@@ -34,6 +34,29 @@ pub data Facts is Json, Row {
 }
 
 pub fn Facts.event(self, biases: [Bias]) -> Event {
+  // Whatever its kind, an entry counts for what its meter should have read.
+  claim result.grams() == bias.corrected(@kg, @meter_id, @at, biases).units
+
+  claim (result is :emission(_)) == (@kind is :emission)
+  claim (result is :delivery(_, _, _)) == (@kind is :delivery)
+  claim if result is :delivery(customer_id, tank_id, delivered) {
+    @customer_id == some(customer_id)
+      and @to_id == some(tank_id)
+      and @purity is some(purity)
+      and gas.is_at_purity(delivered, purity)
+  }
+
+  // Only an injection puts gas in a well, only a leak takes it out, and vents and leaks lose it.
+  claim if result is :flow(source, destination, _) {
+    @from_id == some(source.id())
+      and (source is :well(_)) == (@kind is :leak)
+      and match destination {
+        :into(:tank(id)) => @kind is :transfer and @to_id == some(id)
+        :into(:well(id)) => @kind is :injection and @to_id == some(id)
+        :air => @kind is :vent | :leak
+      }
+  }
+
   kg = bias.corrected(@kg, @meter_id, @at, biases)
   match @kind {
     :delivery => :delivery(known(@customer_id), known(@to_id), Gas.of(kg, known(@purity)))

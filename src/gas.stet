@@ -17,10 +17,14 @@ pub Gas is Json {
 // The CO2 is rounded down, so that nobody is credited with more than they sent.
 pub fn Gas.of(mass: Mass, purity: Purity) -> Gas {
   claim result.co2 + result.impurities == mass
-  claim 0 <= mass.units * purity.units - result.co2.units * 1_000_000 < 1_000_000
+  claim is_at_purity(result, purity)
 
   co2 = mass.mul(purity, :floor) else panic("a part is no more than the whole")
   Gas { co2, impurities: mass - co2 }
+}
+
+pub spec fn is_at_purity(gas: Gas, purity: Purity) -> Bool {
+  0 <= (gas.co2.units + gas.impurities.units) * purity.units - gas.co2.units * 1_000_000 < 1_000_000
 }
 
 pub fn Gas.mass(self) -> Mass { @co2 + @impurities }
