@@ -25,6 +25,9 @@ pub type Books {
 
 pub Books is Json { is_saved = true }
 
+// A checkpoint saves the books as JSON, so a field that was left out would be lost at each one.
+pub proof fn books_read_back(books: Books) { claim json.spells(json.encode(books), books) }
+
 pub fn Books.new() -> Books { Books {} }
 
 pub fn Books.holding_of(self, customer_id: Int) -> Holding {
@@ -40,6 +43,8 @@ pub fn Books.shortfall(self) -> Mass { @shortfalls.values().sum() }
 
 // One tank's shortfall falling doesn't make up for another's growing.
 pub fn Books.shortfall_since(self, before: Books) -> Mass {
+  claim (result > 0) == any id, now in @shortfalls { now.units > before.grams_short(id) }
+
   @shortfalls.map((id, now) => max(now - (before.shortfalls.get(id) else 0), 0)).sum()
 }
 
