@@ -210,6 +210,8 @@ pub fn statements(viewer: Viewer) -> sql.Rows<Statements> {
   Statements.rows().where("customer_id = {id}").read_only()
 }
 
+pub fn all_statements(_: BooksLock) -> sql.Rows<Statements> { Statements.rows().read_only() }
+
 // The lock keeps the books still between working a statement out and saving it.
 pub fn statements_to_issue(_: Certifier, _: BooksLock) -> Writable<Statements> { Statements.rows() }
 

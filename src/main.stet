@@ -18,6 +18,16 @@ import ./reports
 import ./site
 import ./statements
 
+// There's one way to issue a statement. It's worked out from that customer's last statement and its
+// balances, as they were read for that request.
+claim never uses access.statements_to_issue except [statements.save]
+
+claim before statements.save(_, _, _, draft) inside statements.issue {
+  statements.follows_the_last(draft)
+    and statements.agrees_with_the_books(draft)
+    and statements.certifies_what_is_stored(draft)
+}
+
 fn add_routes(edit router: http.Router<Text>) {
   accounts.add_routes(edit router)
   site.add_routes(edit router)

@@ -7,7 +7,7 @@ import server/db { Page, Tx }
 import server/http { Created }
 import server/row
 import server/verbs { Verbs }
-import ./access { Certifier, Viewer }
+import ./access { BooksLock, Certifier, Viewer }
 import ./balance { Balance }
 import ./certify { Figures, NetStored }
 import ./gas { Mass }
@@ -53,19 +53,34 @@ fn show_statement(viewer: Viewer, edit tx: Tx, id: Int) -> Statement {
 
 data NewStatement is Json { customer_id: Int, until: Moment? = none }
 
+// A statement that has been worked out, and not yet saved.
+pub data Draft {
+  customer_id: Int,
+  from: Moment?,
+  until: Moment,
+  injected_co2_kg: Mass,
+  emissions_kg: Mass,
+  figures: Figures,
+  issued_at: Moment,
+}
+
 fn issue(certifier: Certifier, edit tx: Tx, new: NewStatement) -> Created<Statement> {
+  claim before save(_, _, _, draft) {
+    draft.customer_id == new.customer_id and draft.until == (new.until else draft.issued_at)
+  }
+
+  // Otherwise a correction could come between reading the books and saving the statement.
+  claim before replay.books_before(_, _) { access.lock_books returned _ }
+
   customer_id = new.customer_id
   site.check_customer(edit tx, certifier.staff, customer_id)
   lock = access.lock_books(edit tx, certifier.staff)
-  statements = access.statements_to_issue(certifier, lock)
 
   now = Clock.now()
   until = new.until else now
   if until > now { fail inputs.invalid("until", "is in the future") }
 
-  last = tx.one<Statement>(
-    "select * from {statements} where customer_id = {customer_id} order by ends_at desc limit 1"
-  )
+  last = last_statement(edit tx, lock, customer_id)
   from = last?.until
   if from is some(covered) and until <= covered {
     fail error.conflict("this customer has statements until {covered}", code: "already_issued")
@@ -84,21 +99,94 @@ fn issue(certifier: Certifier, edit tx: Tx, new: NewStatement) -> Created<Statem
     last?.figures.value.certified_total_kg else 0,
   )
 
-  Created(row.required(tx.execute_one<Statement>("""
-    insert into {statements}
-      (customer_id, starts_at, ends_at, injected_co2_kg, emissions_kg, net_stored_kg,
-        stored_in_period_kg, adjustment_kg, withheld_kg, certified_kg, certified_total_kg,
-        excess_kg, issued_by, issued_at)
-    values ({customer_id}, {from}, {until}, {at_end.injected.co2}, {at_end.emissions_kg},
-      {figures.net_stored_kg}, {figures.stored_in_period_kg}, {figures.adjustment_kg},
-      {figures.withheld_kg}, {figures.certified_kg}, {figures.certified_total_kg},
-      {figures.excess_kg}, {access.account_id(certifier.staff)}, {now})
-    returning *
-    """)))
+  Created(save(edit tx, certifier, lock, Draft {
+    customer_id,
+    from,
+    until,
+    injected_co2_kg: at_end.injected.co2,
+    emissions_kg: at_end.emissions_kg,
+    figures,
+    issued_at: now,
+  }))
+}
+
+fn last_statement(edit tx: Tx, lock: BooksLock, customer_id: Int) -> Statement? {
+  tx.one<Statement>("""
+    select * from {access.all_statements(lock)} where customer_id = {customer_id}
+    order by ends_at desc limit 1
+    """)
 }
 
 fn balance_before(edit tx: Tx, customer_id: Int, end: Position) -> Balance {
+  claim if succeeds {
+    any replay.books_before(_, asked) returned books {
+      asked == end and result == balance.of_customer(books, customer_id)
+    }
+  }
+
   balance.of_customer(replay.books_before(edit tx, end), customer_id)
+}
+
+// main.stet has the rules that every call of this has to keep.
+fn save(edit tx: Tx, certifier: Certifier, lock: BooksLock, draft: Draft) -> Statement {
+  Draft { customer_id, from, until, injected_co2_kg, emissions_kg, figures, issued_at } = draft
+  row.required(tx.execute_one<Statement>("""
+    insert into {access.statements_to_issue(certifier, lock)}
+      (customer_id, starts_at, ends_at, injected_co2_kg, emissions_kg, net_stored_kg,
+        stored_in_period_kg, adjustment_kg, withheld_kg, certified_kg, certified_total_kg,
+        excess_kg, issued_by, issued_at)
+    values ({customer_id}, {from}, {until}, {injected_co2_kg}, {emissions_kg},
+      {figures.net_stored_kg}, {figures.stored_in_period_kg}, {figures.adjustment_kg},
+      {figures.withheld_kg}, {figures.certified_kg}, {figures.certified_total_kg},
+      {figures.excess_kg}, {access.account_id(certifier.staff)}, {issued_at})
+    returning *
+    """))
+}
+
+// Whether a draft carries on from its customer's last statement, in both its period and its total.
+pub spec fn follows_the_last(draft: Draft) -> Bool {
+  any last_statement(_, _, customer_id) returned found {
+    customer_id == draft.customer_id
+      and draft.from == found?.until
+      and draft.figures.certified_total_kg
+        == (found?.figures.value.certified_total_kg else 0) + draft.figures.certified_kg
+  }
+}
+
+// Whether a draft shows its customer's balance at its period's end, and how far that rose in it.
+pub spec fn agrees_with_the_books(draft: Draft) -> Bool {
+  Figures { net_stored_kg, stored_in_period_kg, .. } = draft.figures
+  start = if draft.from is some(from) { replay.start_of(from) } else { replay.beginning }
+  shows_the_end = any balance_before(_, customer_id, end) returned found {
+    customer_id == draft.customer_id
+      and end == replay.start_of(draft.until)
+      and found.net_stored_kg == net_stored_kg
+      and found.injected.co2 == draft.injected_co2_kg
+      and found.emissions_kg == draft.emissions_kg
+  }
+
+  shows_the_rise = any balance_before(_, customer_id, end) returned found {
+    customer_id == draft.customer_id
+      and end == start
+      and found.net_stored_kg + stored_in_period_kg == net_stored_kg
+  }
+
+  shows_the_end and shows_the_rise
+}
+
+// Whether a draft takes the total up to the lower of its customer's net amounts, at its period's
+// end and now. If the total is already higher, it has to certify nothing and show the excess.
+pub spec fn certifies_what_is_stored(draft: Draft) -> Bool {
+  Figures { net_stored_kg, withheld_kg, certified_kg, certified_total_kg, excess_kg, .. } =
+    draft.figures
+  any balance_before(_, customer_id, end) returned now {
+    allowed = min(net_stored_kg, now.net_stored_kg)
+    customer_id == draft.customer_id
+      and end == replay.the_end
+      and net_stored_kg - withheld_kg == allowed
+      and certified_total_kg - excess_kg == allowed
+      and (certified_kg == 0 or excess_kg == 0)
+  }
 }
 
 // Returns what a customer's statements certify, for the periods that ended no later than `until`.
