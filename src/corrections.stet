@@ -60,6 +60,11 @@ data Corrected is Json {
 // This is never refused for leaving a shortfall, or a meter that's known to be wrong would go on
 // being believed.
 fn add_correction(monitor: Monitor, edit tx: Tx, new: NewCorrection) -> Created<Corrected> {
+  claim before replay.books_before(_, _) { access.lock_books returned _ }
+  claim if succeeds {
+    after Tx.execute_one(_, _) returned _ { replay.has_recalculated(replay.start_of(new.from)) }
+  }
+
   site.check_meter(edit tx, monitor.staff, new.meter_id)
   if new.until <= new.from { fail inputs.invalid("until", "isn't after from") }
 

@@ -136,6 +136,9 @@ fn enter_outflow(
   facts: Facts,
   options: Options,
 ) -> Created<Entry> {
+  // Otherwise it could be blamed for another request's shortfall, or excused by its delivery.
+  claim before replay.books_before(_, _) { access.lock_books returned _ }
+
   lock = access.lock_books(edit tx, staff)
   before = replay.books_before(edit tx, replay.the_end)
   added = enter(edit tx, lock, facts)
@@ -151,6 +154,10 @@ fn enter_outflow(
 }
 
 fn enter(edit tx: Tx, lock: BooksLock, facts: Facts) -> Entry {
+  claim if succeeds {
+    after Tx.execute_one(_, _) returned _ { replay.has_recalculated(replay.position_of(result)) }
+  }
+
   if facts.at > Clock.now() { fail inputs.invalid("at", "is in the future") }
   if facts.at < replay.beginning.at { fail inputs.invalid("at", "is before the year 0") }
   if facts.meter_id is some(id) { site.check_meter(edit tx, lock.staff, id) }
@@ -174,6 +181,10 @@ data Voiding is Json { reason: Reason }
 // A mistaken entry stays in the journal, but no longer counts. This is never refused for leaving a
 // shortfall, or gas that was never delivered could go on being certified.
 fn void_entry(staff: Staff<Text>, edit tx: Tx, id: Int, voiding: Voiding) -> Entry {
+  claim if succeeds {
+    after Tx.execute_one(_, _) returned _ { replay.has_recalculated(replay.position_of(result)) }
+  }
+
   lock = access.lock_books(edit tx, staff)
   entries = access.entries_to_write(lock)
   found = error.found(tx.find<Entry>(entries, id))

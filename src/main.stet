@@ -28,6 +28,10 @@ claim before statements.save(_, _, _, draft) inside statements.issue {
     and statements.certifies_what_is_stored(draft)
 }
 
+// Only these change what the books are worked out from, and each claims that it recalculates them.
+claim never uses access.entries_to_write except [journal.enter, journal.void_entry]
+claim never uses access.corrections_to_write except [corrections.add_correction]
+
 fn add_routes(edit router: http.Router<Text>) {
   accounts.add_routes(edit router)
   site.add_routes(edit router)

@@ -53,6 +53,13 @@ pub fn recalculate(edit tx: Tx, lock: BooksLock, from: Position) -> Books {
   reached.books.value
 }
 
+// Whether the books have been recalculated, from a position that's no later than `changed`.
+pub spec fn has_recalculated(changed: Position) -> Bool {
+  any recalculate(_, _, from) returned _ {
+    from.at < changed.at or (from.at == changed.at and from.id <= changed.id)
+  }
+}
+
 fn checkpoint_before(edit tx: Tx, end: Position) -> Checkpoint {
   found = tx.one<Checkpoint>("""
     select * from {access.checkpoints()} where (at, id) < ({end.at}, {end.id})
