@@ -46,13 +46,17 @@ pub fn account_id(staff: Staff<Text>) -> Int {
 }
 
 // An admin may do all that the other roles may.
+pub fn has_role(staff: Staff<Text>, role: Role) -> Bool {
+  staff.role == Int(role) or staff.role == Int(Role.admin)
+}
+
 pub fn check_role(staff: Staff<Text>, role: Role) {
-  claim succeeds == (staff.role == Int(role) or staff.role == Int(Role.admin))
+  claim succeeds == has_role(staff, role)
 
   if staff.role != Int(role) and staff.role != Int(Role.admin) { fail error.forbidden() }
 }
 
-pub check Operator { pub staff: Staff<Text> }
+pub check Operator { pub staff: Staff<Text> } where has_role(staff, :operator)
 
 pub Operator is verbs.Caller<Text> {
   checks = ["operator"]
@@ -62,7 +66,7 @@ pub Operator is verbs.Caller<Text> {
   }
 }
 
-pub check Monitor { pub staff: Staff<Text> }
+pub check Monitor { pub staff: Staff<Text> } where has_role(staff, :monitor)
 
 pub Monitor is verbs.Caller<Text> {
   checks = ["monitor"]
@@ -72,7 +76,7 @@ pub Monitor is verbs.Caller<Text> {
   }
 }
 
-pub check Certifier { pub staff: Staff<Text> }
+pub check Certifier { pub staff: Staff<Text> } where has_role(staff, :certifier)
 
 pub Certifier is verbs.Caller<Text> {
   checks = ["certifier"]
@@ -82,7 +86,7 @@ pub Certifier is verbs.Caller<Text> {
   }
 }
 
-pub check Admin { pub staff: Staff<Text> }
+pub check Admin { pub staff: Staff<Text> } where has_role(staff, :admin)
 
 pub Admin is verbs.Caller<Text> {
   checks = ["admin"]
@@ -100,6 +104,10 @@ data AccountScope is Row { customer_id: Int? }
 pub Viewer is verbs.Caller<Text> {
   checks = ["account"]
   fn admit(take by: SignedIn<Text>, _: (), edit tx: Tx) -> Viewer {
+    claim if succeeds {
+      (result.only_customer_id is none) == (by.role != Int(Role.customer))
+    }
+
     if by.role != Int(Role.customer) { return Viewer { only_customer_id: none } }
     scope = row.required(tx.one<AccountScope>("select * from {Accounts.readable(by.owner())}"))
     Viewer { only_customer_id: scope.customer_id else panic("its table requires a customer") }
@@ -200,7 +208,12 @@ pub Corrections is row_ids.Table {
 }
 
 pub fn corrections(_: Staff<Text>) -> sql.Rows<Corrections> { Corrections.rows().read_only() }
-pub fn corrections_to_write(_: BooksLock) -> Writable<Corrections> { Corrections.rows() }
+
+pub fn corrections_to_write(lock: BooksLock) -> Writable<Corrections> {
+  proved require has_role(lock.staff, :monitor)
+
+  Corrections.rows()
+}
 
 pub type Statements {}
 Statements is tables.Shared { name = "statement" }

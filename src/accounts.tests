@@ -1,5 +1,6 @@
 import keys { KeyChecks }
-import server/scenarios { anonymous }
+import server/scenarios { TestClient, anonymous }
+import ./access { Role }
 import ./scene { admin, with_server }
 
 with scenarios
@@ -17,6 +18,69 @@ test "only an admin hands out tokens, and a replaced or revoked one stops workin
     expect admin().get("/accounts").text_at("items.2.name") == "bo"
     expect admin().delete("/accounts/3/token").status() == 204
     expect bo.get("/customers").status() == 401
+  })
+}
+
+fn status_of(client: TestClient, method: Str, path: Str) -> Int {
+  reply = match method {
+    "GET" => client.get(path)
+    "DELETE" => client.delete(path)
+    else => client.post(path, `{}`)
+  }
+
+  reply.status()
+}
+
+test "each route is open to just its own roles, and to admins" {
+  scene.with_site(() => {
+    scene.store_some()
+    _ = scene.created(scene.issue_until(scene.cement, "02-01"))
+    staff: List<Role> = [:operator, :monitor, :certifier]
+    everyone = staff + [Role.customer]
+
+    // A write's body is empty, so one that's allowed gets as far as 400.
+    routes: List<(Text, Text, List<Role>, Int)> = [
+      ("GET", "/accounts", [], 200),
+      ("POST", "/accounts", [], 400),
+      ("POST", "/accounts/99/token", [], 404),
+      ("DELETE", "/accounts/99/token", [], 404),
+      ("POST", "/customers", [], 400),
+      ("POST", "/equipment", [], 400),
+      ("POST", "/meters", [], 400),
+      ("POST", "/deliveries", [:operator], 400),
+      ("POST", "/transfers?allow_shortfall=true", [:operator], 400),
+      ("POST", "/injections?allow_shortfall=true", [:operator], 400),
+      ("POST", "/vents?allow_shortfall=true", [:operator], 400),
+      ("POST", "/emissions", [:monitor], 400),
+      ("POST", "/corrections", [:monitor], 400),
+      ("POST", "/statements", [:certifier], 400),
+      ("POST", "/entries/1/void", staff, 400),
+      ("GET", "/meters", staff, 200),
+      ("GET", "/equipment", staff, 200),
+      ("GET", "/corrections", staff, 200),
+      ("GET", "/balance", staff, 200),
+      ("GET", "/equipment/1/contents", staff, 200),
+      ("GET", "/entries/3/shares", staff, 200),
+      ("GET", "/customers", everyone, 200),
+      ("GET", "/customers/1/balance", everyone, 200),
+      ("GET", "/entries", everyone, 200),
+      ("GET", "/statements", everyone, 200),
+      ("GET", "/statements/1", everyone, 200),
+    ]
+
+    for role in Role.all {
+      client = scene.add_account(
+        "a {role.name}",
+        role,
+        if role == :customer { scene.cement } else { none },
+      )
+      for (method, path, roles, status) in routes {
+        is_allowed = role == :admin or roles.has(role)
+        expect status_of(client, method, path) == if is_allowed { status } else { 403 }
+      }
+    }
+
+    for (method, path, _, _) in routes { expect status_of(anonymous(), method, path) == 401 }
   })
 }
 

@@ -136,6 +136,8 @@ fn enter_outflow(
   facts: Facts,
   options: Options,
 ) -> Created<Entry> {
+  proved require may_write(staff, facts.kind)
+
   // Otherwise it could be blamed for another request's shortfall, or excused by its delivery.
   claim before replay.books_before(_, _) { access.lock_books returned _ }
 
@@ -153,7 +155,16 @@ fn enter_outflow(
   Created(added)
 }
 
+// The monitoring team enters and voids emissions, and operators the other kinds.
+spec fn may_write(staff: Staff<Text>, kind: Kind) -> Bool {
+  match kind {
+    :delivery | :transfer | :injection | :vent | :leak => access.has_role(staff, :operator)
+    :emission => access.has_role(staff, :monitor)
+  }
+}
+
 fn enter(edit tx: Tx, lock: BooksLock, facts: Facts) -> Entry {
+  proved require may_write(lock.staff, facts.kind)
   claim if succeeds {
     after Tx.execute_one(_, _) returned _ { replay.has_recalculated(replay.position_of(result)) }
   }
@@ -181,6 +192,10 @@ data Voiding is Json { reason: Reason }
 // A mistaken entry stays in the journal, but no longer counts. This is never refused for leaving a
 // shortfall, or gas that was never delivered could go on being certified.
 fn void_entry(staff: Staff<Text>, edit tx: Tx, id: Int, voiding: Voiding) -> Entry {
+  claim before Tx.execute_one(_, _) {
+    last Tx.find<Entry> returned some(found) and may_write(staff, found.facts.value.kind)
+  }
+
   claim if succeeds {
     after Tx.execute_one(_, _) returned _ { replay.has_recalculated(replay.position_of(result)) }
   }

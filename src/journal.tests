@@ -161,6 +161,8 @@ test "an entry is voided only by the role that makes its kind" {
     (delivery, emission) = (created(deliver("01-01", cement, 1)), created(emit("01-01", 1)))
     (operator, monitor) = (scene.add_account("bo", :operator), scene.add_account("cy", :monitor))
     expect scene.void(scene.add_account("ann", :customer, cement), delivery).status() == 403
+    certifier = scene.add_account("di", :certifier)
+    for id in [delivery, emission] { expect scene.void(certifier, id).status() == 403 }
     expect scene.void(operator, emission).status() == 403
     expect scene.void(monitor, delivery).status() == 403
     expect scene.void(operator, delivery).status() == 200

@@ -77,6 +77,22 @@ data CustomerBalance is Json {
 }
 
 fn show_customer_balance(viewer: Viewer, edit tx: Tx, id: Int, as_of: AsOf) -> CustomerBalance {
+  // The books hold everyone's figures. They aren't read for a request that's refused, and the reply
+  // has just the balance that was asked for.
+  claim before replay.books_before(_, _) {
+    site.sees_customer(viewer: viewer, id: id) returned true
+  }
+
+  claim if succeeds {
+    any replay.books_before(_, end) returned books {
+      end == replay.start_of(as_of.end()) and result.balance.value == balance.of_customer(books, id)
+    }
+  }
+
+  claim if succeeds {
+    result.excess_kg == max(result.certified_total_kg - result.balance.value.net_stored_kg, 0)
+  }
+
   if not site.sees_customer(edit tx, viewer, id) { fail error.not_found() }
   found = balance.of_customer(as_of.books(edit tx), id)
   certified = statements.certified_total(edit tx, viewer, id, as_of.end())
