@@ -4,6 +4,7 @@ import keys { KeyChecks }
 import time
 import server/access_test { Customer }
 import server/scenarios { Reply, kill, start }
+import server/test_db
 import ./balance
 import ./books { Books, Event }
 import ./gas { Gas, Kg, Mass }
@@ -208,17 +209,35 @@ test "a retry under the same key doesn't vent or certify twice, even if a reply 
 fn set_up_customer(name: Str) -> Customer {
   id = scene.add_customer(name)
   meter_id = created(admin().post("/meters", json.object().put("name", name).finish()))
+
+  // A share of a common tank's vent rightly depends on what the others have there.
+  tank_id = created(
+    admin().post("/equipment", json.object().put("name", name).put("kind", "tank").finish())
+  )
   for day in ["01-01", "01-02"] {
     body = json.object()
       .put("at", start_of(day))
-      .put("kg", 100)
+      .put("kg", Kg.units(123_456_789 * id))
       .put("purity", 1)
       .put("note", name)
       .put("customer_id", id)
       .put("meter_id", meter_id)
-      .put("to_id", main_tank)
+      .put("to_id", tank_id)
     _ = created(admin().post("/deliveries", body.finish()))
     _ = created(scene.issue_until(id, day))
+  }
+
+  for day, path in ["/vents", "/transfers", "/injections"] {
+    for hour, insists in [false, true] {
+      var body = json.object()
+        .put("at", "2027-02-0{day + 1}T0{hour}:00:00Z")
+        .put("kg", 1)
+        .put("meter_id", meter_id)
+        .put("from_id", tank_id)
+      if path == "/transfers" { body = body.put("to_id", spare_tank) }
+      if path == "/injections" { body = body.put("to_id", well) }
+      _ = created(admin().post("{path}?allow_shortfall={insists}", body.finish()))
+    }
   }
 
   member = scene.add_account(name, :customer, id)
@@ -226,19 +245,29 @@ fn set_up_customer(name: Str) -> Customer {
     _ = member.get("{path}?after={member.get("{path}?limit=1").text_at("next")}")
   }
 
+  operator = scene.add_account("{name} operator", :operator)
+  monitor = scene.add_account("{name} monitor", :monitor)
+  certifier = scene.add_account("{name} certifier", :certifier)
   Customer {
     people: [member],
-    staff: [admin()],
+    staff: [admin(), scene.add_account("{name} admin", :admin), operator, monitor, certifier],
     staff_only: [
       "/accounts/*", "POST /customers", "/equipment/*", "/meters", "/deliveries", "/transfers",
       "/injections", "/vents", "/emissions", "/entries/:id/*", "/corrections", "/balance",
       "POST /statements",
     ],
+    never_changes: [
+      ([operator, monitor, certifier], "select account::text from account order by id"),
+      ([monitor, certifier], "select entry::text from entry where kind <> 'emission' order by id"),
+      ([operator, certifier], "select entry::text from entry where kind = 'emission' order by id"),
+      ([operator, certifier], "select correction::text from correction order by id"),
+      ([operator, monitor], "select statement::text from statement order by id"),
+    ],
   }
 }
 
 // This finds each route by itself, including any that's added later.
-test "each route keeps customers apart" {
+test "each route keeps customers apart, and each role to its own records" {
   set_time_limit(5m)
-  access_test.run(with_site, set_up_customer)
+  access_test.run(with_site, set_up_customer, read_rows: test_db.rows)
 }
