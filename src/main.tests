@@ -3,8 +3,10 @@ import json
 import keys { KeyChecks }
 import time
 import server/access_test { Customer }
-import server/scenarios { Reply, kill, start }
+import server/request_search
+import server/scenarios { Reply, anonymous, kill, start }
 import server/test_db
+import server/two_worlds
 import ./balance
 import ./books { Books, Event }
 import ./gas { Gas, Kg, Mass }
@@ -270,4 +272,49 @@ fn set_up_customer(name: Str) -> Customer {
 test "each route keeps customers apart, and each role to its own records" {
   set_time_limit(5m)
   access_test.run(with_site, set_up_customer, read_rows: test_db.rows)
+}
+
+// Steel's figures differ between the two worlds, though it has as many entries and statements in
+// each. Its gas is in the same well as Cement's, but no vent or emission is shared between them.
+fn store_steel(kg: Mass, purity: gas.Purity, factor: scene.Number) -> Reply {
+  _ = created(scene.deliver("01-02", steel, kg, purity, tank: spare_tank))
+  _ = created(scene.vent("01-05", kg - 250, from: spare_tank))
+  _ = created(scene.inject("01-06", Kg.units(kg.units / 4), from: spare_tank))
+  issued = scene.issue_until(steel, "02-01")
+  _ = created(scene.correct(scene.steel_meter, "01-01", "02-01", factor))
+  issued
+}
+
+test "nothing that a customer is sent, even a refusal, depends on another's figures" {
+  set_time_limit(5m)
+  two_worlds.run(with_site, worlds => {
+    (ann, bo) =
+      (scene.add_account("ann", :customer, steel), scene.add_account("bo", :customer, cement))
+    _ = created(scene.deliver("01-01", cement, 600))
+    _ = created(scene.inject("01-03", 500))
+    _ = worlds.secretly_either(
+      owner: ann,
+      outsiders: [bo, anonymous()],
+      () => store_steel(400, 0.9, 0.5),
+      () => store_steel(900, 0.7, 1.1),
+    )
+
+    _ = created(scene.issue_until(cement, "02-01"))
+    worlds.also_get([
+      "/customers/{cement}/balance",
+      "/customers/{steel}/balance",
+      "/customers/{steel}/balance?until={start_of("01-04")}",
+      "/statements/1",
+      "/statements?customer_id={steel}",
+      "/entries?meter_id={scene.steel_meter}",
+      "/entries?kind=vent",
+    ])
+  })
+}
+
+// ## Odd requests
+
+test "no request breaks one of the database's rules, or gets a 500" (seed: request_search.Seed) {
+  set_time_limit(5m)
+  request_search.run(with_site, seed, set_up_customer)
 }
