@@ -10,6 +10,7 @@ import server/two_worlds
 import ./balance
 import ./books { Books, Event }
 import ./gas { Gas, Kg, Mass }
+import ./holding { Place }
 import ./scene {
   admin, cement, created, kg_at, main_tank, spare_tank, start_of, steel, well, with_site,
 }
@@ -23,15 +24,44 @@ with Keys, KeyChecks = scene.server_keys()
 
 const days: List<Text> = ["01-01", "01-02", "01-31", "02-01", "02-02", "02-28"]
 
+// These are the ids that `with_larger_site` adds.
+const lime = 3
+const south_well = 4
+const lime_meter = 5
+const vent_meter = 6
+
+fn with_larger_site(play: fn()) {
+  with_site(() => {
+    _ = scene.add_customer("Lime")
+    _ = created(admin().post("/equipment", `{"name":"South","kind":"well"}`))
+    for body in [`{"name":"Lime inlet"}`, `{"name":"Vent stack"}`] {
+      _ = created(admin().post("/meters", body))
+    }
+
+    play()
+  })
+}
+
 type Day = Int where 0 <= it <= 4
-type CustomerId = Int where 1 <= it <= 2
-type MeterId = Int where 1 <= it <= 4
+type CustomerId = Int where 1 <= it <= 3
+type TankId = Int where 1 <= it <= 2
+type WellId = Int where 3 <= it <= 4
+type MeterId = Int where 1 <= it <= 6
 type Bulk = Int where 1 <= it <= 9
 type Tenths = Int where 5 <= it <= 15
-type Happening = deliver(CustomerId) | transfer | inject(Bool) | vent | leak | emit
+type Gauge = metered | estimated
+
+type Happening =
+  | deliver(CustomerId, TankId)
+  | transfer(TankId)  // To the other tank.
+  | inject(TankId, WellId)
+  | vent(TankId, Gauge)
+  | leak(WellId, Gauge)
+  | emit
 
 type Action =
   | enter(Day, Happening, Bulk)
+  | insist(Day, Happening, Bulk)
   | void(u8)
   | correct(MeterId, Day, Day, Tenths)
   | issue(CustomerId, Day)
@@ -50,37 +80,47 @@ type Model {
 
 fn Happening.meter_id(self) -> Int? {
   match self {
-    :deliver(customer_id) => customer_id
-    :transfer => scene.pipe_meter
-    :inject(_) => scene.well_meter
-    :vent | :leak | :emit => none
+    :deliver(customer_id, _) => if customer_id == lime { lime_meter } else { customer_id }
+    :transfer(_) => scene.pipe_meter
+    :inject(_, _) => scene.well_meter
+    :vent(_, :metered) | :leak(_, :metered) => vent_meter
+    :vent(_, :estimated) | :leak(_, :estimated) | :emit => none
   }
 }
 
-fn tank(is_spare: Bool) -> Int {
-  if is_spare { spare_tank } else { main_tank }
+table purity_of(customer_id: CustomerId) -> gas.Purity {
+  1    => 0.97
+  2    => 0.876543
+  else => 1
 }
+
+fn other_tank(tank: TankId) -> Int { main_tank + spare_tank - tank }
 
 fn Happening.event(self, kg: Mass) -> Event {
   match self {
-    :deliver(customer_id) => :delivery(customer_id, main_tank, Gas.of(kg, 0.97))
-    :transfer => :flow(:tank(main_tank), :into(:tank(spare_tank)), kg)
-    :inject(is_spare) => :flow(:tank(tank(is_spare)), :into(:well(well)), kg)
-    :vent => :flow(:tank(main_tank), :air, kg)
-    :leak => :flow(:well(well), :air, kg)
+    :deliver(customer_id, tank) => :delivery(customer_id, tank, Gas.of(kg, purity_of(customer_id)))
+    :transfer(tank) => :flow(:tank(tank), :into(:tank(other_tank(tank))), kg)
+    :inject(tank, id) => :flow(:tank(tank), :into(:well(id)), kg)
+    :vent(tank, _) => :flow(:tank(tank), :air, kg)
+    :leak(id, _) => :flow(:well(id), :air, kg)
     :emit => :emission(kg)
   }
 }
 
-fn Happening.send(self, day: Str, kg: Mass) -> Reply {
-  match self {
-    :deliver(customer_id) => scene.deliver(day, customer_id, kg, purity: 0.97)
-    :transfer => scene.transfer(day, kg, main_tank, spare_tank)
-    :inject(is_spare) => scene.inject(day, kg, from: tank(is_spare))
-    :vent => scene.vent(day, kg)
-    :leak => scene.vent(day, kg, from: well)
-    :emit => scene.emit(day, kg)
+fn Happening.send(self, day: Str, kg: Mass, insists: Bool) -> Reply {
+  var body = scene.entry_on(day, kg)
+  if @meter_id() is some(id) { body = body.put("meter_id", id) }
+  (path, whole) = match self {
+    :deliver(id, tank) =>
+      ("/deliveries", body.put("customer_id", id).put("purity", purity_of(id)).put("to_id", tank))
+    :transfer(tank) => ("/transfers", body.put("from_id", tank).put("to_id", other_tank(tank)))
+    :inject(tank, id) => ("/injections", body.put("from_id", tank).put("to_id", id))
+    :vent(tank, _) => ("/vents", body.put("from_id", tank))
+    :leak(id, _) => ("/vents", body.put("from_id", id))
+    :emit => ("/emissions", body)
   }
+
+  admin().post(if insists { "{path}?allow_shortfall=true" } else { path }, whole.finish())
 }
 
 fn Model.books(self, until_day: Int = 5) -> Books {
@@ -94,9 +134,13 @@ fn Model.books(self, until_day: Int = 5) -> Books {
   books
 }
 
-fn Model.enter(edit self, day: Day, happening: Happening, bulk: Bulk) {
-  metered = Kg(bulk * if happening is :deliver(_) { 310 } else { 70 })
-  reply = happening.send(days[day], metered)
+fn Model.net_stored(self, customer_id: Int, until_day: Int) -> Kg {
+  balance.of_customer(@books(until_day), customer_id).net_stored_kg
+}
+
+fn Model.enter(edit self, day: Day, happening: Happening, bulk: Bulk, insists: Bool) {
+  metered = Kg(bulk * if happening is :deliver(_, _) { 310 } else { 70 })
+  reply = happening.send(days[day], metered, insists)
   if happening.meter_id() is some(meter_id)
       and @readings.any(one => one.day == day and one.happening.meter_id() == meter_id) {
     expect reply.text_at("code") == "already_entered"
@@ -105,7 +149,7 @@ fn Model.enter(edit self, day: Day, happening: Happening, bulk: Bulk) {
 
   before = @books()
   @readings.push(Reading { id: 0, day, happening, metered })
-  if @books().shortfalls.any((id, kg) => kg > (before.shortfalls.get(id) else 0)) {
+  if not insists and @books().shortfalls.any((id, kg) => kg > (before.shortfalls.get(id) else 0)) {
     expect reply.text_at("code") == "shortfall"
     _ = @readings.pop()
   } else {
@@ -121,17 +165,25 @@ fn Model.issue(edit self, customer_id: Int, day: Day) {
     return
   }
 
-  room = [Int(day), 5]
-    .map(end => balance.of_customer(@books(end), customer_id).net_stored_kg)
-    .map(net => net - earlier.sum(one => one.kg))
+  certified = earlier.sum(one => one.kg)
+  at_start = @net_stored(customer_id, earlier.last()?.day else 0)
+  (at_end, now) = (@net_stored(customer_id, day), @net_stored(customer_id, 5))
+  room = [at_end - certified, now - certified]
   kg = kg_at(reply, "certified_kg")
   expect kg == if room.any(left => left <= 0) { 0 } else { min(room[0], room[1]) }
+  expect kg_at(reply, "certified_total_kg") == certified + kg
+  expect kg_at(reply, "net_stored_kg") == at_end
+  expect kg_at(reply, "stored_in_period_kg") == at_end - at_start
+  expect kg_at(reply, "adjustment_kg") == at_start - certified
+  expect kg_at(reply, "withheld_kg") == max(at_end - now, 0)
+  expect kg_at(reply, "excess_kg") == max(-min(room[0], room[1]), 0)
   @issued.push(Issued { customer_id, day, kg, reply })
 }
 
 fn Model.act(edit self, action: Action) {
   match action {
-    :enter(day, happening, bulk) => @enter(day, happening, bulk)
+    :enter(day, happening, bulk) => @enter(day, happening, bulk, insists: false)
+    :insist(day, happening, bulk) => @enter(day, happening, bulk, insists: true)
     :void(choice) => if not @readings.is_empty() {
       expect scene.void(admin(), @readings.remove(Int(choice) % @readings.size).id).status() == 200
     }
@@ -150,17 +202,41 @@ fn Model.act(edit self, action: Action) {
   }
 }
 
-// Random actions seldom store anything by themselves, so these come first.
+// Compares what the server shows of each customer, tank and well at the start of a day.
+fn Model.compare_reports(self, day: Int) {
+  query = "?until={start_of(days[day])}"
+  for id in [cement, steel, lime] {
+    shown = admin().get("/customers/{id}/balance{query}")
+    certified = @issued.filter(one => one.customer_id == id and one.day <= day).sum(one => one.kg)
+    expect kg_at(shown, "net_stored_kg") == @net_stored(id, day)
+    expect kg_at(shown, "certified_total_kg") == certified
+    expect kg_at(shown, "excess_kg") == max(certified - @net_stored(id, day), 0)
+  }
+
+  books = @books(day)
+  for place in [Place.tank(main_tank), :tank(spare_tank), :well(well), :well(south_well)] {
+    shown = admin().get("/equipment/{place.id()}/contents{query}")
+    expect shown.json_at("total")
+      == json.encode(gas.total(books.holdings.map(one => one.gas_in(place))))
+    expect kg_at(shown, "shortfall_kg") == (books.shortfalls.get(place.id()) else 0)
+  }
+}
+
+// Random actions seldom store anything by themselves, so these come first. They put gas in each
+// tank and well, and give each meter a reading to correct.
 const opening: List<Action> = [
-  :enter(0, :deliver(cement), 5),
-  :enter(1, :deliver(steel), 3),
-  :enter(1, :inject(false), 9),
+  :enter(0, :deliver(cement, main_tank), 5),
+  :enter(0, :deliver(lime, spare_tank), 4),
+  :enter(0, :inject(spare_tank, south_well), 8),
+  :enter(1, :deliver(steel, main_tank), 3),
+  :enter(1, :transfer(main_tank), 3),
+  :enter(1, :vent(spare_tank, :metered), 2),
+  :enter(1, :inject(main_tank, well), 9),
   :issue(cement, 2),
 ]
 
-test "the server agrees with books that are kept from true readings" (actions: Actions) {
-  set_time_limit(5m)
-  with_site(() => {
+fn compare_with_model(actions: [Action], report_days: [Int]) {
+  with_larger_site(() => {
     var model = Model {}
     for action in opening + actions {
       model.act(action)
@@ -170,10 +246,40 @@ test "the server agrees with books that are kept from true readings" (actions: A
       expect kg_at(shown, "shortfall_kg") == model.books().shortfall()
     }
 
+    for day in report_days { model.compare_reports(day) }
     for one in model.issued {
       expect admin().get("/statements/{one.reply.int_at("id")}").body == one.reply.body
     }
   })
+}
+
+test "the server agrees with books that are kept from true readings" (actions: Actions, day: Day) {
+  set_time_limit(5m)
+  compare_with_model(actions, [day, 5])
+}
+
+// A short run of random actions seldom gets this far.
+test "the server agrees with the model while every meter is corrected between statements" {
+  var actions: List<Action> = [
+    :enter(2, :deliver(steel, spare_tank), 2),
+    :enter(2, :emit, 1),
+    :enter(2, :inject(spare_tank, well), 6),
+    :issue(lime, 3),
+    :enter(3, :transfer(spare_tank), 2),
+    :enter(3, :leak(well, :metered), 2),
+    :enter(3, :emit, 2),
+    :insist(4, :vent(spare_tank, :estimated), 9),
+    :insist(4, :inject(spare_tank, south_well), 9),
+    :issue(steel, 3),
+  ]
+
+  for meter_id in 1..=6 {
+    actions.push(:correct(meter_id, meter_id % 2, 3, 5 + meter_id))
+  }
+
+  actions.append([:restart, :void(1), :issue(cement, 3), :correct(scene.well_meter, 1, 2, 15)])
+  for id in 1..=3 { actions.push(:issue(id, 4)) }
+  compare_with_model(actions, [0, 1, 2, 3, 4, 5])
 }
 
 // ## Faults

@@ -78,7 +78,7 @@ pub fn with_site(scene: fn()) {
 // Takes a day such as "01-31", and returns its start in 2027.
 pub fn start_of(day: Str) -> Text { "2027-{day}T00:00:00Z" }
 
-fn entry_on(day: Str, kg: Kg) -> json.Writer {
+pub fn entry_on(day: Str, kg: Kg) -> json.Writer {
   json.object().put("at", start_of(day)).put("kg", kg)
 }
 
