@@ -163,5 +163,23 @@ pub Migrations is db.Schema {
     ),
     db_rules.on_update("statement_is_final", "statement", "false"),
     db_rules.on_delete("statement_is_kept", "statement", "false"),
+    db.step(
+      "check_statement_figures",
+      """
+        alter table statement
+          add constraint figures_explain_amount
+            check (stored_in_period_kg + adjustment_kg - withheld_kg = certified_kg - excess_kg),
+          add constraint excess_is_carried
+            check (excess_kg = greatest(certified_total_kg - (net_stored_kg - withheld_kg), 0))
+        """,
+    ),
+    db_rules.on_insert(
+      "statement_follows_the_last",
+      "statement",
+      """
+        new.starts_at is not distinct from
+          (select max(ends_at) from statement where customer_id = new.customer_id and id <> new.id)
+        """,
+    ),
   ]
 }

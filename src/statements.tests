@@ -106,15 +106,25 @@ test "statements that are issued at once don't certify the same gas twice" {
   })
 }
 
-// A statement that follows the first, with this much certified, in all, and stored.
-fn is_insert_refused(certified: Int, total: Int, net_stored: Int) -> Bool {
+// A row for Cement's second statement. As it stands, it rightly follows a first one of 300 kg.
+data Second {
+  from: Text = "2027-02-01Z",
+  net_stored: Int = 310,
+  adjustment: Int = 0,
+  certified: Int = 10,
+  total: Int = 310,
+  excess: Int = 0,
+}
+
+fn is_insert_refused(second: Second) -> Bool {
+  Second { from, net_stored, adjustment, certified, total, excess } = second
   scene.is_refused("""
     insert into statement
       (customer_id, starts_at, ends_at, injected_co2_kg, emissions_kg, net_stored_kg,
         stored_in_period_kg, adjustment_kg, withheld_kg, certified_kg, certified_total_kg,
         excess_kg, issued_by, issued_at)
-    values (1, '2027-02-01Z', '2027-02-02Z', {net_stored}, 0, {net_stored}, 0, 0, 0, {certified},
-      {total}, 0, 1, now())
+    values (1, nullif({from}, '')::timestamptz, '2027-02-03Z', {net_stored}, 0, {net_stored}, 10,
+      {adjustment}, 0, {certified}, {total}, {excess}, 1, now())
     """)
 }
 
@@ -124,8 +134,27 @@ test "the database refuses to rewrite a statement, or to add one that certifies 
     expect kg_at(issue_until(cement, "02-01"), "certified_kg") == 300
     expect scene.is_refused("update statement set issued_at = now()")
     expect scene.is_refused("delete from statement")
-    expect is_insert_refused(certified: 10, total: 310, net_stored: 309)
-    expect is_insert_refused(certified: 10, total: 10, net_stored: 309)
-    expect not is_insert_refused(certified: 10, total: 310, net_stored: 310)
+
+    // Each of these breaks just one of the database's rules.
+    expect is_insert_refused(Second { net_stored: 309, adjustment: -1, excess: 1 })
+    expect is_insert_refused(Second { total: 10, net_stored: 309 })
+    expect not is_insert_refused(Second {})
+  })
+}
+
+test "the database refuses a statement that doesn't add up, or doesn't follow the last" {
+  with_site(() => {
+    scene.store_some()
+    _ = created(issue_until(cement, "02-01"))
+    expect is_insert_refused(Second { adjustment: 1 })
+    expect is_insert_refused(Second { net_stored: 290, adjustment: -10, certified: 0, total: 300 })
+    for from in ["", "2027-01-31Z", "2027-02-02Z"] { expect is_insert_refused(Second { from }) }
+    expect not is_insert_refused(Second {
+      net_stored: 290,
+      adjustment: -20,
+      certified: 0,
+      total: 300,
+      excess: 10,
+    })
   })
 }
