@@ -65,6 +65,21 @@ test "where corrections overlap, the latest replaces the others" {
   })
 }
 
+test "the latest correction is the last one entered, whatever its period or its factor" {
+  with_site(() => {
+    _ = created(deliver("01-10", cement, 100))
+    for (from, until, kg) in [
+      ("01-05", "01-15", 90),
+      ("01-01", "01-20", 80),
+      ("01-10", "01-11", 110),
+      ("01-02", "01-12", 70),
+    ] {
+      _ = created(correct(cement_meter, from, until, scene.Number.units(kg * 10_000)))
+      expect received_from_cement() == Kg(kg)
+    }
+  })
+}
+
 test "a correction that leaves a tank short is accepted, and the shortfall is nobody's" {
   with_site(() => {
     _ = created(deliver("01-01", cement, 1000))
