@@ -79,6 +79,16 @@ test "an entry that can't be true is refused" {
   })
 }
 
+test "an entry can be dated now, but not a second later" {
+  with_site(() => {
+    ahead = json.object().put("at", Clock.now() + 1s).put("kg", 1).finish()
+    expect admin().post("/emissions", ahead).text_at("field") == "at"
+    _ = created(
+      admin().post("/emissions", json.object().put("at", Clock.now()).put("kg", 1).finish())
+    )
+  })
+}
+
 test "a meter's reading is entered once" {
   with_site(() => {
     _ = created(deliver("01-01", cement, 600))

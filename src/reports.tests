@@ -138,6 +138,11 @@ test "staff can see how each outflow was divided" {
     injected = admin().get("/entries/4/shares")
     expect injected.int_at("customers.size") == 1 and kg_at(injected, "shortfall_kg") == 200
 
+    // An earlier shortfall isn't a later outflow's.
+    _ = created(deliver("01-05", cement, 10))
+    covered = created(vent("01-06", 10))
+    expect kg_at(admin().get("/entries/{covered}/shares"), "shortfall_kg") == 0
+
     _ = scene.void(admin(), 3)
     expect admin().get("/entries/3/shares").int_at("customers.size") == 0
   })

@@ -85,6 +85,15 @@ test "a certifier issues statements, for periods that have ended and have none" 
   })
 }
 
+test "a statement's period can end now, but not a second later" {
+  with_site(() => {
+    ahead = json.object().put("customer_id", cement).put("until", Clock.now() + 1s).finish()
+    expect admin().post("/statements", ahead).text_at("field") == "until"
+    ended = json.object().put("customer_id", cement).put("until", Clock.now()).finish()
+    _ = created(admin().post("/statements", ended))
+  })
+}
+
 test "a customer sees only its own statements" {
   with_site(() => {
     for id in [cement, steel] { _ = created(issue_until(id, "02-01")) }
