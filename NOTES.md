@@ -1,7 +1,8 @@
 # Notes
 
 ## Open questions
-The spec is a brief, so these were decided here. Each changes how much a customer is certified.
+The spec is a brief, so these were decided here. The first four change how much a customer is
+certified.
 
 1. **Who bears the site's emissions?** A calendar month's emissions (UTC) are shared by the CO2 that
    each customer had injected in that month. If nothing was injected, they're shared by the CO2 in
@@ -15,6 +16,10 @@ The spec is a brief, so these were decided here. Each changes how much a custome
    they're complete. Emissions that come late are deducted from later statements.
 4. **What if a customer with an excess never stores more?** The excess stays on its balance and on
    each new statement. No statement is negative, and none is withdrawn.
+5. **How much may a factory infer about the others?** It's never sent their figures. But its share of
+   an outflow or of the emissions depends on theirs, so one that knows the site's totals can work out
+   the others' combined amount. Entries and statements are also numbered across the site, so the gaps
+   in its own ids show how many others there are.
 
 ## Rules that must always hold
 1. **No gas appears or vanishes.** Kilograms received equal those in tanks, injected and lost, for
