@@ -420,7 +420,10 @@ test "nothing that a customer is sent, even a refusal, depends on another's figu
 
 // ## Odd requests
 
-test "no request breaks one of the database's rules, or gets a 500" (seed: request_search.Seed) {
+// A search takes over ten seconds, and `--thorough` tries every seed.
+type FewSeeds = u8 where it < 8
+
+test "no request breaks one of the database's rules, or gets a 500" (seed: FewSeeds) {
   set_time_limit(5m)
   request_search.run(with_site, seed, set_up_customer)
 }
