@@ -1,4 +1,5 @@
 import keys { KeyChecks }
+import tasks
 import server/scenarios { TestClient, anonymous }
 import ./access { Role }
 import ./scene { admin, with_server }
@@ -18,6 +19,25 @@ test "only an admin hands out tokens, and a replaced or revoked one stops workin
     expect admin().get("/accounts").text_at("items.2.name") == "bo"
     expect admin().delete("/accounts/3/token").status() == 204
     expect bo.get("/customers").status() == 401
+  })
+}
+
+test "an admin can't outlast its revocation by renewing its token at the same time" {
+  with_server(() => {
+    thief = scene.add_account("ann", :admin)
+    (_, revoked, renewed) = tasks.all(
+      () => scene.hold_locks(["select id from account where id = 2 for update"]),
+      () => {
+        _ = tasks.sleep(500ms)
+        admin().delete("/accounts/2/token")
+      },
+      () => {
+        _ = tasks.sleep(1s)
+        thief.post("/accounts/2/token", "")
+      },
+    )
+
+    expect revoked.status() == 204 and renewed.status() == 401
   })
 }
 

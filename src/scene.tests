@@ -3,6 +3,7 @@
 import json
 import keys { FakeKeys }
 import sql
+import tasks
 import server/db { Schema }
 import server/scenarios { Reply, TestClient, as_user }
 import server/test_db
@@ -140,6 +141,18 @@ pub fn is_refused(statement: Sql) -> Bool {
   }
 
   false
+}
+
+// Runs `statements` in a transaction of the test's own, and keeps their locks for two seconds.
+pub fn hold_locks(statements: [Sql]) {
+  var database = test_db.of_scene()
+  database.idle_transaction_timeout = none
+  with db.Pool = db.new_pool(), db.Db = database {
+    db.transaction_no_retry(tx => {
+      for statement in statements { _ = tx.execute_and_count(db.unchecked(statement)) }
+      _ = tasks.sleep(2s)
+    })
+  }
 }
 
 // Unlike a `bias.Factor`, this can be out of range.
