@@ -1,6 +1,7 @@
 import keys { KeyChecks }
 import tasks
 import server/scenarios { TestClient, anonymous }
+import server/test_db
 import ./access { Role }
 import ./scene { admin, with_server }
 
@@ -38,6 +39,78 @@ test "an admin can't outlast its revocation by renewing its token at the same ti
     )
 
     expect revoked.status() == 204 and renewed.status() == 401
+  })
+}
+
+const on_a_day: Str = `"at":"2027-02-01T00:00:00Z","kg":1`
+
+// Every route that writes, with a request that works after `store_some`.
+const writes: List<(Text, Text, Text)> = [
+  ("POST", "/accounts", `"name":"cy","role":"customer","customer_id":1`),
+  ("POST", "/accounts/3/token", ""),
+  ("DELETE", "/accounts/3/token", ""),
+  ("POST", "/customers", `"name":"Lime"`),
+  ("POST", "/equipment", `"name":"South","kind":"well"`),
+  ("POST", "/meters", `"name":"Stack"`),
+  ("POST", "/deliveries", on_a_day + `,"purity":1,"meter_id":1,"customer_id":1,"to_id":1`),
+  ("POST", "/transfers", on_a_day + `,"meter_id":4,"from_id":1,"to_id":2`),
+  ("POST", "/injections", on_a_day + `,"meter_id":3,"from_id":1,"to_id":3`),
+  ("POST", "/vents", on_a_day + `,"from_id":1`),
+  ("POST", "/emissions", on_a_day),
+  ("POST", "/entries/3/void", `"reason":"a slip"`),
+  (
+    "POST",
+    "/corrections",
+    `"meter_id":3,"from":"2027-01-01T00:00:00Z","until":"2027-02-01T00:00:00Z",`
+      + `"factor":0.9,"reason":"read high"`,
+  ),
+  ("POST", "/statements", `"customer_id":1`),
+]
+
+// Each of those has to wait for one of these.
+const locks_for_every_write: List<Sql> = [
+  "lock table books_lock, customer, equipment, meter in exclusive mode",
+  "select id from account where id = 3 for update",
+]
+
+// All that's saved, apart from account 2, whose token the test ends.
+fn saved_rows() -> List<List<Text?>> {
+  test_db.rows("""
+    select account::text from account where id <> 2
+    union all select customer::text from customer
+    union all select equipment::text from equipment
+    union all select meter::text from meter
+    union all select entry::text from entry
+    union all select correction::text from correction
+    union all select statement::text from statement
+    order by 1
+    """)
+}
+
+test "once a token has been revoked or replaced, no request that's under way saves anything by it" {
+  (method, path, fields) = writes[each(0..writes.size)]
+  (ending, ended_status) = each(("DELETE", 204), ("POST", 201))
+  scene.with_site(() => {
+    scene.store_some()
+    ann = scene.add_account("ann", :admin)
+    _ = scene.add_account("bo", :operator)
+    at_first = saved_rows()
+    (_, written, once_ended) = tasks.all(
+      () => scene.hold_locks(locks_for_every_write),
+      () => {
+        _ = tasks.sleep(500ms)
+        ann.call(method, path, "\{{fields}}")
+      },
+      () => {
+        _ = tasks.sleep(1s)
+        expect admin().call(ending, "/accounts/2/token", "").status() == ended_status
+        saved_rows()
+      },
+    )
+
+    // Either the write came first, or it's refused and leaves nothing.
+    expect saved_rows() == once_ended
+    expect if once_ended == at_first { written.status() == 401 } else { written.status() < 300 }
   })
 }
 
