@@ -32,6 +32,8 @@ certified.
 5. **Every kilogram that the site emits is deducted once,** as soon as anything is stored.
 6. **A correction gives the books that a true meter would have given.**
 7. **Other factories can't see my figures,** and each role enters only its own kind of record.
+8. **Once I've revoked or replaced a token, nothing more is saved by it,** even by a request that was
+   already under way.
 
 ## Other rules
 - Tanks and wells are perfectly mixed. Whatever leaves has each customer's CO2 and impurities in the

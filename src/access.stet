@@ -20,79 +20,111 @@ pub type Role = customer | operator | monitor | certifier | admin
 pub Role is Json
 pub Role is Row
 
+// An account, and the token that it signed in with. ADMIN_TOKEN isn't stored, so it has no hash.
+pub type Bearer { pub readonly account_id: Int, token_hash: [u8; 32]? }
+
+fn Bearer.account(self) -> Text { "{@account_id}" }
+
 // The first migration adds this account.
-const admin_id: Str = "1"
+const first_admin = Bearer { account_id: 1, token_hash: none }
 
 data TokenOwner is Row { id: Int, role: Role }
 
 // The first admin's token is a setting. Every other is stored, as its hash.
-pub fn sign_in(request: http.SignInRequest, admin_token: keys.Key) -> auth.SignIn<Text> {
+pub fn sign_in(request: http.SignInRequest, admin_token: keys.Key) -> auth.SignIn<Bearer> {
   proof = auth.verify_key("ADMIN_TOKEN", request.bearer(), admin_token) catch e {
     return auth.key_unavailable(e)
   }
 
   if proof is not none {
-    return auth.by_proof_lookup(proof, _ => :found(copy admin_id, Int(Role.admin)))
+    return auth.by_proof_lookup_with_id(
+      proof,
+      _ => :found(first_admin, Int(Role.admin)),
+      bearer => bearer.account(),
+    )
   }
 
-  auth.by_hash(request.bearer(), hash => {
-    owner = Accounts.whole().find_by_token<TokenOwner>("token_hash", hash) else return :unknown
-    :found("{owner.id}", Int(owner.role))
-  })
+  auth.by_hash_with_id(request.bearer(), hash => find_bearer(hash), bearer => bearer.account())
 }
 
-pub fn account_id(staff: Staff<Text>) -> Int {
-  staff.id.to_int() else panic("sign_in names an account by its number")
+fn find_bearer(hash: [u8; 32]) -> auth.LookupResult<Bearer> {
+  owner = Accounts.whole().find_by_token<TokenOwner>("token_hash", hash) else return :unknown
+  :found(Bearer { account_id: owner.id, token_hash: hash }, Int(owner.role))
+}
+
+// Sign-in comes before a request's transaction, so every write has to call this too. It fails if
+// the token has since been revoked or replaced, and otherwise makes that wait for the commit.
+// If two admins revoke each other at once, Postgres finds a deadlock, and one's rerun gets 401.
+pub fn hold_token(edit tx: Tx, staff: Staff<Bearer>) {
+  hash = staff.id.token_hash else return
+  _ = tx.one<Int>("""
+    select id from {Accounts.whole().for_staff(staff)} where token_hash = {hash} for no key update
+    """)
+    else fail error.new(401, "that token has been revoked", code: "token_revoked")
 }
 
 // An admin may do all that the other roles may.
-pub fn has_role(staff: Staff<Text>, role: Role) -> Bool {
+pub fn has_role(staff: Staff<Bearer>, role: Role) -> Bool {
   staff.role == Int(role) or staff.role == Int(Role.admin)
 }
 
-pub fn check_role(staff: Staff<Text>, role: Role) {
+pub fn check_role(staff: Staff<Bearer>, role: Role) {
   claim succeeds == has_role(staff, role)
 
   if staff.role != Int(role) and staff.role != Int(Role.admin) { fail error.forbidden() }
 }
 
-pub check Operator { pub staff: Staff<Text> } where has_role(staff, :operator)
+pub check Operator { pub staff: Staff<Bearer> } where has_role(staff, :operator)
 
-pub Operator is verbs.Caller<Text> {
+pub Operator is verbs.Caller<Bearer> {
   checks = ["operator"]
-  fn admit(take by: Staff<Text>, _: (), edit _tx: NoDatabase) -> Operator {
+  fn admit(take by: Staff<Bearer>, _: (), edit _tx: NoDatabase) -> Operator {
     check_role(by, :operator)
     Operator { staff: by }
   }
 }
 
-pub check Monitor { pub staff: Staff<Text> } where has_role(staff, :monitor)
+pub check Monitor { pub staff: Staff<Bearer> } where has_role(staff, :monitor)
 
-pub Monitor is verbs.Caller<Text> {
+pub Monitor is verbs.Caller<Bearer> {
   checks = ["monitor"]
-  fn admit(take by: Staff<Text>, _: (), edit _tx: NoDatabase) -> Monitor {
+  fn admit(take by: Staff<Bearer>, _: (), edit _tx: NoDatabase) -> Monitor {
     check_role(by, :monitor)
     Monitor { staff: by }
   }
 }
 
-pub check Certifier { pub staff: Staff<Text> } where has_role(staff, :certifier)
+pub check Certifier { pub staff: Staff<Bearer> } where has_role(staff, :certifier)
 
-pub Certifier is verbs.Caller<Text> {
+pub Certifier is verbs.Caller<Bearer> {
   checks = ["certifier"]
-  fn admit(take by: Staff<Text>, _: (), edit _tx: NoDatabase) -> Certifier {
+  fn admit(take by: Staff<Bearer>, _: (), edit _tx: NoDatabase) -> Certifier {
     check_role(by, :certifier)
     Certifier { staff: by }
   }
 }
 
-pub check Admin { pub staff: Staff<Text> } where has_role(staff, :admin)
+pub check Admin { pub staff: Staff<Bearer> } where has_role(staff, :admin)
 
-pub Admin is verbs.Caller<Text> {
+pub Admin is verbs.Caller<Bearer> {
   checks = ["admin"]
-  fn admit(take by: Staff<Text>, _: (), edit _tx: NoDatabase) -> Admin {
+  fn admit(take by: Staff<Bearer>, _: (), edit _tx: NoDatabase) -> Admin {
     check_role(by, :admin)
     Admin { staff: by }
+  }
+}
+
+// An admin who is changing the site or its accounts, and whose token is held until the commit.
+pub check WritingAdmin { pub staff: Staff<Bearer> } where has_role(staff, :admin)
+
+pub WritingAdmin is verbs.Caller<Bearer> {
+  checks = ["admin"]
+  fn admit(take by: Staff<Bearer>, _: (), edit tx: Tx) -> WritingAdmin {
+    claim if succeeds { hold_token returned _ }
+
+    check_role(by, :admin)
+    hold_token(edit tx, by)
+    WritingAdmin { staff: by }
   }
 }
 
@@ -101,9 +133,9 @@ pub check Viewer { only_customer_id: Int? }
 
 data AccountScope is Row { customer_id: Int? }
 
-pub Viewer is verbs.Caller<Text> {
+pub Viewer is verbs.Caller<Bearer> {
   checks = ["account"]
-  fn admit(take by: SignedIn<Text>, _: (), edit tx: Tx) -> Viewer {
+  fn admit(take by: SignedIn<Bearer>, _: (), edit tx: Tx) -> Viewer {
     claim if succeeds {
       (result.only_customer_id is none) == (by.role != Int(Role.customer))
     }
@@ -126,7 +158,13 @@ Accounts is tables.OfMember {
   member_column = "id"
 }
 
-pub fn accounts(admin: Admin) -> Writable<Accounts> { Accounts.whole().for_staff(admin.staff) }
+pub fn accounts(admin: Admin) -> sql.Rows<Accounts> {
+  Accounts.whole().for_staff(admin.staff).read_only()
+}
+
+pub fn accounts_to_write(admin: WritingAdmin) -> Writable<Accounts> {
+  Accounts.whole().for_staff(admin.staff)
+}
 
 pub type Customers {}
 Customers is tables.Shared { name = "customer" }
@@ -141,8 +179,8 @@ pub fn customers(viewer: Viewer) -> sql.Rows<Customers> {
   Customers.rows().where("id = {id}").read_only()
 }
 
-pub fn all_customers(_: Staff<Text>) -> sql.Rows<Customers> { Customers.rows().read_only() }
-pub fn customers_to_add(_: Admin) -> Writable<Customers> { Customers.rows() }
+pub fn all_customers(_: Staff<Bearer>) -> sql.Rows<Customers> { Customers.rows().read_only() }
+pub fn customers_to_add(_: WritingAdmin) -> Writable<Customers> { Customers.rows() }
 
 pub type Equipment {}
 
@@ -156,8 +194,8 @@ pub Equipment is row_ids.Table {
   fn column() -> row_ids.Column { Equipment.whole().ids_in("id") }
 }
 
-pub fn equipment(_: Staff<Text>) -> sql.Rows<Equipment> { Equipment.rows().read_only() }
-pub fn equipment_to_add(_: Admin) -> Writable<Equipment> { Equipment.rows() }
+pub fn equipment(_: Staff<Bearer>) -> sql.Rows<Equipment> { Equipment.rows().read_only() }
+pub fn equipment_to_add(_: WritingAdmin) -> Writable<Equipment> { Equipment.rows() }
 
 pub type Meters {}
 Meters is tables.Shared { name = "meter" }
@@ -167,17 +205,17 @@ pub Meters is row_ids.Table {
   fn column() -> row_ids.Column { Meters.whole().ids_in("id") }
 }
 
-pub fn meters(_: Staff<Text>) -> sql.Rows<Meters> { Meters.rows().read_only() }
-pub fn meters_to_add(_: Admin) -> Writable<Meters> { Meters.rows() }
+pub fn meters(_: Staff<Bearer>) -> sql.Rows<Meters> { Meters.rows().read_only() }
+pub fn meters_to_add(_: WritingAdmin) -> Writable<Meters> { Meters.rows() }
 
 type BooksLocks {}
 BooksLocks is tables.Shared { name = "books_lock" }
 
 // Shows that nobody else can change the books until this transaction ends. Whatever the books
 // depend on can only be written with one. Take it before reading them.
-pub check BooksLock { pub staff: Staff<Text> }
+pub check BooksLock { pub staff: Staff<Bearer> }
 
-pub fn lock_books(edit tx: Tx, staff: Staff<Text>) -> BooksLock {
+pub fn lock_books(edit tx: Tx, staff: Staff<Bearer>) -> BooksLock {
   _ = row.required(tx.one<Int>("select id from {BooksLocks.rows()} for update"))
   BooksLock { staff }
 }
@@ -196,7 +234,7 @@ pub fn entries(viewer: Viewer) -> sql.Rows<Entries> {
   Entries.rows().where("customer_id = {id}").read_only()
 }
 
-pub fn all_entries(_: Staff<Text>) -> sql.Rows<Entries> { Entries.rows().read_only() }
+pub fn all_entries(_: Staff<Bearer>) -> sql.Rows<Entries> { Entries.rows().read_only() }
 pub fn entries_to_write(_: BooksLock) -> Writable<Entries> { Entries.rows() }
 
 pub type Corrections {}
@@ -207,7 +245,7 @@ pub Corrections is row_ids.Table {
   fn column() -> row_ids.Column { Corrections.whole().ids_in("id") }
 }
 
-pub fn corrections(_: Staff<Text>) -> sql.Rows<Corrections> { Corrections.rows().read_only() }
+pub fn corrections(_: Staff<Bearer>) -> sql.Rows<Corrections> { Corrections.rows().read_only() }
 
 pub fn corrections_to_write(lock: BooksLock) -> Writable<Corrections> {
   proved require has_role(lock.staff, :monitor)

@@ -6,11 +6,11 @@ import server/db { Page, Tx }
 import server/http { Created }
 import server/row
 import server/verbs { Verbs }
-import ./access { Admin, Role }
+import ./access { Admin, Bearer, Role, WritingAdmin }
 import ./inputs { Name, Paging }
 import ./site
 
-pub fn add_routes(edit router: http.Router<Text>) {
+pub fn add_routes(edit router: http.Router<Bearer>) {
   router.query("GET /accounts", list_accounts)
   router.change("POST /accounts", add_account)
 
@@ -28,7 +28,7 @@ fn list_accounts(admin: Admin, edit tx: Tx, paging: Paging) -> Page<Account> {
 data NewAccount is Json { name: Name, role: Role, customer_id: Int? = none }
 data Added is Json, Row { id: Int }
 
-fn add_account(admin: Admin, edit tx: Tx, new: NewAccount) -> Created<Added> {
+fn add_account(admin: WritingAdmin, edit tx: Tx, new: NewAccount) -> Created<Added> {
   if (new.role == :customer) != (new.customer_id is not none) {
     fail inputs.invalid("customer_id", "is needed for a customer's account, and for no other")
   }
@@ -36,18 +36,20 @@ fn add_account(admin: Admin, edit tx: Tx, new: NewAccount) -> Created<Added> {
   if new.customer_id is some(id) { site.check_customer(edit tx, admin.staff, id) }
 
   Created(row.required(tx.execute_one<Added>("""
-    insert into {access.accounts(admin)} (name, role, customer_id)
+    insert into {access.accounts_to_write(admin)} (name, role, customer_id)
     values ({new.name}, {new.role}, {new.customer_id}) returning *
     """)))
 }
 
 // The account's last token stops working.
-fn replace_token(admin: Admin, edit tx: Tx, id: Int) -> http.Response {
+fn replace_token(admin: WritingAdmin, edit tx: Tx, id: Int) -> http.Response {
   token = auth.new_token()
-  tx.must_change("update {access.accounts(admin)} set token_hash = {token.hash} where id = {id}")
+  tx.must_change(
+    "update {access.accounts_to_write(admin)} set token_hash = {token.hash} where id = {id}"
+  )
   http.json_with_token(201, "token", token)
 }
 
-fn revoke_token(admin: Admin, edit tx: Tx, id: Int) {
-  tx.must_change("update {access.accounts(admin)} set token_hash = null where id = {id}")
+fn revoke_token(admin: WritingAdmin, edit tx: Tx, id: Int) {
+  tx.must_change("update {access.accounts_to_write(admin)} set token_hash = null where id = {id}")
 }

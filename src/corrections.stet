@@ -7,7 +7,7 @@ import server/http { Created, Staff }
 import server/row
 import server/row_ids { Id }
 import server/verbs { Verbs }
-import ./access { Corrections, Monitor }
+import ./access { Bearer, Corrections, Monitor }
 import ./balance
 import ./bias { Factor }
 import ./books { Books }
@@ -16,7 +16,7 @@ import ./inputs { Paging, Reason }
 import ./replay
 import ./site
 
-pub fn add_routes(edit router: http.Router<Text>) {
+pub fn add_routes(edit router: http.Router<Bearer>) {
   router.query("GET /corrections", list_corrections)
   router.change("POST /corrections", add_correction)
 }
@@ -37,7 +37,7 @@ Correction is Row {
   until as "ends_at"
 }
 
-fn list_corrections(staff: Staff<Text>, edit tx: Tx, paging: Paging) -> Page<Correction> {
+fn list_corrections(staff: Staff<Bearer>, edit tx: Tx, paging: Paging) -> Page<Correction> {
   tx.page<Correction>(access.corrections(staff), "id", paging.page())
 }
 
@@ -61,6 +61,7 @@ data Corrected is Json {
 // being believed.
 fn add_correction(monitor: Monitor, edit tx: Tx, new: NewCorrection) -> Created<Corrected> {
   claim before replay.books_before(_, _) { access.lock_books returned _ }
+  claim if succeeds { access.hold_token returned _ }
   claim if succeeds {
     after Tx.execute_one(_, _) returned _ { replay.has_recalculated(replay.start_of(new.from)) }
   }
@@ -74,7 +75,7 @@ fn add_correction(monitor: Monitor, edit tx: Tx, new: NewCorrection) -> Created<
     insert into {access.corrections_to_write(lock)}
       (meter_id, starts_at, ends_at, factor, reason, entered_by)
     values ({new.meter_id}, {new.from}, {new.until}, {new.factor}, {new.reason},
-      {access.account_id(monitor.staff)})
+      {monitor.staff.id.account_id})
     returning *
     """))
 

@@ -5,14 +5,14 @@ import server/db { Page, Tx }
 import server/http { Created, Staff }
 import server/row
 import server/verbs { Verbs }
-import ./access { BooksLock, Monitor, Operator }
+import ./access { Bearer, BooksLock, Monitor, Operator }
 import ./entry { Amount, Entry, Facts, Kind, Note }
 import ./gas { Purity }
 import ./inputs { Paging, Reason }
 import ./replay
 import ./site { EquipmentKind }
 
-pub fn add_routes(edit router: http.Router<Text>) {
+pub fn add_routes(edit router: http.Router<Bearer>) {
   router.query("GET /entries", list_entries)
   router.change("POST /deliveries", add_delivery)
   router.change("POST /transfers", add_transfer)
@@ -120,7 +120,7 @@ fn add_emission(monitor: Monitor, edit tx: Tx, new: NewEmission) -> Created<Entr
   Created(enter(edit tx, access.lock_books(edit tx, monitor.staff), facts))
 }
 
-fn check_kind(edit tx: Tx, staff: Staff<Text>, field: Literal, id: Int, wanted: EquipmentKind) {
+fn check_kind(edit tx: Tx, staff: Staff<Bearer>, field: Literal, id: Int, wanted: EquipmentKind) {
   if site.kind_of(edit tx, staff, id) == wanted { return }
   fail inputs.invalid(field, match wanted {
     :tank => "isn't a tank"
@@ -132,7 +132,7 @@ fn check_kind(edit tx: Tx, staff: Staff<Text>, field: Literal, id: Int, wanted: 
 // But meters do disagree, so the operator can insist.
 fn enter_outflow(
   edit tx: Tx,
-  staff: Staff<Text>,
+  staff: Staff<Bearer>,
   facts: Facts,
   options: Options,
 ) -> Created<Entry> {
@@ -156,7 +156,7 @@ fn enter_outflow(
 }
 
 // The monitoring team enters and voids emissions, and operators the other kinds.
-spec fn may_write(staff: Staff<Text>, kind: Kind) -> Bool {
+spec fn may_write(staff: Staff<Bearer>, kind: Kind) -> Bool {
   match kind {
     :delivery | :transfer | :injection | :vent | :leak => access.has_role(staff, :operator)
     :emission => access.has_role(staff, :monitor)
@@ -165,6 +165,7 @@ spec fn may_write(staff: Staff<Text>, kind: Kind) -> Bool {
 
 fn enter(edit tx: Tx, lock: BooksLock, facts: Facts) -> Entry {
   proved require may_write(lock.staff, facts.kind)
+  claim if succeeds { access.hold_token returned _ }
   claim if succeeds {
     after Tx.execute_one(_, _) returned _ { replay.has_recalculated(replay.position_of(result)) }
   }
@@ -178,7 +179,7 @@ fn enter(edit tx: Tx, lock: BooksLock, facts: Facts) -> Entry {
     insert into {access.entries_to_write(lock)}
       (kind, at, kg, purity, meter_id, customer_id, from_id, to_id, note, entered_by)
     values ({kind}, {at}, {kg}, {purity}, {meter_id}, {customer_id}, {from_id}, {to_id}, {note},
-      {access.account_id(lock.staff)})
+      {lock.staff.id.account_id})
     on conflict do nothing returning *
     """)
     else fail error.conflict("that meter has an entry for that time", code: "already_entered")
@@ -191,7 +192,7 @@ data Voiding is Json { reason: Reason }
 
 // A mistaken entry stays in the journal, but no longer counts. This is never refused for leaving a
 // shortfall, or gas that was never delivered could go on being certified.
-fn void_entry(staff: Staff<Text>, edit tx: Tx, id: Int, voiding: Voiding) -> Entry {
+fn void_entry(staff: Staff<Bearer>, edit tx: Tx, id: Int, voiding: Voiding) -> Entry {
   claim before Tx.execute_one(_, _) {
     last Tx.find<Entry> returned some(found) and may_write(staff, found.facts.value.kind)
   }
@@ -199,6 +200,8 @@ fn void_entry(staff: Staff<Text>, edit tx: Tx, id: Int, voiding: Voiding) -> Ent
   claim if succeeds {
     after Tx.execute_one(_, _) returned _ { replay.has_recalculated(replay.position_of(result)) }
   }
+
+  claim if succeeds { access.hold_token returned _ }
 
   lock = access.lock_books(edit tx, staff)
   entries = access.entries_to_write(lock)
@@ -210,7 +213,7 @@ fn void_entry(staff: Staff<Text>, edit tx: Tx, id: Int, voiding: Voiding) -> Ent
 
   voided = row.required(tx.execute_one<Entry>("""
     update {entries}
-    set voided_at = now(), voided_by = {access.account_id(staff)}, void_reason = {voiding.reason}
+    set voided_at = now(), voided_by = {staff.id.account_id}, void_reason = {voiding.reason}
     where id = {id} returning *
     """))
   _ = replay.recalculate(edit tx, lock, replay.position_of(voided))

@@ -8,7 +8,7 @@ import system
 import server/config
 import server/db { Db, Tx }
 import server/http
-import ./access { Role }
+import ./access { Bearer, Role }
 import ./accounts
 import ./corrections
 import ./database
@@ -32,7 +32,7 @@ claim before statements.save(_, _, _, draft) inside statements.issue {
 claim never uses access.entries_to_write except [journal.enter, journal.void_entry]
 claim never uses access.corrections_to_write except [corrections.add_correction]
 
-fn add_routes(edit router: http.Router<Text>) {
+fn add_routes(edit router: http.Router<Bearer>) {
   accounts.add_routes(edit router)
   site.add_routes(edit router)
   reports.add_routes(edit router)

@@ -50,6 +50,7 @@ pub fn recalculate(edit tx: Tx, lock: BooksLock, from: Position) -> Books {
 
   var reached = checkpoint_before(edit tx, from)
   while reached.advance(edit tx, the_end) { tx.insert(checkpoints, reached) }
+  access.hold_token(edit tx, lock.staff)
   reached.books.value
 }
 

@@ -5,7 +5,7 @@ import json { Json }
 import server/db { Tx }
 import server/http { Staff }
 import server/verbs { Verbs }
-import ./access { Viewer }
+import ./access { Bearer, Viewer }
 import ./balance { Balance }
 import ./books { Books }
 import ./certify
@@ -16,7 +16,7 @@ import ./replay
 import ./site
 import ./statements
 
-pub fn add_routes(edit router: http.Router<Text>) {
+pub fn add_routes(edit router: http.Router<Bearer>) {
   router.query("GET /balance", show_site_balance)
   router.query("GET /customers/:id/balance", show_customer_balance)
   router.query("GET /equipment/:id/contents", show_contents)
@@ -39,7 +39,7 @@ data SiteBalance is Json {
   customers: List<Balance>,
 }
 
-fn show_site_balance(_: Staff<Text>, edit tx: Tx, as_of: AsOf) -> SiteBalance {
+fn show_site_balance(_: Staff<Bearer>, edit tx: Tx, as_of: AsOf) -> SiteBalance {
   site_balance(as_of.books(edit tx))
 }
 
@@ -106,7 +106,7 @@ fn show_customer_balance(viewer: Viewer, edit tx: Tx, id: Int, as_of: AsOf) -> C
 data Share is Json { customer_id: Int, gas: format.Flat<Gas> }
 data Division is Json { total: Gas, customers: List<Share>, shortfall_kg: Mass }
 
-fn show_contents(staff: Staff<Text>, edit tx: Tx, id: Int, as_of: AsOf) -> Division {
+fn show_contents(staff: Staff<Bearer>, edit tx: Tx, id: Int, as_of: AsOf) -> Division {
   place: Place = match error.found(site.kind_of(edit tx, staff, id)) {
     :tank => :tank(id)
     :well => :well(id)
@@ -118,7 +118,7 @@ fn show_contents(staff: Staff<Text>, edit tx: Tx, id: Int, as_of: AsOf) -> Divis
 }
 
 // Shows how an outflow was divided, by the books as they're now corrected.
-fn show_shares(staff: Staff<Text>, edit tx: Tx, id: Int) -> Division {
+fn show_shares(staff: Staff<Bearer>, edit tx: Tx, id: Int) -> Division {
   found = error.found(tx.find<Entry>(access.all_entries(staff), id))
   source = found.facts.value.source()
     else fail error.not_found("that entry takes no gas out of a tank or a well")

@@ -6,10 +6,10 @@ import server/db { Page, Tx }
 import server/http { Created, Staff }
 import server/row_ids { Id }
 import server/verbs { Verbs }
-import ./access { Admin, Customers, Equipment, Meters, Viewer }
+import ./access { Bearer, Customers, Equipment, Meters, Viewer, WritingAdmin }
 import ./inputs { Name, Paging }
 
-pub fn add_routes(edit router: http.Router<Text>) {
+pub fn add_routes(edit router: http.Router<Bearer>) {
   router.query("GET /customers", list_customers)
   router.change("POST /customers", add_customer)
   router.query("GET /equipment", list_equipment)
@@ -25,7 +25,7 @@ fn list_customers(viewer: Viewer, edit tx: Tx, paging: Paging) -> Page<Customer>
   tx.page<Customer>(access.customers(viewer), "id", paging.page())
 }
 
-fn add_customer(admin: Admin, edit tx: Tx, new: Named) -> Created<Customer> {
+fn add_customer(admin: WritingAdmin, edit tx: Tx, new: Named) -> Created<Customer> {
   added = tx.execute_one<Customer>("""
     insert into {access.customers_to_add(admin)} (name) values ({new.name})
     on conflict (name) do nothing returning *
@@ -37,7 +37,7 @@ pub fn sees_customer(edit tx: Tx, viewer: Viewer, id: Int) -> Bool {
   tx.find<Customer>(access.customers(viewer), id) is not none
 }
 
-pub fn check_customer(edit tx: Tx, staff: Staff<Text>, id: Int) {
+pub fn check_customer(edit tx: Tx, staff: Staff<Bearer>, id: Int) {
   if tx.find<Customer>(access.all_customers(staff), id) is none {
     fail inputs.invalid("customer_id", "isn't a customer")
   }
@@ -52,11 +52,11 @@ data NewVessel is Json { name: Name, kind: EquipmentKind }
 // A tank or a well.
 data Vessel is Json, Row { id: Id<Equipment>, name: Text, kind: EquipmentKind }
 
-fn list_equipment(staff: Staff<Text>, edit tx: Tx, paging: Paging) -> Page<Vessel> {
+fn list_equipment(staff: Staff<Bearer>, edit tx: Tx, paging: Paging) -> Page<Vessel> {
   tx.page<Vessel>(access.equipment(staff), "id", paging.page())
 }
 
-fn add_equipment(admin: Admin, edit tx: Tx, new: NewVessel) -> Created<Vessel> {
+fn add_equipment(admin: WritingAdmin, edit tx: Tx, new: NewVessel) -> Created<Vessel> {
   added = tx.execute_one<Vessel>("""
     insert into {access.equipment_to_add(admin)} (name, kind) values ({new.name}, {new.kind})
     on conflict (name) do nothing returning *
@@ -64,17 +64,17 @@ fn add_equipment(admin: Admin, edit tx: Tx, new: NewVessel) -> Created<Vessel> {
   Created(added else fail name_taken())
 }
 
-pub fn kind_of(edit tx: Tx, staff: Staff<Text>, id: Int) -> EquipmentKind? {
+pub fn kind_of(edit tx: Tx, staff: Staff<Bearer>, id: Int) -> EquipmentKind? {
   tx.find<Vessel>(access.equipment(staff), id)?.kind
 }
 
 data Meter is Json, Row { id: Id<Meters>, name: Text }
 
-fn list_meters(staff: Staff<Text>, edit tx: Tx, paging: Paging) -> Page<Meter> {
+fn list_meters(staff: Staff<Bearer>, edit tx: Tx, paging: Paging) -> Page<Meter> {
   tx.page<Meter>(access.meters(staff), "id", paging.page())
 }
 
-fn add_meter(admin: Admin, edit tx: Tx, new: Named) -> Created<Meter> {
+fn add_meter(admin: WritingAdmin, edit tx: Tx, new: Named) -> Created<Meter> {
   added = tx.execute_one<Meter>("""
     insert into {access.meters_to_add(admin)} (name) values ({new.name})
     on conflict (name) do nothing returning *
@@ -82,7 +82,7 @@ fn add_meter(admin: Admin, edit tx: Tx, new: Named) -> Created<Meter> {
   Created(added else fail name_taken())
 }
 
-pub fn check_meter(edit tx: Tx, staff: Staff<Text>, id: Int) {
+pub fn check_meter(edit tx: Tx, staff: Staff<Bearer>, id: Int) {
   if tx.find<Meter>(access.meters(staff), id) is none {
     fail inputs.invalid("meter_id", "isn't a meter")
   }

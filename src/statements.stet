@@ -7,7 +7,7 @@ import server/db { Page, Tx }
 import server/http { Created }
 import server/row
 import server/verbs { Verbs }
-import ./access { BooksLock, Certifier, Viewer }
+import ./access { Bearer, BooksLock, Certifier, Viewer }
 import ./balance { Balance }
 import ./certify { Figures, NetStored }
 import ./gas { Mass }
@@ -15,7 +15,7 @@ import ./inputs { Paging }
 import ./replay { Position }
 import ./site
 
-pub fn add_routes(edit router: http.Router<Text>) {
+pub fn add_routes(edit router: http.Router<Bearer>) {
   router.query("GET /statements", list_statements)
   router.query("GET /statements/:id", show_statement)
   router.change("POST /statements", issue)
@@ -129,7 +129,10 @@ fn balance_before(edit tx: Tx, customer_id: Int, end: Position) -> Balance {
 
 // main.stet has the rules that every call of this has to keep.
 fn save(edit tx: Tx, certifier: Certifier, lock: BooksLock, draft: Draft) -> Statement {
+  claim if succeeds { access.hold_token returned _ }
+
   Draft { customer_id, from, until, injected_co2_kg, emissions_kg, figures, issued_at } = draft
+  access.hold_token(edit tx, certifier.staff)
   row.required(tx.execute_one<Statement>("""
     insert into {access.statements_to_issue(certifier, lock)}
       (customer_id, starts_at, ends_at, injected_co2_kg, emissions_kg, net_stored_kg,
@@ -138,7 +141,7 @@ fn save(edit tx: Tx, certifier: Certifier, lock: BooksLock, draft: Draft) -> Sta
     values ({customer_id}, {from}, {until}, {injected_co2_kg}, {emissions_kg},
       {figures.net_stored_kg}, {figures.stored_in_period_kg}, {figures.adjustment_kg},
       {figures.withheld_kg}, {figures.certified_kg}, {figures.certified_total_kg},
-      {figures.excess_kg}, {access.account_id(certifier.staff)}, {issued_at})
+      {figures.excess_kg}, {certifier.staff.id.account_id}, {issued_at})
     returning *
     """))
 }
