@@ -114,6 +114,25 @@ test "once a token has been revoked or replaced, no request that's under way sav
   })
 }
 
+test "a token can be revoked while its own entry is being recalculated" {
+  scene.with_site(() => {
+    thief = scene.add_account("ann", :monitor)
+    (_, entered, revoked) = tasks.all(
+      () => scene.hold_locks(["lock table checkpoint in exclusive mode"]),
+      () => {
+        _ = tasks.sleep(500ms)
+        thief.post("/emissions", "\{{on_a_day}}")
+      },
+      () => {
+        _ = tasks.sleep(1s)
+        admin().with_timeout(500ms).delete("/accounts/2/token")
+      },
+    )
+
+    expect revoked.end is :status(204) and entered.status() == 401
+  })
+}
+
 fn status_of(client: TestClient, method: Str, path: Str) -> Int {
   reply = match method {
     "GET" => client.get(path)
