@@ -44,14 +44,8 @@ test "an admin can't outlast its revocation by renewing its token at the same ti
 
 const on_a_day: Str = `"at":"2027-02-01T00:00:00Z","kg":1`
 
-// Every route that writes, with a request that works after `store_some`.
-const writes: List<(Text, Text, Text)> = [
-  ("POST", "/accounts", `"name":"cy","role":"customer","customer_id":1`),
-  ("POST", "/accounts/3/token", ""),
-  ("DELETE", "/accounts/3/token", ""),
-  ("POST", "/customers", `"name":"Lime"`),
-  ("POST", "/equipment", `"name":"South","kind":"well"`),
-  ("POST", "/meters", `"name":"Stack"`),
+// The routes that recalculate the books, each with a request that works after `store_some`.
+const recalculations: List<(Text, Text, Text)> = [
   ("POST", "/deliveries", on_a_day + `,"purity":1,"meter_id":1,"customer_id":1,"to_id":1`),
   ("POST", "/transfers", on_a_day + `,"meter_id":4,"from_id":1,"to_id":2`),
   ("POST", "/injections", on_a_day + `,"meter_id":3,"from_id":1,"to_id":3`),
@@ -64,6 +58,18 @@ const writes: List<(Text, Text, Text)> = [
     `"meter_id":3,"from":"2027-01-01T00:00:00Z","until":"2027-02-01T00:00:00Z",`
       + `"factor":0.9,"reason":"read high"`,
   ),
+]
+
+// Every route that writes.
+const writes = recalculations + other_writes
+
+const other_writes: List<(Text, Text, Text)> = [
+  ("POST", "/accounts", `"name":"cy","role":"customer","customer_id":1`),
+  ("POST", "/accounts/3/token", ""),
+  ("DELETE", "/accounts/3/token", ""),
+  ("POST", "/customers", `"name":"Lime"`),
+  ("POST", "/equipment", `"name":"South","kind":"well"`),
+  ("POST", "/meters", `"name":"Stack"`),
   ("POST", "/statements", `"customer_id":1`),
 ]
 
@@ -114,22 +120,25 @@ test "once a token has been revoked or replaced, no request that's under way sav
   })
 }
 
-test "a token can be revoked while its own entry is being recalculated" {
+test "a token can be revoked or replaced while its own change is being recalculated" {
+  (method, path, fields) = recalculations[each(0..recalculations.size)]
+  (ending, ended_status) = each(("DELETE", 204), ("POST", 201))
   scene.with_site(() => {
-    thief = scene.add_account("ann", :monitor)
-    (_, entered, revoked) = tasks.all(
+    scene.store_some()
+    thief = scene.add_account("ann", :admin)
+    (_, written, ended) = tasks.all(
       () => scene.hold_locks(["lock table checkpoint in exclusive mode"]),
       () => {
         _ = tasks.sleep(500ms)
-        thief.post("/emissions", "\{{on_a_day}}")
+        thief.call(method, path, "\{{fields}}")
       },
       () => {
         _ = tasks.sleep(1s)
-        admin().with_timeout(500ms).delete("/accounts/2/token")
+        admin().with_timeout(500ms).call(ending, "/accounts/2/token", "")
       },
     )
 
-    expect revoked.end is :status(204) and entered.status() == 401
+    expect ended.end == :status(ended_status) and written.status() == 401
   })
 }
 
