@@ -181,5 +181,14 @@ pub Migrations is db.Schema {
           (select max(ends_at) from statement where customer_id = new.customer_id and id <> new.id)
         """,
     ),
+    // Postgres counts a unique column as a key unless its index is partial, and an entry or a
+    // correction locks its account's keys. A revocation would then wait for its recalculation.
+    db.step(
+      "make_token_index_partial",
+      """
+        create unique index account_by_token on account (token_hash) where token_hash is not null;
+        alter table account drop constraint account_token_hash_key
+        """,
+    ).ignorable(),
   ]
 }
