@@ -102,6 +102,15 @@ test "a correction needs the monitoring team, a meter, a period and a factor" {
   })
 }
 
+test "a correction can't end after the year 9999, even by way of its time zone" {
+  with_site(() => {
+    body = `{"meter_id":1,"from":"2027-01-01T00:00:00Z","until":"END","factor":0.9,"reason":"high"}`
+    expect admin().post("/corrections", body.replace("END", "9999-12-31T23:59:59-05:00")).status()
+      == 400
+    _ = created(admin().post("/corrections", body.replace("END", "9999-12-31T23:59:59.999999Z")))
+  })
+}
+
 test "the database refuses to alter or delete a correction" {
   with_site(() => {
     _ = created(correct(well_meter, "01-01", "02-01", 0.9))
