@@ -12,7 +12,7 @@ import ./balance
 import ./bias { Factor }
 import ./books { Books }
 import ./gas { Kg, Mass }
-import ./inputs { Paging, Reason }
+import ./inputs { Paging, Reason, Time }
 import ./replay
 import ./site
 
@@ -43,8 +43,8 @@ fn list_corrections(staff: Staff<Bearer>, edit tx: Tx, paging: Paging) -> Page<C
 
 data NewCorrection is Json {
   meter_id: Int,
-  from: Moment,
-  until: Moment,
+  from: Time,
+  until: Time,
   factor: Factor,
   reason: Reason,
 }

@@ -8,7 +8,7 @@ import server/verbs { Verbs }
 import ./access { Bearer, BooksLock, Monitor, Operator }
 import ./entry { Amount, Entry, Facts, Kind, Note }
 import ./gas { Purity }
-import ./inputs { Paging, Reason }
+import ./inputs { Paging, Reason, Time }
 import ./replay
 import ./site { EquipmentKind }
 
@@ -39,7 +39,7 @@ fn list_entries(viewer: access.Viewer, edit tx: Tx, filter: Filter, paging: Pagi
 }
 
 data NewDelivery is Json {
-  at: Moment,
+  at: Time,
   kg: Amount,
   purity: Purity,
   meter_id: Int,
@@ -59,7 +59,7 @@ fn add_delivery(operator: Operator, edit tx: Tx, new: NewDelivery) -> Created<En
 data Options is http.Query { allow_shortfall: Bool = false }
 
 data NewFlow is Json {
-  at: Moment,
+  at: Time,
   kg: Amount,
   meter_id: Int,
   from_id: Int,
@@ -94,7 +94,7 @@ fn add_injection(
 
 // A vent that was estimated has no meter.
 data NewVent is Json {
-  at: Moment,
+  at: Time,
   kg: Amount,
   meter_id: Int? = none,
   from_id: Int,
@@ -113,7 +113,7 @@ fn add_vent(operator: Operator, edit tx: Tx, new: NewVent, options: Options) -> 
   enter_outflow(edit tx, operator.staff, facts, options)
 }
 
-data NewEmission is Json { at: Moment, kg: Amount, note: Note? = none }
+data NewEmission is Json { at: Time, kg: Amount, note: Note? = none }
 
 fn add_emission(monitor: Monitor, edit tx: Tx, new: NewEmission) -> Created<Entry> {
   facts = Facts { kind: :emission, at: new.at, kg: new.kg, note: new.note }
@@ -136,7 +136,7 @@ fn enter_outflow(
   facts: Facts,
   options: Options,
 ) -> Created<Entry> {
-  proved require may_write(staff, facts.kind)
+  proved require may_write(staff, facts.kind), facts.at >= replay.beginning.at
 
   // Otherwise it could be blamed for another request's shortfall, or excused by its delivery.
   claim before replay.books_before(_, _) { access.lock_books returned _ }
@@ -164,14 +164,13 @@ spec fn may_write(staff: Staff<Bearer>, kind: Kind) -> Bool {
 }
 
 fn enter(edit tx: Tx, lock: BooksLock, facts: Facts) -> Entry {
-  proved require may_write(lock.staff, facts.kind)
+  proved require may_write(lock.staff, facts.kind), facts.at >= replay.beginning.at
   claim if succeeds { access.hold_token returned _ }
   claim if succeeds {
     after Tx.execute_one(_, _) returned _ { replay.has_recalculated(replay.position_of(result)) }
   }
 
   if facts.at > Clock.now() { fail inputs.invalid("at", "is in the future") }
-  if facts.at < replay.beginning.at { fail inputs.invalid("at", "is before the year 0") }
   if facts.meter_id is some(id) { site.check_meter(edit tx, lock.staff, id) }
 
   Facts { kind, at, kg, purity, meter_id, customer_id, from_id, to_id, note } = facts

@@ -11,7 +11,7 @@ import ./access { Bearer, BooksLock, Certifier, Viewer }
 import ./balance { Balance }
 import ./certify { Figures, NetStored }
 import ./gas { Mass }
-import ./inputs { Paging }
+import ./inputs { Paging, Time }
 import ./replay { Position }
 import ./site
 
@@ -51,7 +51,7 @@ fn show_statement(viewer: Viewer, edit tx: Tx, id: Int) -> Statement {
   error.found(tx.find<Statement>(access.statements(viewer), id))
 }
 
-data NewStatement is Json { customer_id: Int, until: Moment? = none }
+data NewStatement is Json { customer_id: Int, until: Time? = none }
 
 // A statement that has been worked out, and not yet saved.
 pub data Draft {
