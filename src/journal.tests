@@ -79,6 +79,13 @@ test "an entry that can't be true is refused" {
   })
 }
 
+test "a refusal names its field once" {
+  with_site(() => {
+    expect deliver("03-02", cement, 1).text_at("error") == "at: is in the future"
+    expect deliver("01-01", cement, 1, tank: well).text_at("error") == "to_id: isn't a tank"
+  })
+}
+
 test "an entry can be dated now, but not a second later" {
   with_site(() => {
     ahead = json.object().put("at", Clock.now() + 1s).put("kg", 1).finish()
