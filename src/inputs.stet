@@ -13,6 +13,6 @@ pub type Time = Moment
 // A list's `after` and `limit`, from the query string.
 pub type Paging = owned.Wanted<100>
 
-pub fn invalid(field: Literal, problem: Literal) -> error.Error {
-  error.with_field(error.bad_request("{field} {problem}"), field)
+pub fn invalid(field: Literal, problem: error.Sentence) -> error.Error {
+  error.with_field(error.bad_request(problem), field)
 }
