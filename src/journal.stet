@@ -167,7 +167,9 @@ fn enter(edit tx: Tx, lock: BooksLock, facts: Facts) -> Entry {
   proved require may_write(lock.staff, facts.kind), facts.at >= replay.beginning.at
   claim if succeeds { access.hold_token returned _ }
   claim if succeeds {
-    after Tx.execute_one(_, _) returned _ { replay.has_recalculated(replay.position_of(result)) }
+    after Tx.execute_one(_, _) returned _ {
+      replay.has_recalculated(result.facts.value.at, result.id.value)
+    }
   }
 
   if facts.at > Clock.now() { fail inputs.invalid("at", "is in the future") }
@@ -197,7 +199,9 @@ fn void_entry(staff: Staff<Bearer>, edit tx: Tx, id: Int, voiding: Voiding) -> E
   }
 
   claim if succeeds {
-    after Tx.execute_one(_, _) returned _ { replay.has_recalculated(replay.position_of(result)) }
+    after Tx.execute_one(_, _) returned _ {
+      replay.has_recalculated(result.facts.value.at, result.id.value)
+    }
   }
 
   claim if succeeds { access.hold_token returned _ }

@@ -13,8 +13,19 @@ import ./entry { Entry, Facts }
 // A place in the journal, whose order is by time and then by id.
 pub data Position is Row { at: Moment, id: Int }
 
+spec fn Position.is_before(self, other: Position) -> Bool {
+  @at < other.at or (@at == other.at and @id < other.id)
+}
+
 // This comes before every entry at that time, since ids start at 1.
-pub fn start_of(at: Moment) -> Position { Position { at, id: 0 } }
+pub fn start_of(at: Moment) -> Position {
+  // So a period has the entries at its start, and not those at its end.
+  claim every entered: Position {
+    if entered.id >= 1 { entered.is_before(result) == (entered.at < at) }
+  }
+
+  Position { at, id: 0 }
+}
 
 pub fn position_of(entry: Entry) -> Position {
   Position { at: entry.facts.value.at, id: entry.id.value }
@@ -28,6 +39,9 @@ pub const beginning = start_of(Moment.from_ms(time.min_millis))
 
 // No entry is after this, since none may be in the future.
 pub const the_end = start_of(Moment.from_ms(time.max_millis))
+
+// So the books before `the_end`, which a statement takes as those of now, leave no year out.
+claim beginning.at.ms() <= time.min_millis and the_end.at.ms() >= time.max_millis
 
 // A wider spacing stores fewer checkpoints, and makes each request replay more entries.
 pub data Spacing { entries_per_checkpoint: Int }
@@ -54,11 +68,9 @@ pub fn recalculate(edit tx: Tx, lock: BooksLock, from: Position) -> Books {
   reached.books.value
 }
 
-// Whether the books have been recalculated, from a position that's no later than `changed`.
-pub spec fn has_recalculated(changed: Position) -> Bool {
-  any recalculate(_, _, from) returned _ {
-    from.at < changed.at or (from.at == changed.at and from.id <= changed.id)
-  }
+// Whether the books have been recalculated, from no later than an entry with this time and id.
+pub spec fn has_recalculated(at: Moment, id: Int) -> Bool {
+  any recalculate(_, _, from) returned _ { not Position { at, id }.is_before(from) }
 }
 
 fn checkpoint_before(edit tx: Tx, end: Position) -> Checkpoint {
