@@ -1,17 +1,23 @@
 # Notes
 
 ## Open questions
-The spec is a brief, so these were decided here. The first four change how much a customer is
+The spec is a brief, so these were decided here. All but 5 and 7 change how much a customer is
 certified.
 
 1. **Who bears the site's emissions?** A calendar month's emissions (UTC) are shared by the CO2 that
    each customer had injected in that month. If nothing was injected, they're shared by the CO2 in
    the wells. If the wells are empty too, they wait for the first month in which they aren't. So a
    small customer who injects alone in a month bears all of that month, and its net amount can fall
-   below zero. The others don't make that up.
+   below zero. The others don't make that up, so **the site can certify more than it has stored.** If
+   one has stored 1,000 kg, and another injects 1 kg in a month with 100 kg of emissions, the first is
+   certified 1,000 kg while the site's net amount is 901. The alternative is to pass on to the others
+   whatever a customer's stored CO2 can't cover.
 2. **What if the meters say that more left a tank than was in it?** A correction can cause that long
    after the fact. Only what the books hold is moved. The rest is reported as a *shortfall*, which
-   is nobody's gas and is never certified. A shortfall doesn't stop statements.
+   is nobody's gas and is never certified. A shortfall doesn't stop statements, and falls on
+   whichever outflow came last. If 1,000 kg is delivered, 900 injected and 100 vented, and the
+   delivery is then corrected to 900, the vent becomes the shortfall and 900 is still certified. The
+   alternative is to withhold a shortfall until it's explained, which would certify 800.
 3. **Should a statement wait for its period's emissions?** It doesn't, as the service can't tell when
    they're complete. Emissions that come late are deducted from later statements.
 4. **What if a customer with an excess never stores more?** The excess stays on its balance and on
@@ -20,6 +26,15 @@ certified.
    an outflow or of the emissions depends on theirs, so one that knows the site's totals can work out
    the others' combined amount. Entries and statements are also numbered across the site, so the gaps
    in its own ids show how many others there are.
+6. **How should a wrong purity be corrected?** A correction only scales a mass, so each delivery has to
+   be voided and entered again, and it then comes after any outflow with the same time. Say that two
+   customers deliver 600 kg each, and 600 is injected, all at one time. Changing the first's purity
+   from 0.9 to 0.95 takes its stored CO2 from 270 kg to 0, and not to 285, and **the second can be
+   certified 600 kg in place of 300.** For now, the operator has to enter that time's outflows again
+   too. The alternatives are a correction of purity, or an entry that takes a voided one's place.
+7. **Should an admin be able to revoke `ADMIN_TOKEN`?** Only changing the setting ends it. Revoking or
+   replacing account 1's token succeeds, but only affects one that was issued for that account, which
+   in turn outlasts a change of the setting. The alternative is to refuse both requests for account 1.
 
 ## Rules that must always hold
 1. **No gas appears or vanishes.** Kilograms received equal those in tanks, injected and lost, for
@@ -33,7 +48,7 @@ certified.
 6. **A correction gives the books that a true meter would have given.**
 7. **Other factories can't see my figures,** and each role enters only its own kind of record.
 8. **Once I've revoked or replaced a token, nothing more is saved by it,** even by a request that was
-   already under way.
+   already under way. `ADMIN_TOKEN` is the exception (question 7).
 
 ## Other rules
 - Tanks and wells are perfectly mixed. Whatever leaves has each customer's CO2 and impurities in the
@@ -55,5 +70,7 @@ certified.
   what's stored on the day it's issued, so gas that has since leaked isn't certified.
 - If a correction shows that too little was certified, the next statement adds it.
 - In the middle of a month, the emissions so far are shared as if the month ended there.
-- Changes to the books take turns. One that has waited 5 seconds, as behind a long recalculation,
-  gets 503 and saves nothing.
+- Changes to the books take turns. One that has waited 5 to 10 seconds for the same change, such as a
+  long recalculation, gets 503 and saves nothing. Those that wait hold the database's connections. So
+  if more than about a dozen do, reads take up to 5 seconds, and other writes wait about 5 more for
+  each dozen ahead of them.

@@ -167,3 +167,50 @@ test "the database refuses a statement that doesn't add up, or doesn't follow th
     })
   })
 }
+
+// ## NOTES.md's open questions
+// These are its examples, so they show what the service does today and not what it has to do.
+
+test "a small customer who injects alone bears the month, and the others are certified in full" {
+  with_site(() => {
+    _ = created(deliver("01-01", cement, 1000))
+    _ = created(inject("01-02", 1000))
+    _ = created(deliver("02-01", steel, 1))
+    _ = created(inject("02-02", 1))
+    _ = created(emit("02-20", 100))
+
+    expect kg_at(admin().get("/balance"), "net_stored_kg") == 901
+    expect kg_at(issue_until(cement, "02-28"), "certified_kg") == 1000
+    expect kg_at(issue_until(steel, "02-28"), "net_stored_kg") == -99
+  })
+}
+
+test "a vent that a correction leaves short isn't deducted" {
+  with_site(() => {
+    _ = created(deliver("01-01", cement, 1000))
+    _ = created(inject("01-02", 900))
+    _ = created(vent("01-03", 100))
+
+    expect kg_at(correct(scene.cement_meter, "01-01", "02-01", 0.9), "shortfall_kg") == 100
+    expect kg_at(issue_until(cement, "02-01"), "certified_kg") == 900
+  })
+}
+
+test "a delivery that's entered again misses an injection at its time, until that is too" {
+  with_site(() => {
+    delivery = created(deliver("01-01", cement, 600, purity: 0.9))
+    _ = created(deliver("01-01", steel, 600))
+    injection = created(inject("01-01", 600))
+    expect kg_at(scene.balance_of(cement), "net_stored_kg") == 270
+
+    expect scene.void(admin(), delivery).status() == 200
+    _ = created(deliver("01-01", cement, 600, purity: 0.95))
+    expect kg_at(scene.balance_of(cement), "net_stored_kg") == 0
+    expect kg_at(issue_until(steel, "01-02"), "certified_kg") == 600
+
+    expect scene.void(admin(), injection).status() == 200
+    _ = created(inject("01-01", 600))
+    expect kg_at(scene.balance_of(cement), "net_stored_kg") == 285
+    expect kg_at(scene.balance_of(steel), "excess_kg") == 300
+  })
+}
