@@ -201,3 +201,50 @@ test "the database refuses to alter, restore or delete an entry" {
     )
   })
 }
+
+// ## Taking a voided entry's place
+
+const new_year: Str = "2026-01-01"
+
+fn void(id: Int) { expect scene.void(admin(), id).status() == 200 }
+
+test "a delivery that's entered again keeps its place, unless its meter was wrong" {
+  with_site(() => {
+    scene.add_lime()
+    _ = created(deliver(new_year, cement, 600, purity: 0.9))
+    _ = created(deliver(new_year, steel, 600))
+    _ = created(inject(new_year, 600))
+
+    void(1)
+    expect created(deliver(new_year, cement, 600, purity: 0.95)) == 4
+    expect scene.kg_at(scene.issue_until(cement, "2026-02-01"), "certified_kg") == 285
+    expect scene.kg_at(scene.issue_until(steel, "2026-02-01"), "certified_kg") == 300
+    expect scene.listed_ids(admin()) == [1, 4, 2, 3]
+
+    void(4)
+    expect created(deliver(new_year, cement, 600, purity: 0.8)) == 5
+    expect scene.each_customers("net_stored_kg") == [240, 300]
+
+    void(5)
+    _ = created(deliver(new_year, cement, 600, purity: 0.8, meter_id: scene.lime_meter))
+    expect scene.each_customers("net_stored_kg") == [0, 600]
+    expect scene.listed_ids(admin()) == [1, 4, 5, 2, 3, 6]
+  })
+}
+
+test "a vent with no meter is checked and counted in a voided one's place, and the next comes last" {
+  with_site(() => {
+    _ = created(deliver(new_year, cement, 100))
+    estimate = created(vent(new_year, 10))
+    _ = created(deliver(new_year, steel, 100))
+
+    void(estimate)
+    refused = vent(new_year, 150)
+    expect refused.status() == 409 and refused.text_at("code") == "shortfall"
+    _ = created(vent(new_year, 20))
+    expect scene.each_customers("lost.co2_kg") == [20, 0]
+
+    _ = created(vent(new_year, 18))
+    expect scene.each_customers("lost.co2_kg") == [28, 10]
+  })
+}

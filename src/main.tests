@@ -12,7 +12,7 @@ import ./books { Books, Event }
 import ./gas { Gas, Kg, Mass }
 import ./holding { Place }
 import ./scene {
-  admin, cement, created, kg_at, main_tank, spare_tank, start_of, steel, well, with_site,
+  admin, cement, created, kg_at, lime, main_tank, spare_tank, start_of, steel, well, with_site,
 }
 
 with scenarios
@@ -24,20 +24,15 @@ with Keys, KeyChecks = scene.server_keys()
 
 const days: List<Text> = ["01-01", "01-02", "01-31", "02-01", "02-02", "02-28"]
 
-// These are the ids that `with_larger_site` adds.
-const lime = 3
+// These are the ids that `with_larger_site` adds, besides Lime's.
 const south_well = 4
-const lime_meter = 5
 const vent_meter = 6
 
 fn with_larger_site(play: fn()) {
   with_site(() => {
-    _ = scene.add_customer("Lime")
+    scene.add_lime()
     _ = created(admin().post("/equipment", `{"name":"South","kind":"well"}`))
-    for body in [`{"name":"Lime inlet"}`, `{"name":"Vent stack"}`] {
-      _ = created(admin().post("/meters", body))
-    }
-
+    _ = created(admin().post("/meters", `{"name":"Vent stack"}`))
     play()
   })
 }
@@ -80,7 +75,7 @@ type Model {
 
 fn Happening.meter_id(self) -> Int? {
   match self {
-    :deliver(customer_id, _) => if customer_id == lime { lime_meter } else { customer_id }
+    :deliver(customer_id, _) => scene.inlet_of(customer_id)
     :transfer(_) => scene.pipe_meter
     :inject(_, _) => scene.well_meter
     :vent(_, :metered) | :leak(_, :metered) => vent_meter

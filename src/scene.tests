@@ -76,25 +76,41 @@ pub fn with_site(scene: fn()) {
   })
 }
 
-// Takes a day such as "01-31", and returns its start in 2027.
-pub fn start_of(day: Str) -> Text { "2027-{day}T00:00:00Z" }
+// These are the ids that `add_lime` makes.
+pub const lime = 3
+pub const lime_meter = 5
+
+pub fn add_lime() {
+  _ = add_customer("Lime")
+  _ = created(admin().post("/meters", `{"name":"Lime inlet"}`))
+}
+
+// Each customer has its own meter.
+pub fn inlet_of(customer_id: Int) -> Int {
+  if customer_id == lime { lime_meter } else { customer_id }
+}
+
+// Takes a day such as "2026-01-31", or "01-31" for one in 2027, and returns its start.
+pub fn start_of(day: Str) -> Text {
+  if day.count("-") == 2 { "{day}T00:00:00Z" } else { "2027-{day}T00:00:00Z" }
+}
 
 pub fn entry_on(day: Str, kg: Kg) -> json.Writer {
   json.object().put("at", start_of(day)).put("kg", kg)
 }
 
-// Each customer has its own meter.
 pub fn deliver(
   day: Str,
   customer_id: Int,
   kg: Kg,
   purity: gas.Purity = 1,
   tank: Int = main_tank,
+  meter_id: Int? = none,
 ) -> Reply {
   body = entry_on(day, kg)
     .put("purity", purity)
     .put("customer_id", customer_id)
-    .put("meter_id", customer_id)
+    .put("meter_id", meter_id else inlet_of(customer_id))
     .put("to_id", tank)
   admin().post("/deliveries", body.finish())
 }
@@ -125,6 +141,22 @@ pub fn store_some() {
 }
 
 pub fn balance_of(customer_id: Int) -> Reply { admin().get("/customers/{customer_id}/balance") }
+
+// Returns one figure from each customer's balance, in the order of their ids.
+pub fn each_customers(figure: Str) -> List<Kg> {
+  site = admin().get("/balance")
+  List.filled_by(site.int_at("customers.size"), i => kg_at(site, "customers.{i}.{figure}"))
+}
+
+// Returns the ids that `GET /entries` lists. Its pages are short, so that they end in many places.
+pub fn listed_ids(client: TestClient) -> List<Int> {
+  var ids = List<Int>(), after = ""
+  loop {
+    page = client.get("/entries?limit=2&after={after}")
+    for i in 0..page.int_at("items.size") { ids.push(page.int_at("items.{i}.id")) }
+    after = json.parse(page.body).at("next").opt_text() else return ids
+  }
+}
 
 pub fn kg_at(reply: Reply, path: Str) -> Kg {
   Kg.read(reply.text_at(path)) else panic("that isn't an amount")

@@ -195,22 +195,3 @@ test "a vent that a correction leaves short isn't deducted" {
     expect kg_at(issue_until(cement, "02-01"), "certified_kg") == 900
   })
 }
-
-test "a delivery that's entered again misses an injection at its time, until that is too" {
-  with_site(() => {
-    delivery = created(deliver("01-01", cement, 600, purity: 0.9))
-    _ = created(deliver("01-01", steel, 600))
-    injection = created(inject("01-01", 600))
-    expect kg_at(scene.balance_of(cement), "net_stored_kg") == 270
-
-    expect scene.void(admin(), delivery).status() == 200
-    _ = created(deliver("01-01", cement, 600, purity: 0.95))
-    expect kg_at(scene.balance_of(cement), "net_stored_kg") == 0
-    expect kg_at(issue_until(steel, "01-02"), "certified_kg") == 600
-
-    expect scene.void(admin(), injection).status() == 200
-    _ = created(inject("01-01", 600))
-    expect kg_at(scene.balance_of(cement), "net_stored_kg") == 285
-    expect kg_at(scene.balance_of(steel), "excess_kg") == 300
-  })
-}
