@@ -248,3 +248,27 @@ test "a vent with no meter is checked and counted in a voided one's place, and t
     expect scene.each_customers("lost.co2_kg") == [28, 10]
   })
 }
+
+test "an entry takes the earliest free place that fits it, and otherwise comes last" {
+  with_site(() => {
+    _ = created(deliver("01-01", cement, 100))
+    for _ in 2..=4 { _ = created(vent("01-01", 1)) }
+    _ = created(vent("01-01", 1, meter_id: scene.pipe_meter))
+    _ = created(emit("01-01", 1))
+    _ = created(inject("01-01", 10))
+    for id in [4, 3, 5, 6] { void(id) }
+
+    // None of these fits: by its time, its equipment, its meter, or as an emission.
+    expect created(vent("01-02", 1)) == 8
+    _ = created(vent("01-01", 0, from: spare_tank))
+    _ = created(vent("01-01", 1, from: well))
+    _ = created(vent("01-01", 1, meter_id: scene.steel_meter))
+    _ = created(emit("01-01", 1))
+    expect scene.listed_ids(admin()) == [1, 2, 3, 4, 5, 6, 7, 9, 10, 11, 12, 8]
+
+    // The third vent finds no free place. A meter's place is open to any kind of entry.
+    for id in 13..=15 { expect created(vent("01-01", 1)) == id }
+    _ = created(transfer("01-01", 1, main_tank, spare_tank))
+    expect scene.listed_ids(admin()) == [1, 2, 3, 13, 4, 14, 5, 16, 6, 7, 9, 10, 11, 12, 15, 8]
+  })
+}

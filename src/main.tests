@@ -58,17 +58,18 @@ type Action =
   | enter(Day, Happening, Bulk)
   | insist(Day, Happening, Bulk)
   | void(u8)
+  | enter_again(u8, Bulk)  // Like a voided entry, or failing that, a standing one.
   | correct(MeterId, Day, Day, Tenths)
   | issue(CustomerId, Day)
   | restart
 
 type Actions = List<Action> where it.size <= 16
 
-data Reading { id: Int, day: Day, happening: Happening, metered: Mass }
+data Reading { id: Int, day: Day, happening: Happening, metered: Mass, is_void: Bool = false }
 data Issued { customer_id: Int, day: Day, kg: Kg, reply: Reply }
 
 type Model {
-  readings: List<Reading> = [],
+  places: List<List<Reading>> = [],           // Each has the readings that have held it.
   true_tenths: Map<(Int, Int), Int> = Map(),  // By meter and day.
   issued: List<Issued> = [],
 }
@@ -81,6 +82,18 @@ fn Happening.meter_id(self) -> Int? {
     :vent(_, :metered) | :leak(_, :metered) => vent_meter
     :vent(_, :estimated) | :leak(_, :estimated) | :emit => none
   }
+}
+
+fn Happening.fits_place_of(self, other: Happening) -> Bool {
+  match self {
+    :emit => false
+    :vent(_, :estimated) | :leak(_, :estimated) => self == other
+    else => @meter_id() == other.meter_id()
+  }
+}
+
+fn Happening.metered(self, bulk: Bulk) -> Mass {
+  Kg(bulk * if self is :deliver(_, _) { 310 } else { 70 })
 }
 
 table purity_of(customer_id: CustomerId) -> gas.Purity {
@@ -118,9 +131,39 @@ fn Happening.send(self, day: Str, kg: Mass, insists: Bool) -> Reply {
   admin().post(if insists { "{path}?allow_shortfall=true" } else { path }, whole.finish())
 }
 
+// Returns every reading, in the order of counting.
+fn Model.journal(self) -> List<Reading> {
+  @places.flat_map(place => place).sorted_by(one => one.day)
+}
+
+fn Model.standing(self) -> List<Reading> { @journal().filter(one => not one.is_void) }
+
+fn Model.add(edit self, reading: Reading) {
+  for edit place in @places {
+    if place.all(
+      one => one.is_void
+        and one.day == reading.day
+        and reading.happening.fits_place_of(one.happening)
+    ) {
+      return place.push(reading)
+    }
+  }
+
+  @places.push([reading])
+}
+
+fn Model.void(edit self, id: Int) {
+  expect scene.void(admin(), id).status() == 200
+  for edit place in @places {
+    for edit one in place {
+      if one.id == id { one.is_void = true }
+    }
+  }
+}
+
 fn Model.books(self, until_day: Int = 5) -> Books {
   var books = Books()
-  for reading in @readings.filter(one => one.day < until_day).sorted_by(one => one.day) {
+  for reading in @standing().filter(one => one.day < until_day) {
     tenths = @true_tenths.get((reading.happening.meter_id() else 0, reading.day)) else 10
     at = time.parse(start_of(days[reading.day])) else panic("that's a time")
     books.apply(at, reading.happening.event(Kg.units(reading.metered.units * tenths / 10)))
@@ -134,21 +177,22 @@ fn Model.net_stored(self, customer_id: Int, until_day: Int) -> Kg {
 }
 
 fn Model.enter(edit self, day: Day, happening: Happening, bulk: Bulk, insists: Bool) {
-  metered = Kg(bulk * if happening is :deliver(_, _) { 310 } else { 70 })
+  metered = happening.metered(bulk)
   reply = happening.send(days[day], metered, insists)
   if happening.meter_id() is some(meter_id)
-      and @readings.any(one => one.day == day and one.happening.meter_id() == meter_id) {
+      and @standing().any(one => one.day == day and one.happening.meter_id() == meter_id) {
     expect reply.text_at("code") == "already_entered"
     return
   }
 
   before = @books()
-  @readings.push(Reading { id: 0, day, happening, metered })
-  if not insists and @books().shortfalls.any((id, kg) => kg > (before.shortfalls.get(id) else 0)) {
+  var tried = copy self
+  tried.add(Reading { id: 0, day, happening, metered })
+  if not insists
+      and tried.books().shortfalls.any((id, kg) => kg > (before.shortfalls.get(id) else 0)) {
     expect reply.text_at("code") == "shortfall"
-    _ = @readings.pop()
   } else {
-    @readings[@readings.size - 1].id = created(reply)
+    @add(Reading { id: created(reply), day, happening, metered })
   }
 }
 
@@ -179,8 +223,15 @@ fn Model.act(edit self, action: Action) {
   match action {
     :enter(day, happening, bulk) => @enter(day, happening, bulk, insists: false)
     :insist(day, happening, bulk) => @enter(day, happening, bulk, insists: true)
-    :void(choice) => if not @readings.is_empty() {
-      expect scene.void(admin(), @readings.remove(Int(choice) % @readings.size).id).status() == 200
+    :void(choice) => {
+      standing = @standing()
+      if not standing.is_empty() { @void(standing[Int(choice) % standing.size].id) }
+    }
+    :enter_again(choice, bulk) => {
+      voided = @journal().filter(one => one.is_void)
+      earlier = if voided.is_empty() { @journal() } else { voided }
+      like = earlier[Int(choice) % earlier.size]
+      @enter(like.day, like.happening, bulk, insists: false)
     }
     :correct(meter_id, a, b, tenths) => {
       (from, until) = (min(a, b), max(a, b) + 1)
@@ -241,6 +292,7 @@ fn compare_with_model(actions: [Action], report_days: [Int]) {
       expect kg_at(shown, "shortfall_kg") == model.books().shortfall()
     }
 
+    expect scene.listed_ids(admin()) == model.journal().map(one => one.id)
     for day in report_days { model.compare_reports(day) }
     for one in model.issued {
       expect admin().get("/statements/{one.reply.int_at("id")}").body == one.reply.body
@@ -274,7 +326,63 @@ test "the server agrees with the model while every meter is corrected between st
 
   actions.append([:restart, :void(1), :issue(cement, 3), :correct(scene.well_meter, 1, 2, 15)])
   for id in 1..=3 { actions.push(:issue(id, 4)) }
+  actions.append([:enter_again(0, 3), :void(3), :enter_again(0, 4)])
   compare_with_model(actions, [0, 1, 2, 3, 4, 5])
+}
+
+// ## Mended readings
+
+// How many wrong amounts are entered and voided before the right one.
+type Slips = Int where 0 <= it <= 2
+data Trial { happening: Happening, bulk: Bulk, slips: Slips }
+type Trials = List<Trial> where it.size <= 10
+
+// Deliveries share this time with every kind of outflow, so the books depend on their order.
+fn busy_day(drawn: [Trial]) -> List<Trial> {
+  fixed: List<Trial> = [
+    Trial { happening: :deliver(cement, main_tank), bulk: 5, slips: 0 },
+    Trial { happening: :inject(main_tank, well), bulk: 9, slips: 0 },
+    Trial { happening: :deliver(lime, main_tank), bulk: 4, slips: 0 },
+    Trial { happening: :vent(main_tank, :estimated), bulk: 3, slips: 0 },
+  ]
+
+  var day = List<Trial>()
+  for trial in fixed[..1] + drawn + fixed[1..] {
+    meter_id = trial.happening.meter_id()
+    if meter_id is none or day.all(one => one.happening.meter_id() != meter_id) { day.push(trial) }
+  }
+
+  day
+}
+
+// This knows nothing about places. It expects the books of the right readings, as first entered.
+test "once its readings are mended, the site has the books it would have had" (drawn: Trials) {
+  set_time_limit(5m)
+  trials = busy_day(drawn)
+  var books = Books()
+  at = time.parse(start_of(days[0])) else panic("that's a time")
+  for trial in trials {
+    books.apply(at, trial.happening.event(trial.happening.metered(trial.bulk)))
+  }
+
+  with_larger_site(() => {
+    var ids = trials.map(trial => trial.send(trial.slips))
+    for round in 1..=2 {
+      wrong = List.filled_by(trials.size, i => i).filter(i => trials[i].slips >= round)
+      for i in wrong.reversed() { expect scene.void(admin(), ids[i]).status() == 200 }
+      for i in wrong { ids[i] = trials[i].send(trials[i].slips - round) }
+    }
+
+    shown = admin().get("/balance")
+    expect shown.json_at("customers")
+      == json.encode(balance.all(books).sorted_by(one => one.customer_id))
+    expect kg_at(shown, "shortfall_kg") == books.shortfall()
+  })
+}
+
+fn Trial.send(self, slips_left: Int) -> Int {
+  kg = @happening.metered(@bulk) + Kg(100 * slips_left)
+  created(@happening.send(days[0], kg, insists: true))
 }
 
 // ## Faults
