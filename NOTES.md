@@ -26,12 +26,6 @@ certified.
    an outflow or of the emissions depends on theirs, so one that knows the site's totals can work out
    the others' combined amount. Entries and statements are also numbered across the site, so the gaps
    in its own ids show how many others there are.
-6. **How should a wrong purity be corrected?** A correction only scales a mass, so each delivery has to
-   be voided and entered again, and it then comes after any outflow with the same time. Say that two
-   customers deliver 600 kg each, and 600 is injected, all at one time. Changing the first's purity
-   from 0.9 to 0.95 takes its stored CO2 from 270 kg to 0, and not to 285, and **the second can be
-   certified 600 kg in place of 300.** For now, the operator has to enter that time's outflows again
-   too. The alternatives are a correction of purity, or an entry that takes a voided one's place.
 7. **Should an admin be able to revoke `ADMIN_TOKEN`?** Only changing the setting ends it. Revoking or
    replacing account 1's token succeeds, but only affects one that was issued for that account, which
    in turn outlasts a change of the setting. The alternative is to refuse both requests for account 1.
@@ -49,6 +43,8 @@ certified.
 7. **Other factories can't see my figures,** and each role enters only its own kind of record.
 8. **Once I've revoked or replaced a token, nothing more is saved by it,** even by a request that was
    already under way. `ADMIN_TOKEN` is the exception (question 7).
+9. **Voiding a reading and entering it again for the same meter and time** gives the books that I'd
+   have had if it had been right the first time.
 
 ## Other rules
 - Tanks and wells are perfectly mixed. Whatever leaves has each customer's CO2 and impurities in the
@@ -56,13 +52,16 @@ certified.
 - Amounts are kept to the gram. A gram that can't be divided goes to the largest remainder. Where a
   gram could be CO2 or impurity, a delivery counts it as impurity.
 - Entries count in the order of their times, whenever they were entered. Those with the same time
-  count in the order in which they were entered.
+  count in the order in which they were entered, unless one takes a voided one's place (README.md).
+- A meter's place is open to any kind of entry, for any customer. An emission never takes a place.
+- A new entry can take the place of one that was voided before there were places, even if that one
+  had been entered again.
 - A period includes its start and not its end.
 - An entry can't be dated in the future, and a meter has one entry for any one time.
 - A new outflow is refused if it would make any shortfall grow, even a later one, unless the operator
-  insists.
-- An entry is never edited. A wrong one, such as a wrong purity, is voided and entered again. It then
-  comes last among those with its time. Voiding is never refused for leaving a shortfall.
+  insists. It's checked in the place that it takes.
+- An entry is never edited. A wrong one, such as a wrong purity, is voided and entered again.
+  Voiding is never refused for leaving a shortfall. A voided outflow shows no shares.
 - A correction multiplies what one meter read in a period, including entries that are made later.
   Where corrections overlap, the latest replaces the others, and they don't compound. It's never
   refused for leaving a shortfall.

@@ -63,7 +63,7 @@ fn add_correction(monitor: Monitor, edit tx: Tx, new: NewCorrection) -> Created<
   claim before replay.books_before(_, _) { access.lock_books returned _ }
   claim if succeeds { access.hold_token returned _ }
   claim if succeeds {
-    after Tx.execute_one(_, _) returned _ { replay.has_recalculated(new.from, id: 1) }
+    after Tx.execute_one(_, _) returned _ { replay.has_recalculated(new.from, slot: 1) }
   }
 
   site.check_meter(edit tx, monitor.staff, new.meter_id)

@@ -190,5 +190,39 @@ pub Migrations is db.Schema {
         alter table account drop constraint account_token_hash_key
         """,
     ).ignorable(),
+    db.step("add_taken_slot", "alter table entry add taken_slot bigint references entry"),
+    db_rules.on_update(
+      "entry_keeps_its_slot",
+      "entry",
+      "new.taken_slot is not distinct from old.taken_slot",
+    ),
+    db.step(
+      "hold_each_slot_once",
+      """
+        create unique index concurrently if not exists slot_held_once
+          on entry (coalesce(taken_slot, id)) where voided_at is null
+        """,
+    ),
+    db.step(
+      "index_entry_by_slot",
+      """
+        create index concurrently if not exists entry_by_slot
+          on entry (at, coalesce(taken_slot, id), id)
+        """,
+    ),
+    db.step(
+      "index_entry_by_customer_and_slot",
+      """
+        create index concurrently if not exists entry_by_customer_and_slot
+          on entry (customer_id, at, coalesce(taken_slot, id), id)
+        """,
+    ),
+    // An older build would count by id, and so certify the wrong amounts. It can't start after
+    // this, and the new name keeps one that's still serving from reading or saving the books.
+    // Each saved entry's slot is its id, so the checkpoints are still right.
+    db.step("order_checkpoints_by_slot", "alter table checkpoint rename id to slot")
+      .block_rollback(),
+    db.step("drop_entry_in_order", "drop index concurrently if exists entry_in_order"),
+    db.step("drop_entry_by_customer", "drop index concurrently if exists entry_by_customer"),
   ]
 }

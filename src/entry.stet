@@ -76,7 +76,7 @@ pub fn Facts.source(self) -> Place? {
 
 fn known<T>(take field: T?) -> T { field else panic("the table requires it for this kind") }
 
-pub data Entry is Json, Row {
+pub data Entry is Row {
   id: Id<Entries>,
   facts: format.Flat<Facts>,
   entered_by: Int,
@@ -84,7 +84,14 @@ pub data Entry is Json, Row {
   voided_at: Moment?,
   voided_by: Int?,
   void_reason: Text?,
+  taken_slot: Int?,
 }
+
+pub Entry is Json { skip taken_slot }
+
+// Entries with the same time count in the order of their slots. An entry's slot is its own id,
+// unless it took the place of a voided one. No two entries that stand have the same slot.
+pub const slot: Sql = "coalesce(taken_slot, id)"
 
 // The facts are columns of the entry's own row.
 pub Entry is row_ids.Searchable { skip facts }

@@ -1,6 +1,8 @@
 // The routes by which operators and the monitoring team make entries.
 import error
+import format
 import json { Json }
+import sql { Row }
 import server/db { Page, Tx }
 import server/http { Created, Staff }
 import server/row
@@ -29,13 +31,22 @@ data Filter is http.Query {
   until: Moment? = none,
 }
 
-fn list_entries(viewer: access.Viewer, edit tx: Tx, filter: Filter, paging: Paging) -> Page<Entry> {
+data Listed is Row { saved: format.Flat<Entry>, slot: Int = 0 }
+Listed is Json { skip slot }
+
+fn list_entries(
+  viewer: access.Viewer,
+  edit tx: Tx,
+  filter: Filter,
+  paging: Paging,
+) -> Page<Listed> {
   var rows = access.entries(viewer)
   if filter.kind is some(kind) { rows = rows.where("kind = {kind}") }
   if filter.meter_id is some(id) { rows = rows.where("meter_id = {id}") }
   if filter.from is some(from) { rows = rows.where("at >= {from}") }
   if filter.until is some(until) { rows = rows.where("at < {until}") }
-  tx.page<Entry>(rows, "at, id", paging.page())
+  listed: sql.Rows<Listed> = "select *, {entry.slot} as slot from {rows}"
+  tx.page<Listed>(listed, "at, slot, id", paging.page())
 }
 
 data NewDelivery is Json {
@@ -168,7 +179,7 @@ fn enter(edit tx: Tx, lock: BooksLock, facts: Facts) -> Entry {
   claim if succeeds { access.hold_token returned _ }
   claim if succeeds {
     after Tx.execute_one(_, _) returned _ {
-      replay.has_recalculated(result.facts.value.at, result.id.value)
+      replay.has_recalculated(result.facts.value.at, result.taken_slot else result.id.value)
     }
   }
 
@@ -176,17 +187,33 @@ fn enter(edit tx: Tx, lock: BooksLock, facts: Facts) -> Entry {
   if facts.meter_id is some(id) { site.check_meter(edit tx, lock.staff, id) }
 
   Facts { kind, at, kg, purity, meter_id, customer_id, from_id, to_id, note } = facts
+  taken_slot = free_slot(edit tx, lock, facts)
   added = tx.execute_one<Entry>("""
     insert into {access.entries_to_write(lock)}
-      (kind, at, kg, purity, meter_id, customer_id, from_id, to_id, note, entered_by)
+      (kind, at, kg, purity, meter_id, customer_id, from_id, to_id, note, entered_by, taken_slot)
     values ({kind}, {at}, {kg}, {purity}, {meter_id}, {customer_id}, {from_id}, {to_id}, {note},
-      {lock.staff.id.account_id})
+      {lock.staff.id.account_id}, {taken_slot})
     on conflict do nothing returning *
     """)
     else fail error.conflict("that meter has an entry for that time", code: "already_entered")
 
   _ = replay.recalculate(edit tx, lock, replay.position_of(added))
   added
+}
+
+// Returns the earliest slot that these facts fit, of those whose entries are all void. An emission
+// has neither a meter nor equipment, so it fits none.
+fn free_slot(edit tx: Tx, lock: BooksLock, facts: Facts) -> Int? {
+  entries = access.all_entries(lock.staff)
+  alike = match facts.meter_id {
+    some(id) => entries.where("meter_id = {id}")
+    none => entries.where("meter_id is null and from_id = {try facts.from_id}")
+  }
+
+  tx.one<Int>("""
+    select {entry.slot} as slot from {alike} where at = {facts.at}
+    group by slot having bool_and(voided_at is not null) order by slot limit 1
+    """)
 }
 
 data Voiding is Json { reason: Reason }
@@ -200,7 +227,7 @@ fn void_entry(staff: Staff<Bearer>, edit tx: Tx, id: Int, voiding: Voiding) -> E
 
   claim if succeeds {
     after Tx.execute_one(_, _) returned _ {
-      replay.has_recalculated(result.facts.value.at, result.id.value)
+      replay.has_recalculated(result.facts.value.at, result.taken_slot else result.id.value)
     }
   }
 

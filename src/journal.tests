@@ -272,3 +272,41 @@ test "an entry takes the earliest free place that fits it, and otherwise comes l
     expect scene.listed_ids(admin()) == [1, 2, 3, 13, 4, 14, 5, 16, 6, 7, 9, 10, 11, 12, 15, 8]
   })
 }
+
+test "vents that are entered at once don't take the same place" {
+  with_site(() => {
+    _ = created(deliver("01-01", cement, 100))
+    estimates = List.filled_by(2, _ => created(vent("01-01", 1)))
+    _ = created(deliver("01-01", steel, 80))
+    for id in estimates { void(id) }
+
+    _ = tasks.map_index(3, _ => created(vent("01-01", 10)))
+    expect scene.listed_ids(admin()) == [1, 2, 5, 3, 6, 4, 7]
+    expect scene.each_customers("lost.co2_kg") == [25, 5]
+  })
+}
+
+test "a customer's own deliveries are listed in the order of counting" {
+  with_site(() => {
+    _ = created(deliver("01-01", cement, 1))
+    _ = created(deliver("01-01", cement, 1, meter_id: scene.pipe_meter))
+    _ = created(deliver("01-01", steel, 1))
+    void(1)
+    _ = created(deliver("01-01", cement, 2))
+    expect scene.listed_ids(scene.add_account("ann", :customer, cement)) == [1, 4, 2]
+  })
+}
+
+test "the database refuses to move an entry, or to let two stand in one place" {
+  with_site(() => {
+    for day in ["01-01", "01-02"] { _ = created(emit(day, 1)) }
+    expect scene.is_refused("""
+      insert into entry (kind, at, kg, entered_by, taken_slot)
+      select kind, at, kg, entered_by, id from entry where id = 1
+      """)
+    expect scene.is_refused("""
+      update entry set voided_at = now(), voided_by = 1, void_reason = 'x', taken_slot = 1
+      where id = 2
+      """)
+  })
+}

@@ -10,29 +10,29 @@ import ./bias { Bias }
 import ./books { Books }
 import ./entry { Entry, Facts }
 
-// A place in the journal, whose order is by time and then by id.
-pub data Position is Row { at: Moment, id: Int }
+// A place in the journal, whose order is by time and then by slot.
+pub data Position is Row { at: Moment, slot: Int }
 
 spec fn Position.is_before(self, other: Position) -> Bool {
-  @at < other.at or (@at == other.at and @id < other.id)
+  @at < other.at or (@at == other.at and @slot < other.slot)
 }
 
-// This comes before every entry at that time, since ids start at 1.
+// This comes before every entry at that time, since slots start at 1.
 pub fn start_of(at: Moment) -> Position {
   // So a period has the entries at its start, and not those at its end.
   claim every entered: Position {
-    if entered.id >= 1 { entered.is_before(result) == (entered.at < at) }
+    if entered.slot >= 1 { entered.is_before(result) == (entered.at < at) }
   }
 
-  Position { at, id: 0 }
+  Position { at, slot: 0 }
 }
 
-pub fn position_of(entry: Entry) -> Position {
-  Position { at: entry.facts.value.at, id: entry.id.value }
+pub fn position_of(saved: Entry) -> Position {
+  Position { at: saved.facts.value.at, slot: saved.taken_slot else saved.id.value }
 }
 
 // This comes after the entry at this position, and before any other that follows it.
-pub fn Position.next(self) -> Position { Position { at: @at, id: @id + 1 } }
+pub fn Position.next(self) -> Position { Position { at: @at, slot: @slot + 1 } }
 
 // No entry may be before this.
 pub const beginning = start_of(Moment.from_ms(time.min_millis))
@@ -47,7 +47,7 @@ claim beginning.at.ms() <= time.min_millis and the_end.at.ms() >= time.max_milli
 pub data Spacing { entries_per_checkpoint: Int }
 
 data Checkpoint is Row { last: Position, books: json.AsText<Books> }
-data Line is Row { id: Int, facts: Facts }
+data Line is Row { slot: Int, facts: Facts }
 
 // Returns the books after all the entries that come before `end`.
 pub fn books_before(edit tx: Tx, end: Position) -> Books {
@@ -60,7 +60,7 @@ pub fn books_before(edit tx: Tx, end: Position) -> Books {
 // position that's no later than the first entry it affects. Returns the books as they now are.
 pub fn recalculate(edit tx: Tx, lock: BooksLock, from: Position) -> Books {
   checkpoints = access.checkpoints_to_write(lock)
-  tx.execute("delete from {checkpoints} where (at, id) >= ({from.at}, {from.id})")
+  tx.execute("delete from {checkpoints} where (at, slot) >= ({from.at}, {from.slot})")
 
   var reached = checkpoint_before(edit tx, from)
   while reached.advance(edit tx, the_end) { tx.insert(checkpoints, reached) }
@@ -68,15 +68,15 @@ pub fn recalculate(edit tx: Tx, lock: BooksLock, from: Position) -> Books {
   reached.books.value
 }
 
-// Whether the books have been recalculated, from no later than an entry with this time and id.
-pub spec fn has_recalculated(at: Moment, id: Int) -> Bool {
-  any recalculate(_, _, from) returned _ { not Position { at, id }.is_before(from) }
+// Whether the books have been recalculated, from no later than an entry with this time and slot.
+pub spec fn has_recalculated(at: Moment, slot: Int) -> Bool {
+  any recalculate(_, _, from) returned _ { not Position { at, slot }.is_before(from) }
 }
 
 fn checkpoint_before(edit tx: Tx, end: Position) -> Checkpoint {
   found = tx.one<Checkpoint>("""
-    select * from {access.checkpoints()} where (at, id) < ({end.at}, {end.id})
-    order by at desc, id desc limit 1
+    select * from {access.checkpoints()} where (at, slot) < ({end.at}, {end.slot})
+    order by at desc, slot desc limit 1
     """)
   found else Checkpoint { last: beginning, books: json.AsText(Books()) }
 }
@@ -85,9 +85,10 @@ fn checkpoint_before(edit tx: Tx, end: Position) -> Checkpoint {
 fn Checkpoint.advance(edit self, edit tx: Tx, end: Position) -> Bool {
   wanted = settings.Given<Spacing>.get().entries_per_checkpoint
   lines = tx.all<Line>("""
-    select * from {access.journal_to_replay()}
-    where (at, id) > ({@last.at}, {@last.id}) and (at, id) < ({end.at}, {end.id})
-    order by at, id limit {wanted}
+    select *, {entry.slot} as slot from {access.journal_to_replay()}
+    where (at, {entry.slot}) > ({@last.at}, {@last.slot})
+      and (at, {entry.slot}) < ({end.at}, {end.slot})
+    order by at, slot limit {wanted}
     """)
   newest = lines.last() else return false
   biases = tx.all<Bias>("""
@@ -96,7 +97,7 @@ fn Checkpoint.advance(edit self, edit tx: Tx, end: Position) -> Bool {
     """)
   for line in lines {
     @books.value.apply(line.facts.at, line.facts.event(biases))
-    @last = Position { at: line.facts.at, id: line.id }
+    @last = Position { at: line.facts.at, slot: line.slot }
   }
 
   lines.size == wanted

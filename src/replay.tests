@@ -9,8 +9,8 @@ import ./scene {
 with scenarios
 with Keys, KeyChecks = scene.server_keys()
 
-fn checkpoint_ids() -> Text {
-  test_db.rows("select id from checkpoint order by at, id")
+fn checkpoint_slots() -> Text {
+  test_db.rows("select slot from checkpoint order by at, slot")
     .map(found => found[0] else "null")
     .join(" ")
 }
@@ -18,10 +18,10 @@ fn checkpoint_ids() -> Text {
 test "a late entry replaces the checkpoints after it, and keeps those before" {
   with_site(() => {
     for day in ["01-01", "01-02", "01-04", "01-05"] { _ = created(deliver(day, cement, 100)) }
-    expect checkpoint_ids() == "2 4"
+    expect checkpoint_slots() == "2 4"
 
     _ = created(deliver("01-03", steel, 100))
-    expect checkpoint_ids() == "2 3"
+    expect checkpoint_slots() == "2 3"
     expect kg_at(admin().get("/balance"), "received.co2_kg") == 500
   })
 }

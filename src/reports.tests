@@ -147,3 +147,19 @@ test "staff can see how each outflow was divided" {
     expect admin().get("/entries/3/shares").int_at("customers.size") == 0
   })
 }
+
+test "an outflow's shares are those of its place, and a voided one doesn't show its successor's" {
+  with_site(() => {
+    _ = created(deliver("01-01", cement, 100))
+    wrong = created(vent("01-01", 10))
+    _ = created(deliver("01-01", steel, 100))
+    _ = scene.void(admin(), wrong)
+    once_void = admin().get("/entries/{wrong}/shares").body
+
+    right = created(vent("01-01", 20))
+    expect admin().get("/entries/{right}/shares").json_at("customers")
+      == `[{"customer_id":1,"co2_kg":20.000,"impurities_kg":0.000}]`
+    expect admin().get("/entries/{wrong}/shares").body == once_void
+    expect kg_at(admin().get("/entries/{wrong}/shares"), "total.co2_kg") == 0
+  })
+}
