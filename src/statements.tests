@@ -1,9 +1,10 @@
 import keys { KeyChecks }
 import tasks
 import server/scenarios
+import ./gas { Kg }
 import ./scene {
-  admin, cement, correct, created, deliver, emit, inject, issue_until, kg_at, steel, vent, well,
-  well_meter, with_site,
+  admin, cement, correct, created, deliver, each_customers, emit, inject, issue_until, kg_at, steel,
+  vent, well, well_meter, with_site,
 }
 
 with scenarios
@@ -168,23 +169,6 @@ test "the database refuses a statement that doesn't add up, or doesn't follow th
   })
 }
 
-// ## NOTES.md's open questions
-// These are its examples, so they show what the service does today and not what it has to do.
-
-test "a small customer who injects alone bears the month, and the others are certified in full" {
-  with_site(() => {
-    _ = created(deliver("01-01", cement, 1000))
-    _ = created(inject("01-02", 1000))
-    _ = created(deliver("02-01", steel, 1))
-    _ = created(inject("02-02", 1))
-    _ = created(emit("02-20", 100))
-
-    expect kg_at(admin().get("/balance"), "net_stored_kg") == 901
-    expect kg_at(issue_until(cement, "02-28"), "certified_kg") == 1000
-    expect kg_at(issue_until(steel, "02-28"), "net_stored_kg") == -99
-  })
-}
-
 test "a vent that a correction leaves short isn't deducted" {
   with_site(() => {
     _ = created(deliver("01-01", cement, 1000))
@@ -193,5 +177,82 @@ test "a vent that a correction leaves short isn't deducted" {
 
     expect kg_at(correct(scene.cement_meter, "01-01", "02-01", 0.9), "shortfall_kg") == 100
     expect kg_at(issue_until(cement, "02-01"), "certified_kg") == 900
+  })
+}
+
+// ## Emissions that a customer's stored CO2 doesn't cover
+
+fn store(day: Str, customer_id: Int, kg: Kg) {
+  _ = created(deliver(day, customer_id, kg))
+  _ = created(inject(day, kg))
+}
+
+fn certified_until(day: Str) -> List<Kg> {
+  List.filled_by(2, i => kg_at(issue_until(i + 1, day), "certified_kg"))
+}
+
+test "the others carry a customer's uncovered emissions, until it stores enough" {
+  with_site(() => {
+    store("2026-01-01", cement, 1000)
+    store("2026-02-01", steel, 1)
+    _ = created(emit("2026-02-02", 100))
+    expect each_customers("emissions_kg") == [99, 1]
+    expect each_customers("net_stored_kg") == [901, 0]
+    expect kg_at(scene.balance_of(cement), "emissions_kg") == 99
+    expect certified_until("2026-03-01") == [901, 0]
+
+    store("2026-03-02", steel, 200)
+    expect each_customers("emissions_kg") == [0, 100]
+    expect each_customers("net_stored_kg") == [1000, 101]
+    expect certified_until("2026-04-01") == [99, 101]
+
+    earlier = admin().get("/customers/{cement}/balance?until={scene.start_of("2026-03-01")}")
+    expect kg_at(earlier, "net_stored_kg") == 901
+    expect kg_at(admin().get("/statements/1"), "emissions_kg") == 99
+  })
+}
+
+test "they carry them in proportion to their net amounts, and no further than zero" {
+  with_site(() => {
+    scene.add_lime()
+    store("2026-01-01", cement, 600)
+    store("2026-01-02", steel, 300)
+    store("2026-02-01", scene.lime, 10)
+    _ = created(emit("2026-02-02", 100))
+    expect each_customers("net_stored_kg") == [540, 270, 0]
+
+    _ = created(emit("2026-02-03", 900))
+    expect each_customers("net_stored_kg") == [0, 0, -90]
+  })
+}
+
+test "emissions that a leak uncovers are carried too, but the leak isn't" {
+  with_site(() => {
+    store("2026-01-01", cement, 1000)
+    store("2026-02-01", steel, 100)
+    _ = created(emit("2026-02-02", 80))
+    _ = created(vent("2026-03-01", 550, from: well))
+    expect each_customers("lost.co2_kg") == [500, 50]
+    expect each_customers("emissions_kg") == [30, 50]
+    expect each_customers("net_stored_kg") == [470, 0]
+  })
+}
+
+test "a correction's effects show what's carried, but one customer's excess isn't" {
+  with_site(() => {
+    store("2026-01-01", cement, 1000)
+    store("2026-02-01", steel, 200)
+    _ = created(emit("2026-02-02", 100))
+    expect kg_at(issue_until(steel, "2026-03-01"), "certified_kg") == 100
+
+    lowered = correct(well_meter, "2026-02-01", "2026-03-01", 0.25)
+    expect kg_at(lowered, "customers.0.net_stored_after_kg") == 950
+    expect kg_at(lowered, "customers.1.net_stored_after_kg") == 0
+    expect kg_at(scene.balance_of(steel), "excess_kg") == 100
+    expect kg_at(issue_until(cement, "2026-03-01"), "certified_kg") == 950
+
+    undone = correct(well_meter, "2026-02-01", "2026-03-01", 1)
+    expect kg_at(undone, "customers.0.net_stored_before_kg") == 950
+    expect kg_at(undone, "customers.0.net_stored_after_kg") == 1000
   })
 }
