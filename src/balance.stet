@@ -47,6 +47,14 @@ pub fn all(books: Books) -> List<Balance> {
       == result.sum(balance => balance.injected.co2) - books.emitted
   }
 
+  // Nobody is above zero while another is below it.
+  claim result.all(balance => balance.net_stored_kg >= 0)
+    or result.all(balance => balance.net_stored_kg <= 0)
+
+  // So all that the customers could be certified for is no more than the site has stored.
+  claim result.sum(balance => max(balance.net_stored_kg, 0))
+    <= max(result.sum(balance => balance.injected.co2) - books.emitted, 0)
+
   var closed = copy books
   closed.close_month()
   balances = closed.holdings.map(holding => of_holding(holding))

@@ -71,6 +71,15 @@ fn Model.emissions(self, customer_id: Int) -> F64 {
   charged
 }
 
+// Whichever side is the nearer to zero in all ends there, and the other shrinks by as much.
+fn Model.net_stored(self, customer_id: Int) -> F64 {
+  nets = List.filled_by(3, id => @co2(id, [2, 3]) - @emissions(id))
+  own = nets[customer_id]
+  if own == 0.0 { return 0.0 }
+  same_side = nets.filter(net => net * own > 0.0).sum()
+  own * max(nets.sum() / same_side, 0.0)
+}
+
 // Each of the 40 steps can round a customer's mass and its CO2 by a gram.
 fn is_near(exact: Kg, modeled: F64) -> Bool { (F64(exact) - modeled).abs() <= 0.08 }
 
@@ -126,6 +135,26 @@ test "the balances agree with a model of parcels" (steps: Steps) {
     expect is_near(balance.in_tanks.co2, model.co2(id, [0, 1]))
     expect is_near(balance.injected.co2, model.co2(id, [2, 3]))
     expect is_near(balance.lost.co2, model.co2(id, [air]))
-    expect is_near(balance.net_stored_kg, model.co2(id, [2, 3]) - model.emissions(id))
+    expect is_near(balance.net_stored_kg, model.net_stored(id))
   }
 }
+
+// In each month one customer stores some grams alone, and some are emitted.
+fn net_grams(months: [(Int, Int)]) -> List<Int> {
+  var books = Books(), at = Moment.epoch()
+  for id, (stored, emitted) in months {
+    books.apply(at, :delivery(id, 0, Gas.of(Kg.units(stored), 1)))
+    books.apply(at, :flow(:tank(0), :into(:well(2)), Kg.units(stored)))
+    books.apply(at, :emission(Kg.units(emitted)))
+    at += 24h * 31
+  }
+
+  all(books).map(balance => balance.net_stored_kg.units)
+}
+
+// A gram that can't be divided goes to the largest remainder, and then to whoever delivered first.
+expect net_grams([(1, 0), (2, 0), (1, 2)]) == [1, 1, 0]
+expect net_grams([(5, 0), (5, 0), (1, 2)]) == [4, 5, 0]
+expect net_grams([(1, 2), (1, 3), (1, 0)]) == [-1, -1, 0]
+expect net_grams([(1, 6), (1, 6), (1, 0)]) == [-4, -5, 0]
+expect net_grams([]) == [] and net_grams([(1, 3)]) == [-2]
