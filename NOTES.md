@@ -4,14 +4,6 @@
 The spec is a brief, so these were decided here. All but 5 and 7 change how much a customer is
 certified.
 
-1. **Who bears the site's emissions?** A calendar month's emissions (UTC) are shared by the CO2 that
-   each customer had injected in that month. If nothing was injected, they're shared by the CO2 in
-   the wells. If the wells are empty too, they wait for the first month in which they aren't. So a
-   small customer who injects alone in a month bears all of that month, and its net amount can fall
-   below zero. The others don't make that up, so **the site can certify more than it has stored.** If
-   one has stored 1,000 kg, and another injects 1 kg in a month with 100 kg of emissions, the first is
-   certified 1,000 kg while the site's net amount is 901. The alternative is to pass on to the others
-   whatever a customer's stored CO2 can't cover.
 2. **What if the meters say that more left a tank than was in it?** A correction can cause that long
    after the fact. Only what the books hold is moved. The rest is reported as a *shortfall*, which
    is nobody's gas and is never certified. A shortfall doesn't stop statements, and falls on
@@ -38,7 +30,8 @@ certified.
 3. **Nobody is certified for more than they stored.** No new statement takes a customer's certified
    total above its net stored amount, and any excess is deducted from future statements.
 4. **A statement that I was given never changes.**
-5. **Every kilogram that the site emits is deducted once,** as soon as anything is stored.
+5. **Every kilogram that the site emits is deducted once,** as soon as anything is stored. No
+   customer's net stored amount is above zero while another's is below it.
 6. **A correction gives the books that a true meter would have given.**
 7. **Other factories can't see my figures,** and each role enters only its own kind of record.
 8. **Once I've revoked or replaced a token, nothing more is saved by it,** even by a request that was
@@ -49,8 +42,9 @@ certified.
 ## Other rules
 - Tanks and wells are perfectly mixed. Whatever leaves has each customer's CO2 and impurities in the
   proportions of what's there.
-- Amounts are kept to the gram. A gram that can't be divided goes to the largest remainder. Where a
-  gram could be CO2 or impurity, a delivery counts it as impurity.
+- Amounts are kept to the gram. A gram that can't be divided goes to the largest remainder, or in a
+  tie, to the customer who delivered first. Where a gram could be CO2 or impurity, a delivery counts
+  it as impurity.
 - Entries count in the order of their times, whenever they were entered. Those with the same time
   count in the order in which they were entered, unless one takes a voided one's place (README.md).
 - A meter's place is open to any kind of entry, for any customer. An emission never takes a place.
@@ -68,7 +62,17 @@ certified.
 - A customer's statements cover consecutive periods. One for an earlier period is also limited by
   what's stored on the day it's issued, so gas that has since leaked isn't certified.
 - If a correction shows that too little was certified, the next statement adds it.
+- A calendar month's emissions (UTC) are shared by the CO2 that each customer had injected in that
+  month. If nothing was injected, they're shared by the CO2 in the wells. If the wells are empty too,
+  they wait for the first month in which they aren't.
 - In the middle of a month, the emissions so far are shared as if the month ended there.
+- Then customers whose net amounts are above zero carry emissions for those below, whatever took
+  them there, even a leak. The amount is the smaller of how far above and how far below they are in
+  all. Those above bear it in proportion to their net amounts, and those below are relieved in
+  proportion to how far below they are. Gas and losses never move.
+- What's carried is worked out afresh for the time that a balance is for. A customer who later stores
+  more takes its emissions back, and the others' next statements give back what they carried.
+- One customer's excess is never deducted from another.
 - Changes to the books take turns. One that has waited 5 to 10 seconds for the same change, such as a
   long recalculation, gets 503 and saves nothing. Those that wait hold the database's connections. So
   if more than about a dozen do, reads take up to 5 seconds, and other writes wait about 5 more for

@@ -1,6 +1,7 @@
 // What the books come to for each customer.
 import json { Json }
 import ./books { Books }
+import ./carry
 import ./gas { Gas, Kg, Mass }
 import ./holding { Holding }
 
@@ -20,24 +21,29 @@ spec fn adds_up(balance: Balance) -> Bool {
       == balance.in_tanks.impurities + balance.injected.impurities + balance.lost.impurities
 }
 
-// Whether a balance shows this holding's own gas, and its own share of the site's emissions.
-pub spec fn shows(balance: Balance, holding: Holding, books: Books) -> Bool {
+// Whether a balance shows this holding's own gas.
+spec fn shows(balance: Balance, holding: Holding) -> Bool {
   balance.customer_id == holding.customer_id
     and balance.received == holding.received
     and balance.lost == holding.lost
     and balance.injected.co2.units == holding.co2_grams_in_wells()
     and balance.injected.impurities == holding.wells.values().sum(held => held.impurities)
-    and books.is_fair_charge(holding, balance.emissions_kg.units - holding.emissions.units)
 }
 
-// Returns a balance for each customer who has delivered gas. The open month's emissions are shared
-// as if it ended here.
+// Returns a balance for each customer who has delivered gas. What's carried is worked out afresh
+// each time, and never goes into the books.
 pub fn all(books: Books) -> List<Balance> {
   claim result.size == books.holdings.size
-  claim every i, balance in result { shows(balance, books.holdings[i], books) }
+  claim every i, balance in result { shows(balance, books.holdings[i]) }
   claim every balance in result { adds_up(balance) }
   claim every balance in result {
     balance.net_stored_kg == balance.injected.co2 - balance.emissions_kg
+  }
+
+  // Each has its own share of the emissions, and its part in what's carried.
+  claim every i, balance in result {
+    own = before_carrying(books)
+    carry.is_fair(own[i].net_stored_kg, balance.net_stored_kg, own.map(one => one.net_stored_kg))
   }
 
   // Once anything is stored, the customers together are credited with the CO2 that's underground,
@@ -54,6 +60,35 @@ pub fn all(books: Books) -> List<Balance> {
   // So all that the customers could be certified for is no more than the site has stored.
   claim result.sum(balance => max(balance.net_stored_kg, 0))
     <= max(result.sum(balance => balance.injected.co2) - books.emitted, 0)
+
+  own = before_carrying(books)
+  nets = carry.nets_after(own.map(one => one.net_stored_kg))
+  List.filled_by(own.size, i => Balance {
+    ..own[i],
+    emissions_kg: own[i].injected.co2 - nets[i],
+    net_stored_kg: nets[i],
+  })
+}
+
+// Charges each customer just its own share of each month's emissions. The open month's are shared
+// as if it ended here.
+fn before_carrying(books: Books) -> List<Balance> {
+  claim result.size == books.holdings.size
+  claim every i, balance in result {
+    holding = books.holdings[i]
+    shows(balance, holding)
+      and books.is_fair_charge(holding, balance.emissions_kg.units - holding.emissions.units)
+  }
+
+  claim every balance in result { adds_up(balance) }
+  claim every balance in result {
+    balance.net_stored_kg == balance.injected.co2 - balance.emissions_kg
+  }
+
+  claim if result.any(balance => balance.injected.co2 > 0) {
+    result.sum(balance => balance.net_stored_kg)
+      == result.sum(balance => balance.injected.co2) - books.emitted
+  }
 
   var closed = copy books
   closed.close_month()
@@ -94,7 +129,7 @@ pub fn of_customer(books: Books, customer_id: Int) -> Balance {
   }
 
   claim every holding in books.holdings {
-    if holding.customer_id == customer_id { shows(result, holding, books) }
+    if holding.customer_id == customer_id { shows(result, holding) }
   }
 
   claim if every holding in books.holdings { holding.customer_id != customer_id } {
