@@ -23,6 +23,27 @@ test "only an admin hands out tokens, and a replaced or revoked one stops workin
   })
 }
 
+test "the first admin's token can't be revoked or replaced, but another admin's can" {
+  with_server(() => {
+    (ann, bo) = (scene.add_account("ann", :admin), scene.add_account("bo", :operator))
+    for method in ["POST", "DELETE"] {
+      for client in [admin(), ann] {
+        refused = client.call(method, "/accounts/1/token", "")
+        expect refused.status() == 409 and refused.text_at("code") == "admin_token"
+        expect refused.text_at("error").contains("change the ADMIN_TOKEN setting")
+      }
+
+      expect bo.call(method, "/accounts/1/token", "").status() == 403
+    }
+
+    expect admin().get("/accounts").status() == 200
+    renewed = scene.with_token("ann", admin().post("/accounts/2/token", "").text_at("token"))
+    expect ann.get("/accounts").status() == 401 and renewed.get("/accounts").status() == 200
+    expect admin().delete("/accounts/2/token").status() == 204
+    expect renewed.get("/accounts").status() == 401
+  })
+}
+
 test "an admin can't outlast its revocation by renewing its token at the same time" {
   with_server(() => {
     thief = scene.add_account("ann", :admin)

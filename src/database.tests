@@ -43,3 +43,20 @@ test "saved entries keep their order, and a new one can take an old voided one's
     expect scene.each_customers("net_stored_kg") == [200, 300]
   })
 }
+
+const old_tokens: Sql = """
+  update account set token_hash = sha256('the token that was issued for account 1') where id = 1;
+  insert into account (name, role, token_hash)
+    values ('ann', 'admin', sha256('the token that was issued for account 2'))
+  """
+
+test "a token that was issued for the first admin stops working, and no other does" {
+  upgrade([old_tokens], () => {
+    statuses = [1, 2].map(
+      id => scene.with_token("ann", "the token that was issued for account {id}")
+        .get("/accounts")
+        .status()
+    )
+    expect statuses == [401, 200] and admin().get("/accounts").status() == 200
+  })
+}
