@@ -44,6 +44,55 @@ test "the first admin's token can't be revoked or replaced, but another admin's 
   })
 }
 
+type AccountId = Int where 1 <= it <= 3
+type Ending = revoke | replace
+
+// All that have a key have the same one, as they would from a careless script.
+data TokenRequest { account_id: AccountId, ending: Ending, has_key: Bool }
+type TokenRequests = List<TokenRequest> where it.size <= 10
+
+fn check_tokens_after_each(requests: [TokenRequest]) {
+  with_server(() => {
+    // Every token there has been, with its account and whether it should work.
+    var tokens: List<(Int, TestClient, Bool)> = [
+      (1, admin(), true),
+      (2, scene.add_account("ann", :admin), true),
+      (3, scene.add_account("bo", :operator), true),
+    ]
+
+    for TokenRequest { account_id, ending, has_key } in requests {
+      sender = if has_key { admin().with_header("idempotency-key", "a") } else { admin() }
+      method = if ending is :revoke { "DELETE" } else { "POST" }
+      reply = sender.call(method, "/accounts/{account_id}/token", "")
+      if reply.status() < 300 {
+        for edit token in tokens {
+          if token.0 == account_id { token.2 = false }
+        }
+      }
+
+      if reply.status() == 201 {
+        tokens.push((account_id, scene.with_token("cy", reply.text_at("token")), true))
+      }
+
+      for (_, holder, works) in tokens {
+        expect holder.get("/customers").status() == if works { 200 } else { 401 }
+      }
+    }
+  })
+}
+
+test "a token works until an admin is told that it has ended, and no longer" (
+  requests: TokenRequests,
+) {
+  set_time_limit(5m)
+  check_tokens_after_each(requests)
+}
+
+test "a revocation that repeats an idempotency key still ends the account's token" {
+  revocation = TokenRequest { account_id: 2, ending: :revoke, has_key: true }
+  check_tokens_after_each([revocation, TokenRequest { ..revocation, ending: :replace }, revocation])
+}
+
 test "an admin can't outlast its revocation by renewing its token at the same time" {
   with_server(() => {
     thief = scene.add_account("ann", :admin)
