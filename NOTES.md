@@ -18,9 +18,6 @@ certified.
    an outflow or of the emissions depends on theirs, so one that knows the site's totals can work out
    the others' combined amount. Entries and statements are also numbered across the site, so the gaps
    in its own ids show how many others there are.
-7. **Should an admin be able to revoke `ADMIN_TOKEN`?** Only changing the setting ends it. Revoking or
-   replacing account 1's token succeeds, but only affects one that was issued for that account, which
-   in turn outlasts a change of the setting. The alternative is to refuse both requests for account 1.
 
 ## Rules that must always hold
 1. **No gas appears or vanishes.** Kilograms received equal those in tanks, injected and lost, for
@@ -34,8 +31,8 @@ certified.
    customer's net stored amount is above zero while another's is below it.
 6. **A correction gives the books that a true meter would have given.**
 7. **Other factories can't see my figures,** and each role enters only its own kind of record.
-8. **Once I've revoked or replaced a token, nothing more is saved by it,** even by a request that was
-   already under way. `ADMIN_TOKEN` is the exception (question 7).
+8. **If I'm told that a token is revoked or replaced, it no longer works.** Nothing more is saved by
+   it, even by a request that was already under way.
 9. **Voiding a reading and entering it again for the same meter and time** gives the books that I'd
    have had if it had been right the first time.
 

@@ -26,7 +26,7 @@ pub type Bearer { pub readonly account_id: Int, token_hash: [u8; 32]? }
 fn Bearer.account(self) -> Text { "{@account_id}" }
 
 // The first migration adds this account.
-const first_admin = Bearer { account_id: 1, token_hash: none }
+pub const first_admin = Bearer { account_id: 1, token_hash: none }
 
 data TokenOwner is Row { id: Int, role: Role }
 

@@ -1,4 +1,5 @@
 // An admin adds accounts, and hands out and revokes their tokens.
+import error
 import json { Json }
 import sql { Row }
 import server/auth
@@ -16,7 +17,9 @@ pub fn add_routes(edit router: http.Router<Bearer>) {
 
   // A token is never stored, so a retry can't be sent the same one. It gets a new one.
   router.change("POST /accounts/:id/token", replace_token, key: :ignored)
-  router.change("DELETE /accounts/:id/token", revoke_token)
+
+  // A repeat of the first reply would say that a token which was issued since had been revoked.
+  router.change("DELETE /accounts/:id/token", revoke_token, key: :ignored)
 }
 
 data Account is Json, Row { id: Int, name: Text, role: Role, customer_id: Int? }
@@ -44,12 +47,19 @@ fn add_account(admin: WritingAdmin, edit tx: Tx, new: NewAccount) -> Created<Add
 // The account's last token stops working.
 fn replace_token(admin: WritingAdmin, edit tx: Tx, id: Int) -> http.Response {
   token = auth.new_token()
-  tx.must_change(
-    "update {access.accounts_to_write(admin)} set token_hash = {token.hash} where id = {id}"
-  )
+  set_token(edit tx, admin, id, token.hash)
   http.json_with_token(201, "token", token)
 }
 
-fn revoke_token(admin: WritingAdmin, edit tx: Tx, id: Int) {
-  tx.must_change("update {access.accounts_to_write(admin)} set token_hash = null where id = {id}")
+fn revoke_token(admin: WritingAdmin, edit tx: Tx, id: Int) { set_token(edit tx, admin, id, none) }
+
+fn set_token(edit tx: Tx, admin: WritingAdmin, id: Int, hash: [u8; 32]?) {
+  if id == access.first_admin.account_id {
+    fail error.conflict(
+      "to end this account's token, change the ADMIN_TOKEN setting",
+      code: "admin_token",
+    )
+  }
+
+  tx.must_change("update {access.accounts_to_write(admin)} set token_hash = {hash} where id = {id}")
 }

@@ -224,5 +224,14 @@ pub Migrations is db.Schema {
       .block_rollback(),
     db.step("drop_entry_in_order", "drop index concurrently if exists entry_in_order"),
     db.step("drop_entry_by_customer", "drop index concurrently if exists entry_by_customer"),
+    // Account 1's only token is ADMIN_TOKEN. Nobody could revoke another.
+    db.step(
+      "store_no_token_for_first_admin",
+      """
+        update account set token_hash = null where id = 1;
+        alter table account
+          add constraint first_admin_has_no_token check (id <> 1 or token_hash is null)
+        """,
+    ),
   ]
 }

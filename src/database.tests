@@ -58,5 +58,6 @@ test "a token that was issued for the first admin stops working, and no other do
         .status()
     )
     expect statuses == [401, 200] and admin().get("/accounts").status() == 200
+    expect scene.is_refused("update account set token_hash = sha256('another') where id = 1")
   })
 }
