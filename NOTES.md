@@ -1,23 +1,7 @@
 # Notes
 
 ## Open questions
-The spec is a brief, so these were decided here. All but 5 and 7 change how much a customer is
-certified.
-
-2. **What if the meters say that more left a tank than was in it?** A correction can cause that long
-   after the fact. Only what the books hold is moved. The rest is reported as a *shortfall*, which
-   is nobody's gas and is never certified. A shortfall doesn't stop statements, and falls on
-   whichever outflow came last. If 1,000 kg is delivered, 900 injected and 100 vented, and the
-   delivery is then corrected to 900, the vent becomes the shortfall and 900 is still certified. The
-   alternative is to withhold a shortfall until it's explained, which would certify 800.
-3. **Should a statement wait for its period's emissions?** It doesn't, as the service can't tell when
-   they're complete. Emissions that come late are deducted from later statements.
-4. **What if a customer with an excess never stores more?** The excess stays on its balance and on
-   each new statement. No statement is negative, and none is withdrawn.
-5. **How much may a factory infer about the others?** It's never sent their figures. But its share of
-   an outflow or of the emissions depends on theirs, so one that knows the site's totals can work out
-   the others' combined amount. Entries and statements are also numbered across the site, so the gaps
-   in its own ids show how many others there are.
+None.
 
 ## Rules that must always hold
 1. **No gas appears or vanishes.** Kilograms received equal those in tanks, injected and lost, for
@@ -49,6 +33,11 @@ certified.
   had been entered again.
 - A period includes its start and not its end.
 - An entry can't be dated in the future, and a meter has one entry for any one time.
+- If the meters say that more left a tank or a well than was in it, only what the books hold is moved.
+  The rest is a *shortfall*, which is nobody's gas and is never certified. It falls on whichever
+  outflow came last, and doesn't stop or reduce a statement. If 1,000 kg is delivered, 900 injected
+  and 100 vented, and the delivery is then corrected to 900, the vent becomes the shortfall and 900 is
+  still certified.
 - A new outflow is refused if it would make any shortfall grow, even a later one, unless the operator
   insists. It's checked in the place that it takes.
 - An entry is never edited. A wrong one, such as a wrong purity, is voided and entered again.
@@ -59,6 +48,10 @@ certified.
 - A customer's statements cover consecutive periods. One for an earlier period is also limited by
   what's stored on the day it's issued, so gas that has since leaked isn't certified.
 - If a correction shows that too little was certified, the next statement adds it.
+- A statement doesn't wait for its period's emissions. Those that come late are deducted from later
+  statements.
+- An excess stays on its customer's balance and on each new statement until that customer's net amount
+  covers it. It's never deducted from another. No statement is negative, and none is withdrawn.
 - A calendar month's emissions (UTC) are shared by the CO2 that each customer had injected in that
   month. If nothing was injected, they're shared by the CO2 in the wells. If the wells are empty too,
   they wait for the first month in which they aren't.
@@ -69,7 +62,10 @@ certified.
   proportion to how far below they are. Gas and losses never move.
 - What's carried is worked out afresh for the time that a balance is for. A customer who later stores
   more takes its emissions back, and the others' next statements give back what they carried.
-- One customer's excess is never deducted from another.
+- A factory is never sent the others' figures, but it may infer some. Its share of an outflow or of
+  the emissions depends on theirs, so one that knows the site's totals can work out the others'
+  combined amount. The emissions that it carries show that another is below zero. Entries and
+  statements are numbered across the site, so the gaps in its own ids show how many others there are.
 - Changes to the books take turns. One that has waited 5 to 10 seconds for the same change, such as a
   long recalculation, gets 503 and saves nothing. Those that wait hold the database's connections. So
   if more than about a dozen do, reads take up to 5 seconds, and other writes wait about 5 more for
