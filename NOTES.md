@@ -33,11 +33,11 @@ None.
   had been entered again.
 - A period includes its start and not its end.
 - An entry can't be dated in the future, and a meter has one entry for any one time.
-- If the meters say that more left a tank or a well than was in it, only what the books hold is moved.
-  The rest is a *shortfall*, which is nobody's gas and is never certified. It falls on whichever
-  outflow came last, and doesn't stop or reduce a statement. If 1,000 kg is delivered, 900 injected
-  and 100 vented, and the delivery is then corrected to 900, the vent becomes the shortfall and 900 is
-  still certified.
+- If the meters say that more left a tank or a well than was in it, only what the books hold is
+  moved. The rest is a *shortfall*, which is nobody's gas and is never certified. It falls on
+  whichever outflow came last, and doesn't stop statements or get deducted. If 1,000 kg is
+  delivered, 900 injected and 100 vented, and the delivery is then corrected to 900, the vent
+  becomes the shortfall and 900 is still certified.
 - A new outflow is refused if it would make any shortfall grow, even a later one, unless the operator
   insists. It's checked in the place that it takes.
 - An entry is never edited. A wrong one, such as a wrong purity, is voided and entered again.

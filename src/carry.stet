@@ -28,6 +28,8 @@ pub fn nets_after(nets: [Kg]) -> List<Kg> {
   carried = min(above.sum(), below.sum())
   borne = gas.divide(carried, above)
   relieved = gas.divide(carried, below)
+
+  // The side with the smaller total has all of it to divide, so no gram is rounded there.
   prove if carried == above.sum() {
     every i in 0..nets.size { borne[i] == above[i] }
   }

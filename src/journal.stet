@@ -31,6 +31,7 @@ data Filter is http.Query {
   until: Moment? = none,
 }
 
+// A page is sorted by its rows' fields, so this adds the slot, which isn't sent.
 data Listed is Row { saved: format.Flat<Entry>, slot: Int = 0 }
 Listed is Json { skip slot }
 
