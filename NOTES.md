@@ -9,7 +9,8 @@ None.
 2. **I only pay for venting where my gas was.** It's shared among the customers with gas in that
    equipment at the time, in proportion to what each has there.
 3. **Nobody is certified for more than they stored.** No new statement takes a customer's certified
-   total above its net stored amount, and any excess is deducted from future statements.
+   total above its net stored amount less its hold, and any excess is deducted from future
+   statements.
 4. **A statement that I was given never changes.**
 5. **Every kilogram that the site emits is deducted once,** as soon as anything is stored. No
    customer's net stored amount is above zero while another's is below it.
@@ -19,6 +20,9 @@ None.
    it, even by a request that was already under way.
 9. **Voiding a reading and entering it again for the same meter and time** gives the books that I'd
    have had if it had been right the first time.
+10. **The books don't keep gas that a gauge says is gone.** Just after a stocktake, they never have
+    more in that tank than was measured plus the tolerance.
+11. **A stocktake gives nobody gas,** and takes it only from those who had gas in that tank.
 
 ## Other rules
 - Tanks and wells are perfectly mixed. Whatever leaves has each customer's CO2 and impurities in the
@@ -45,8 +49,26 @@ None.
 - A correction multiplies what one meter read in a period, including entries that are made later.
   Where corrections overlap, the latest replaces the others, and they don't compound. It's never
   refused for leaving a shortfall.
+- A stocktake's corrected measurement is compared with all the gas that the books have in its tank,
+  at its place in the order of counting. Within the tolerance, nothing moves. Past it, the whole
+  difference is *missing* if the books hold more, and is lost as a vent would be. If they hold less,
+  it's a *surplus*, which is nobody's gas, and makes up for no earlier loss or shortfall.
+- A correction to a gauge multiplies what it measured, and not the tolerance.
+- A stocktake is never refused for leaving a shortfall. Nor is a late delivery, though it can take a
+  later stocktake past its tolerance, and so leave less in the tank than before.
+- A surplus is divided into *holds*, by the CO2 that each customer has had injected from that tank
+  since the tank's last stocktake with no surplus, or ever. No more than that CO2 is held. A leak
+  doesn't reduce it, and gas that was transferred counts only for the tank that it was injected from.
+- Each stocktake replaces its tank's holds, and one with no surplus ends them, even if that's only
+  thanks to its tolerance. They don't change between stocktakes. A customer's hold is the sum over
+  the tanks. It changes no net amount or share of emissions, and can be more than the net amount.
+- What's missing, a surplus and the holds are worked out afresh after any late entry, void or
+  correction.
 - A customer's statements cover consecutive periods. One for an earlier period is also limited by
   what's stored on the day it's issued, so gas that has since leaked isn't certified.
+- A statement then keeps back the customer's hold on the day it's issued, or its whole amount if
+  that's less, even if its period ended before the surplus. So a hold never makes an excess. Once it
+  ends, the next statement's adjustment gives back whatever is still due.
 - If a correction shows that too little was certified, the next statement adds it.
 - A statement doesn't wait for its period's emissions. Those that come late are deducted from later
   statements.
@@ -64,8 +86,9 @@ None.
   more takes its emissions back, and the others' next statements give back what they carried.
 - A factory is never sent the others' figures, but it may infer some. Its share of an outflow or of
   the emissions depends on theirs, so one that knows the site's totals can work out the others'
-  combined amount. The emissions that it carries show that another is below zero. Entries and
-  statements are numbered across the site, so the gaps in its own ids show how many others there are.
+  combined amount. The emissions that it carries show that another is below zero. It sees no
+  stocktakes, but its losses and its hold show its part in what they found. Entries and statements
+  are numbered across the site, so the gaps in its own ids show how many others there are.
 - Changes to the books take turns. One that has waited 5 to 10 seconds for the same change, such as a
   long recalculation, gets 503 and saves nothing. Those that wait hold the database's connections. So
   if more than about a dozen do, reads take up to 5 seconds, and other writes wait about 5 more for
