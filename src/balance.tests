@@ -5,6 +5,8 @@ type CustomerId = Int where 0 <= it <= 2
 type TankId = Int where 0 <= it <= 1
 type WellId = Int where 2 <= it <= 3
 type Tonnes = Int where 1 <= it <= 20
+type Reading = Int where 0 <= it <= 20  // In tonnes, as is a tolerance.
+type Tolerance = Int where 0 <= it <= 3
 type Percent = Int where 50 <= it <= 100
 
 type Step =
@@ -14,6 +16,7 @@ type Step =
   | vent(TankId, Tonnes)
   | leak(WellId, Tonnes)
   | emit(u8)
+  | gauge(TankId, Reading, Tolerance)
   | next_month
 
 type Steps = List<Step> where it.size <= 40
@@ -36,8 +39,12 @@ fn Model.co2(self, customer_id: Int, places: [Int]) -> F64 {
     .sum(parcel => parcel.kg * parcel.purity)
 }
 
+fn Model.kg_in(self, place: Int) -> F64 {
+  @parcels.filter(parcel => parcel.place == place).sum(parcel => parcel.kg).round()
+}
+
 fn Model.move(edit self, from: Int, to: Int, tonnes: Int) {
-  held = @parcels.filter(parcel => parcel.place == from).sum(parcel => parcel.kg).round()
+  held = @kg_in(from)
   if held == 0.0 { return }
   fraction = min(F64(tonnes * 1000), held) / held
   for i in 0..@parcels.size {
@@ -49,6 +56,11 @@ fn Model.move(edit self, from: Int, to: Int, tonnes: Int) {
       @injected[parcel.customer_id] += parcel.kg * fraction * parcel.purity
     }
   }
+}
+
+fn Model.gauge(edit self, tank: TankId, reading: Reading, tolerance: Tolerance) {
+  book = (@kg_in(tank) / 1000.0).to_int() else panic("a tank holds whole tonnes")
+  if book - reading > tolerance { @move(tank, air, book - reading) }
 }
 
 fn Model.end_month(edit self) {
@@ -83,7 +95,7 @@ fn Model.net_stored(self, customer_id: Int) -> F64 {
 // Each of the 40 steps can round a customer's mass and its CO2 by a gram.
 fn is_near(exact: Kg, modeled: F64) -> Bool { (F64(exact) - modeled).abs() <= 0.08 }
 
-fn in_kg(tonnes: Tonnes) -> Mass { Kg(tonnes * 1000) }
+fn in_kg(tonnes: Int) -> Mass { Kg(tonnes * 1000) }
 
 test "the balances agree with a model of parcels" (steps: Steps) {
   var books = Books(), model = Model {}, at = Moment.epoch()
@@ -120,6 +132,10 @@ test "the balances agree with a model of parcels" (steps: Steps) {
       :emit(kg) => {
         books.apply(at, :emission(Kg(kg)))
         model.emitted += F64(kg)
+      }
+      :gauge(tank, reading, tolerance) => {
+        books.apply(at, :stocktake(tank, in_kg(reading), in_kg(tolerance)))
+        model.gauge(tank, reading, tolerance)
       }
       :next_month => {
         at += 24h * 31

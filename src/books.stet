@@ -3,6 +3,7 @@ import json { Json }
 import time { YearMonth }
 import ./gas { Gas, Mass }
 import ./holding { Destination, Holding, Place, co2_taken }
+import ./stock { Finding }
 
 pub type Books {
   pub readonly holdings: List<Holding> = [],
@@ -52,11 +53,12 @@ pub type Event =
   | delivery(customer_id: Int, tank_id: Int, gas: Gas)
   | flow(source: Place, destination: Destination, mass: Mass)
   | emission(Mass)
+  | stocktake(tank_id: Int, measured: Mass, tolerance: Mass)
 
 pub spec fn Event.grams(self) -> Int {
   match self {
     :delivery(_, _, delivered) => delivered.co2.units + delivered.impurities.units
-    :flow(_, _, mass) | :emission(mass) => mass.units
+    :flow(_, _, mass) | :emission(mass) | :stocktake(_, mass, _) => mass.units
   }
 }
 
@@ -66,7 +68,11 @@ spec fn Event.delivered_to(self, customer_id: Int, place: Place) -> Gas {
 }
 
 spec fn Event.flows_through(self, place: Place) -> Bool {
-  self is :flow(source, destination, _) and (source == place or destination == :into(place))
+  match self {
+    :flow(source, destination, _) => source == place or destination == :into(place)
+    :stocktake(tank_id, _, _) => place == :tank(tank_id)
+    :delivery(_, _, _) | :emission(_) => false
+  }
 }
 
 // Events have to be applied in the order of their times.
@@ -109,10 +115,31 @@ pub fn Books.apply(edit self, at: Moment, event: Event) {
     }
   }
 
-  // Nobody loses gas, except by a vent from equipment that they had gas in.
+  // What a stocktake finds missing is lost as a vent would be, and nothing else leaves its tank.
+  claim if event is :stocktake(tank_id, measured, tolerance) {
+    held = (old self).grams_in(:tank(tank_id))
+    missing = stock.grams_missing(held, measured.units, tolerance.units)
+    @grams_in(:tank(tank_id)) == held - missing and every i, before in old @holdings {
+      gave_its_share(before, @holdings[i], :tank(tank_id), missing, held)
+        and has_arrived(before, @holdings[i], :tank(tank_id), :air)
+    }
+  }
+
+  // The books are left with no more in that tank than was measured, plus the tolerance.
+  claim if event is :stocktake(tank_id, measured, tolerance) {
+    @grams_in(:tank(tank_id)) <= measured.units + tolerance.units
+  }
+
+  // A stocktake gives nobody gas, anywhere, and restores no loss.
+  claim if event is :stocktake(_, _, _) {
+    every i, before in old @holdings { has_gained_nothing(before, @holdings[i]) }
+  }
+
+  // Nobody loses gas, except by a vent or a stocktake of equipment that they had gas in.
   claim every i, before in old @holdings {
     @holdings[i].lost == before.lost
       or (event is :flow(source, :air, _) and before.grams_in(source) > 0)
+      or (event is :stocktake(tank_id, _, _) and before.grams_in(:tank(tank_id)) > 0)
   }
 
   // A customer's first delivery opens its holding, and nothing else does.
@@ -122,7 +149,8 @@ pub fn Books.apply(edit self, at: Moment, event: Event) {
     @holdings.size == (old @holdings).size
   }
 
-  // A delivery goes into its tank, in its sender's name. No other gas moves, except in an outflow.
+  // A delivery goes into its tank, in its sender's name. No other gas moves, except in an outflow
+  // or out of a stocktake's tank.
   claim every i, after in @holdings {
     before = (old @holdings).get(i) else Holding(after.customer_id)
     after.customer_id == before.customer_id and every place: Place {
@@ -170,7 +198,26 @@ pub fn Books.apply(edit self, at: Moment, event: Event) {
       @emitted += mass
       @unshared_emissions += mass
     }
+    :stocktake(tank_id, measured, tolerance) => {
+      found = @compare(tank_id, measured, tolerance)
+      @draw(:tank(tank_id), :air, found.missing_kg)
+    }
   }
+}
+
+// Returns what a stocktake would find, if it were the next event.
+pub fn Books.compare(self, tank_id: Int, measured: Mass, tolerance: Mass) -> Finding {
+  spec held = @grams_in(:tank(tank_id))
+
+  claim result.measured_kg == measured and result.book_kg.units == held
+  claim result.missing_kg.units == stock.grams_missing(held, measured.units, tolerance.units)
+  claim result.surplus_kg.units == stock.grams_of_surplus(held, measured.units, tolerance.units)
+
+  stock.compare(
+    @holdings.sum(holding => holding.gas_in(:tank(tank_id)).mass()),
+    measured,
+    tolerance,
+  )
 }
 
 fn Books.deliver(edit self, customer_id: Int, tank_id: Int, delivered: Gas) {
@@ -240,6 +287,16 @@ spec fn has_arrived(
     :air => after.grams_lost() == before.grams_lost() + taken
       and after.lost.co2.units == before.lost.co2.units + co2
   }
+}
+
+spec fn has_gained_nothing(before: Holding, after: Holding) -> Bool {
+  after.received == before.received
+    and after.lost.co2 >= before.lost.co2
+    and after.lost.impurities >= before.lost.impurities
+    and every place: Place {
+      after.gas_in(place).co2 <= before.gas_in(place).co2
+        and after.gas_in(place).impurities <= before.gas_in(place).impurities
+    }
 }
 
 // Moves a metered mass out of `source`, taking from each customer in proportion to what they have

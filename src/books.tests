@@ -74,3 +74,29 @@ test "emissions from before the first injection wait for it" {
   books.apply(noon_on("2027-01-10"), :flow(:tank(2), :into(:well(9)), 100))
   expect books.emissions_charged() == [0, 0, 25]
 }
+
+// ## Stocktakes
+
+fn Books.gauge(edit self, tank_id: Int, measured: Mass, tolerance: Mass = 0) {
+  @apply(noon_on("2027-01-10"), :stocktake(tank_id, measured, tolerance))
+}
+
+test "past the tolerance, all that's missing is shared by those with gas in that tank" {
+  var books = three_customers()
+  books.gauge(1, 900, tolerance: 100)
+  expect books.co2_lost() == [0, 0, 0]
+
+  books.gauge(1, 900, tolerance: 99.999)
+  expect books.co2_lost() == [60, 36, 0] and books.shortfall() == 0
+}
+
+test "a surplus isn't added to the tank, and restores no loss or shortfall" {
+  var books = three_customers()
+  books.draw(:tank(2), :air, 510)
+  expect books.compare(2, 80, tolerance: 80).surplus_kg == 0
+  expect books.compare(2, 80, tolerance: 79.999).surplus_kg == 80
+
+  books.gauge(2, 80)
+  expect books.compare(2, 0, tolerance: 0).book_kg == 0
+  expect books.co2_lost() == [0, 0, 500] and books.shortfall() == 10
+}
