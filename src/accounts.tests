@@ -121,6 +121,7 @@ const recalculations: List<(Text, Text, Text)> = [
   ("POST", "/injections", on_a_day + `,"meter_id":3,"from_id":1,"to_id":3`),
   ("POST", "/vents", on_a_day + `,"from_id":1`),
   ("POST", "/emissions", on_a_day),
+  ("POST", "/stocktakes", on_a_day + `,"meter_id":4,"from_id":1`),
   ("POST", "/entries/3/void", `"reason":"a slip"`),
   (
     "POST",

@@ -233,5 +233,32 @@ pub Migrations is db.Schema {
           add constraint first_admin_has_no_token check (id <> 1 or token_hash is null)
         """,
     ),
+    // The next step checks the saved entries, without keeping others from the table.
+    db.step(
+      "add_stocktakes",
+      """
+        alter table entry
+          add tolerance_kg numeric(13, 3),
+          drop constraint entry_kind_check,
+          add constraint entry_kind_check check (kind in
+            ('delivery', 'transfer', 'injection', 'vent', 'leak', 'emission', 'stocktake')) not valid,
+          add constraint stocktake_is_whole check (case kind
+            when 'stocktake' then num_nulls(meter_id, tolerance_kg) = 0
+              and tolerance_kg between 0 and 1000000000
+            else tolerance_kg is null end) not valid
+        """,
+    ),
+    db.step(
+      "validate_stocktakes",
+      """
+        alter table entry
+          validate constraint entry_kind_check, validate constraint stocktake_is_whole
+        """,
+    ),
+    db_rules.on_update(
+      "entry_keeps_its_tolerance",
+      "entry",
+      "new.tolerance_kg is not distinct from old.tolerance_kg",
+    ),
   ]
 }

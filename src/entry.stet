@@ -11,7 +11,7 @@ import ./gas { Gas, Kg, Purity }
 import ./holding { Place }
 
 // A leak is a vent from a well.
-pub type Kind = delivery | transfer | injection | vent | leak | emission
+pub type Kind = delivery | transfer | injection | vent | leak | emission | stocktake
 pub Kind is Json
 pub Kind is Row
 
@@ -25,6 +25,7 @@ pub data Facts is Json, Row {
   kind: Kind,
   at: Moment,
   kg: Amount,
+  tolerance_kg: Amount? = none,
   purity: Purity? = none,
   meter_id: Int? = none,
   customer_id: Int? = none,
@@ -46,6 +47,12 @@ pub fn Facts.event(self, biases: [Bias]) -> Event {
       and gas.is_at_purity(delivered, purity)
   }
 
+  // A correction doesn't change a stocktake's tolerance.
+  claim (result is :stocktake(_, _, _)) == (@kind is :stocktake)
+  claim if result is :stocktake(tank_id, _, tolerance) {
+    @from_id == some(tank_id) and @tolerance_kg is some(entered) and tolerance == entered
+  }
+
   // Only an injection puts gas in a well, only a leak takes it out, and vents and leaks lose it.
   claim if result is :flow(source, destination, _) {
     @from_id == some(source.id())
@@ -65,13 +72,17 @@ pub fn Facts.event(self, biases: [Bias]) -> Event {
     :vent => :flow(:tank(known(@from_id)), :air, kg)
     :leak => :flow(:well(known(@from_id)), :air, kg)
     :emission => :emission(kg)
+    :stocktake => :stocktake(known(@from_id), kg, known(@tolerance_kg))
   }
 }
 
-// Returns the tank or the well that this takes gas out of.
+// Returns the tank or the well that this can take gas out of.
 pub fn Facts.source(self) -> Place? {
-  :flow(source, _, _) = @event([]) else return none
-  source
+  match @event([]) {
+    :flow(source, _, _) => source
+    :stocktake(tank_id, _, _) => Place.tank(tank_id)
+    :delivery(_, _, _) | :emission(_) => none
+  }
 }
 
 fn known<T>(take field: T?) -> T { field else panic("the table requires it for this kind") }

@@ -132,7 +132,13 @@ fn add_emission(monitor: Monitor, edit tx: Tx, new: NewEmission) -> Created<Entr
   Created(enter(edit tx, access.lock_books(edit tx, monitor.staff), facts))
 }
 
-fn check_kind(edit tx: Tx, staff: Staff<Bearer>, field: Literal, id: Int, wanted: EquipmentKind) {
+pub fn check_kind(
+  edit tx: Tx,
+  staff: Staff<Bearer>,
+  field: Literal,
+  id: Int,
+  wanted: EquipmentKind,
+) {
   if site.kind_of(edit tx, staff, id) == wanted { return }
   fail inputs.invalid(field, match wanted {
     :tank => "isn't a tank"
@@ -167,15 +173,15 @@ fn enter_outflow(
   Created(added)
 }
 
-// The monitoring team enters and voids emissions, and operators the other kinds.
-spec fn may_write(staff: Staff<Bearer>, kind: Kind) -> Bool {
+// The monitoring team enters and voids emissions and stocktakes, and operators the other kinds.
+pub spec fn may_write(staff: Staff<Bearer>, kind: Kind) -> Bool {
   match kind {
     :delivery | :transfer | :injection | :vent | :leak => access.has_role(staff, :operator)
-    :emission => access.has_role(staff, :monitor)
+    :emission | :stocktake => access.has_role(staff, :monitor)
   }
 }
 
-fn enter(edit tx: Tx, lock: BooksLock, facts: Facts) -> Entry {
+pub fn enter(edit tx: Tx, lock: BooksLock, facts: Facts) -> Entry {
   proved require may_write(lock.staff, facts.kind), facts.at >= replay.beginning.at
   claim if succeeds { access.hold_token returned _ }
   claim if succeeds {
@@ -187,13 +193,14 @@ fn enter(edit tx: Tx, lock: BooksLock, facts: Facts) -> Entry {
   if facts.at > Clock.now() { fail inputs.invalid("at", "is in the future") }
   if facts.meter_id is some(id) { site.check_meter(edit tx, lock.staff, id) }
 
-  Facts { kind, at, kg, purity, meter_id, customer_id, from_id, to_id, note } = facts
+  Facts { kind, at, kg, tolerance_kg, purity, meter_id, customer_id, from_id, to_id, note } = facts
   taken_slot = free_slot(edit tx, lock, facts)
   added = tx.execute_one<Entry>("""
     insert into {access.entries_to_write(lock)}
-      (kind, at, kg, purity, meter_id, customer_id, from_id, to_id, note, entered_by, taken_slot)
-    values ({kind}, {at}, {kg}, {purity}, {meter_id}, {customer_id}, {from_id}, {to_id}, {note},
-      {lock.staff.id.account_id}, {taken_slot})
+      (kind, at, kg, tolerance_kg, purity, meter_id, customer_id, from_id, to_id, note, entered_by,
+        taken_slot)
+    values ({kind}, {at}, {kg}, {tolerance_kg}, {purity}, {meter_id}, {customer_id}, {from_id},
+      {to_id}, {note}, {lock.staff.id.account_id}, {taken_slot})
     on conflict do nothing returning *
     """)
     else fail error.conflict("that meter has an entry for that time", code: "already_entered")
@@ -237,7 +244,8 @@ fn void_entry(staff: Staff<Bearer>, edit tx: Tx, id: Int, voiding: Voiding) -> E
   lock = access.lock_books(edit tx, staff)
   entries = access.entries_to_write(lock)
   found = error.found(tx.find<Entry>(entries, id))
-  access.check_role(staff, if found.facts.value.kind == :emission { :monitor } else { :operator })
+  kind = found.facts.value.kind
+  access.check_role(staff, if kind is :emission | :stocktake { :monitor } else { :operator })
   if found.voided_at is not none {
     fail error.conflict("that entry is already void", code: "already_void")
   }

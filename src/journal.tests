@@ -33,6 +33,8 @@ test "entries are listed in the order of their times, and a customer sees only i
   })
 }
 
+const monitoring: List<Text> = ["/emissions", "/stocktakes"]
+
 test "every kind of entry is saved with all that was sent, and with who sent it" {
   with_site(() => {
     (operator, monitor) = (scene.add_account("bo", :operator), scene.add_account("cy", :monitor))
@@ -43,8 +45,9 @@ test "every kind of entry is saved with all that was sent, and with who sent it"
       ("/vents", `"kg":0.501,"meter_id":4,"from_id":2`),
       ("/vents", `"kg":0.401,"meter_id":2,"from_id":3`),
       ("/emissions", `"kg":5.001`),
+      ("/stocktakes", `"kg":0.301,"tolerance_kg":0.201,"meter_id":3,"from_id":2`),
     ] {
-      (client, account_id) = if path == "/emissions" { (monitor, 3) } else { (operator, 2) }
+      (client, account_id) = if monitoring.has(path) { (monitor, 3) } else { (operator, 2) }
       sent = `"at":"2027-01-0` + "{i + 1}" + `T01:02:03.456789Z",` + fields + `,"note":"checked"`
       _ = created(client.post(path, "\{{sent}}"))
 
@@ -103,12 +106,14 @@ test "a meter's reading is entered once" {
   })
 }
 
-test "operators enter gas, and the monitoring team enters emissions" {
+test "operators enter gas, and the monitoring team enters emissions and stocktakes" {
   with_site(() => {
     for role in access.Role.all {
       client = scene.add_account(role.name, role, if role == :customer { cement } else { none })
-      for path in ["/deliveries", "/transfers", "/injections", "/vents", "/emissions"] {
-        owner: access.Role = if path == "/emissions" { :monitor } else { :operator }
+      for path in [
+        "/deliveries", "/transfers", "/injections", "/vents", "/emissions", "/stocktakes",
+      ] {
+        owner: access.Role = if monitoring.has(path) { :monitor } else { :operator }
         expect client.post(path, `{}`).status()
           == if role == owner or role == :admin { 400 } else { 403 }
       }

@@ -17,6 +17,7 @@ import ./replay
 import ./reports
 import ./site
 import ./statements
+import ./stocktakes
 
 // There's one way to issue a statement. It's worked out from that customer's last statement and its
 // balances, as they were read for that request.
@@ -42,6 +43,7 @@ fn add_routes(edit router: http.Router<Bearer>) {
   // A correction or a late entry may have years of the journal to recalculate.
   router.with(http.Options { time_limit: 10m }, group => {
     journal.add_routes(edit group)
+    stocktakes.add_routes(edit group)
     corrections.add_routes(edit group)
   })
 }

@@ -1,6 +1,7 @@
 // Tests of the whole server: against a model, under faults, and for leaks between customers.
 import json
 import keys { KeyChecks }
+import sql
 import time
 import server/access_test { Customer }
 import server/request_search
@@ -417,6 +418,8 @@ test "a retry under the same key doesn't vent or certify twice, even if a reply 
 
 // ## Keeping customers apart
 
+const monitored: Sql = "kind in ('emission', 'stocktake')"
+
 fn set_up_customer(name: Str) -> Customer {
   id = scene.add_customer(name)
   meter_id = created(admin().post("/meters", json.object().put("name", name).finish()))
@@ -451,6 +454,10 @@ fn set_up_customer(name: Str) -> Customer {
     }
   }
 
+  // This finds a surplus.
+  gauged = scene.entry_on("02-05", 1_000_000_000).put("meter_id", meter_id).put("from_id", tank_id)
+  _ = created(admin().post("/stocktakes", gauged.finish()))
+
   member = scene.add_account(name, :customer, id)
   for path in ["/entries", "/statements"] {
     _ = member.get("{path}?after={member.get("{path}?limit=1").text_at("next")}")
@@ -465,12 +472,12 @@ fn set_up_customer(name: Str) -> Customer {
     staff_only: [
       "/accounts/*", "POST /customers", "/equipment/*", "/meters", "/deliveries", "/transfers",
       "/injections", "/vents", "/emissions", "/entries/:id/*", "/corrections", "/balance",
-      "POST /statements",
+      "/stocktakes", "POST /statements",
     ],
     never_changes: [
       ([operator, monitor, certifier], "select account::text from account order by id"),
-      ([monitor, certifier], "select entry::text from entry where kind <> 'emission' order by id"),
-      ([operator, certifier], "select entry::text from entry where kind = 'emission' order by id"),
+      ([monitor, certifier], "select entry::text from entry where not ({monitored}) order by id"),
+      ([operator, certifier], "select entry::text from entry where {monitored} order by id"),
       ([operator, certifier], "select correction::text from correction order by id"),
       ([operator, monitor], "select statement::text from statement order by id"),
     ],
@@ -537,6 +544,7 @@ test "a time is saved if RFC 3339 can show it, and otherwise refused" (hours: Of
       ("/injections", "at", early, `"kg":0,"meter_id":3,"from_id":1,"to_id":3`),
       ("/vents", "at", early, `"kg":0,"from_id":1`),
       ("/emissions", "at", early, `"kg":1`),
+      ("/stocktakes", "at", early, `"kg":1,"meter_id":4,"from_id":1`),
       ("/statements", "until", early, `"customer_id":1`),
       ("/corrections", "from", early, correction + `,"until":"2027-01-01T00:00:00Z"`),
       ("/corrections", "until", late, correction + `,"from":"2027-01-01T00:00:00Z"`),

@@ -7,7 +7,7 @@ import time
 import server/db { Tx }
 import ./access { BooksLock }
 import ./bias { Bias }
-import ./books { Books }
+import ./books { Books, Event }
 import ./entry { Entry, Facts }
 
 // A place in the journal, whose order is by time and then by slot.
@@ -56,6 +56,11 @@ pub fn books_before(edit tx: Tx, end: Position) -> Books {
   reached.books.value
 }
 
+// Returns what one entry counts as, once its meter is corrected.
+pub fn event_of(edit tx: Tx, facts: Facts) -> Event {
+  facts.event(biases_between(edit tx, facts.at, facts.at))
+}
+
 // Whatever changes the journal or the corrections has to call this in the same transaction, with a
 // position that's no later than the first entry it affects. Returns the books as they now are.
 pub fn recalculate(edit tx: Tx, lock: BooksLock, from: Position) -> Books {
@@ -91,14 +96,18 @@ fn Checkpoint.advance(edit self, edit tx: Tx, end: Position) -> Bool {
     order by at, slot limit {wanted}
     """)
   newest = lines.last() else return false
-  biases = tx.all<Bias>("""
-    select * from {access.corrections_to_replay()}
-    where starts_at <= {newest.facts.at} and ends_at > {@last.at} order by id
-    """)
+  biases = biases_between(edit tx, @last.at, newest.facts.at)
   for line in lines {
     @books.value.apply(line.facts.at, line.facts.event(biases))
     @last = Position { at: line.facts.at, slot: line.slot }
   }
 
   lines.size == wanted
+}
+
+fn biases_between(edit tx: Tx, earliest: Moment, latest: Moment) -> List<Bias> {
+  tx.all<Bias>("""
+    select * from {access.corrections_to_replay()}
+    where starts_at <= {latest} and ends_at > {earliest} order by id
+    """)
 }

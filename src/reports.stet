@@ -117,7 +117,7 @@ fn show_contents(staff: Staff<Bearer>, edit tx: Tx, id: Int, as_of: AsOf) -> Div
   division(shares, books.shortfalls.get(id) else 0)
 }
 
-// Shows how an outflow was divided, by the books as they're now corrected.
+// Shows how an outflow or a stocktake's missing gas was divided, by the books as they now are.
 fn show_shares(staff: Staff<Bearer>, edit tx: Tx, id: Int) -> Division {
   found = error.found(tx.find<Entry>(access.all_entries(staff), id))
   source = found.facts.value.source()

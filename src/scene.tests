@@ -85,6 +85,28 @@ pub fn add_lime() {
   _ = created(admin().post("/meters", `{"name":"Lime inlet"}`))
 }
 
+// These are the ids that `add_gauges` makes, after `add_lime`.
+pub const main_gauge = 6
+pub const spare_gauge = 7
+
+pub fn add_gauges() {
+  for name in ["Main gauge", "Spare gauge"] {
+    _ = created(admin().post("/meters", json.object().put("name", name).finish()))
+  }
+}
+
+pub fn gauge_of(tank: Int) -> Int {
+  if tank == spare_tank { spare_gauge } else { main_gauge }
+}
+
+pub fn with_gauges(scene: fn()) {
+  with_site(() => {
+    add_lime()
+    add_gauges()
+    scene()
+  })
+}
+
 // Each customer has its own meter.
 pub fn inlet_of(customer_id: Int) -> Int {
   if customer_id == lime { lime_meter } else { customer_id }
@@ -130,6 +152,12 @@ pub fn vent(day: Str, kg: Kg, from: Int = main_tank, meter_id: Int? = none) -> R
 }
 
 pub fn emit(day: Str, kg: Kg) -> Reply { admin().post("/emissions", entry_on(day, kg).finish()) }
+
+pub fn stocktake(day: Str, kg: Kg, tolerance: Kg? = none, tank: Int = main_tank) -> Reply {
+  var body = entry_on(day, kg).put("meter_id", gauge_of(tank)).put("from_id", tank)
+  if tolerance is some(given) { body = body.put("tolerance_kg", given) }
+  admin().post("/stocktakes", body.finish())
+}
 
 // Leaves Cement with 300 kg of CO2 in the well, and Steel with 180 kg. Each has 80% as much in the
 // main tank.

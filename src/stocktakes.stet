@@ -1,0 +1,48 @@
+// The routes by which the monitoring team checks the books against the tanks' measured stock.
+import format
+import json { Json }
+import server/db { Tx }
+import server/http { Created }
+import server/verbs { Verbs }
+import ./access { Bearer, Monitor }
+import ./entry { Amount, Entry, Facts, Note }
+import ./inputs { Time }
+import ./journal
+import ./replay
+import ./stock { Finding }
+
+pub fn add_routes(edit router: http.Router<Bearer>) {
+  router.change("POST /stocktakes", add_stocktake)
+}
+
+// A finding is never saved, since a late entry, a void or a correction can change it.
+data Stocktake is Json { saved: format.Flat<Entry>, finding: format.Flat<Finding> }
+
+data NewStocktake is Json {
+  at: Time,
+  kg: Amount,
+  tolerance_kg: Amount = 0,
+  meter_id: Int,
+  from_id: Int,
+  note: Note? = none,
+}
+
+// This is never refused for leaving a shortfall, or gas that's known to be gone could be certified.
+fn add_stocktake(monitor: Monitor, edit tx: Tx, new: NewStocktake) -> Created<Stocktake> {
+  NewStocktake { at, kg, tolerance_kg, meter_id, from_id, note } = new
+  journal.check_kind(edit tx, monitor.staff, "from_id", from_id, :tank)
+  facts = Facts { kind: :stocktake, at, kg, tolerance_kg, meter_id, from_id, note }
+  added = journal.enter(edit tx, access.lock_books(edit tx, monitor.staff), facts)
+  Created(compare(edit tx, added))
+}
+
+// Takes the entry of a stocktake that isn't void.
+fn compare(edit tx: Tx, saved: Entry) -> Stocktake {
+  :stocktake(tank_id, measured, tolerance) =
+    replay.event_of(edit tx, saved.facts.value) else panic("that entry is a stocktake")
+  books = replay.books_before(edit tx, replay.position_of(saved))
+  Stocktake {
+    saved: format.Flat(saved),
+    finding: format.Flat(books.compare(tank_id, measured, tolerance)),
+  }
+}

@@ -1,0 +1,150 @@
+import keys { KeyChecks }
+import tasks
+import server/scenarios { Reply }
+import ./gas { Kg }
+import ./scene {
+  admin, cement, correct, created, deliver, each_customers, inject, kg_at, lime, main_gauge,
+  main_tank, steel, stocktake, vent, well, with_gauges,
+}
+
+with scenarios
+with Keys, KeyChecks = scene.server_keys()
+
+// Returns what was measured, what the books had, what's missing and the surplus.
+fn found(reply: Reply, prefix: Str = "") -> List<Kg> {
+  ["measured_kg", "book_kg", "missing_kg", "surplus_kg"].map(name => kg_at(reply, prefix + name))
+}
+
+fn shares_of(id: Int) -> Reply { admin().get("/entries/{id}/shares") }
+
+test "what's missing is lost as a vent would be, and follows a late entry and a correction" {
+  with_gauges(() => {
+    _ = created(deliver("2026-01-01", cement, 600, purity: 0.9))
+    _ = created(deliver("2026-01-01", steel, 400))
+    _ = created(deliver("2026-01-05", lime, 100))
+    within = stocktake("2026-01-02", 990, tolerance: 10)
+    expect found(within) == [990, 1000, 0, 0]
+    expect shares_of(created(within)).json_at("customers") == "[]"
+
+    past = stocktake("2026-01-04", 950, tolerance: 10)
+    expect found(past) == [950, 1000, 50, 0]
+    expect each_customers("lost.co2_kg") == [27, 20, 0]
+    expect each_customers("lost.impurities_kg") == [3, 0, 0]
+    expect shares_of(created(past)).json_at("customers")
+      == `[{"customer_id":1,"co2_kg":27.000,"impurities_kg":3.000},`
+        + `{"customer_id":2,"co2_kg":20.000,"impurities_kg":0.000}]`
+
+    _ = created(vent("2026-01-03", 30))
+    expect each_customers("lost.co2_kg") == [27, 20, 0]
+    expect each_customers("lost.impurities_kg") == [3, 0, 0]
+
+    _ = created(correct(main_gauge, "2026-01-04", "2026-01-05", 1.02))
+    expect each_customers("lost.co2_kg") == [16.2, 12, 0]
+    expect each_customers("lost.impurities_kg") == [1.8, 0, 0]
+    expect shares_of(created(past)).json_at("customers") == "[]"
+  })
+}
+
+test "a correction to a gauge multiplies what it measured, and not the tolerance" {
+  with_gauges(() => {
+    _ = created(deliver("01-01", cement, 1000))
+    _ = created(correct(main_gauge, "01-02", "01-04", 2))
+    expect found(stocktake("01-02", 495, tolerance: 10)) == [990, 1000, 0, 0]
+    expect found(stocktake("01-03", 494, tolerance: 10)) == [988, 1000, 12, 0]
+    expect found(stocktake("01-04", 1000)) == [1000, 988, 0, 12]
+  })
+}
+
+test "a stocktake that's entered again keeps its place, and may leave a shortfall" {
+  with_gauges(() => {
+    _ = created(deliver("2026-01-01", cement, 100))
+    first = created(stocktake("2026-01-01", 100))
+    _ = created(deliver("2026-01-01", steel, 100))
+    _ = created(inject("2026-01-02", 200))
+
+    expect scene.void(admin(), first).status() == 200
+    second = created(stocktake("2026-01-01", 90))
+    expect scene.listed_ids(admin()) == [1, first, second, 3, 4]
+    expect each_customers("lost.co2_kg") == [10, 0]
+    expect each_customers("net_stored_kg") == [90, 100]
+    expect kg_at(admin().get("/balance"), "shortfall_kg") == 10
+    expect shares_of(first).json_at("customers") == "[]"
+
+    expect scene.void(admin(), second).status() == 200
+    expect each_customers("net_stored_kg") == [100, 100]
+    expect kg_at(admin().get("/balance"), "shortfall_kg") == 0
+  })
+}
+
+test "a stocktake that can't be true is refused" {
+  with_gauges(() => {
+    for (reply, field) in [
+      (stocktake("2026-01-01", 1, tank: well), "from_id"),
+      (stocktake("2026-01-01", 1, tank: 9), "from_id"),
+      (stocktake("2026-01-01", 1, tolerance: -0.001), "tolerance_kg"),
+      (stocktake("2026-01-01", 1, tolerance: 1_000_000_000.001), "tolerance_kg"),
+      (stocktake("2026-01-01", -1), "kg"),
+      (stocktake("2027-03-02", 1), "at"),
+    ] {
+      expect reply.status() == 400 and reply.text_at("field") == field
+    }
+
+    no_gauge = scene.entry_on("2026-01-01", 1).put("from_id", main_tank).finish()
+    expect admin().post("/stocktakes", no_gauge).text_at("field") == "meter_id"
+
+    expect kg_at(stocktake("2026-01-01", 1), "tolerance_kg") == 0
+    repeated = stocktake("2026-01-01", 2)
+    expect repeated.status() == 409 and repeated.text_at("code") == "already_entered"
+  })
+}
+
+test "only the monitoring team voids a stocktake, and a customer sees none" {
+  with_gauges(() => {
+    _ = created(deliver("2026-01-01", cement, 100))
+    id = created(stocktake("2026-01-02", 90))
+    expect admin().get("/entries?kind=stocktake").int_at("items.0.id") == id
+
+    ann = scene.add_account("ann", :customer, cement)
+    expect scene.listed_ids(ann) == [1]
+    expect ann.get("/entries/{id}/shares").status() == 403
+    for client in [ann, scene.add_account("bo", :operator), scene.add_account("di", :certifier)] {
+      expect scene.void(client, id).status() == 403
+    }
+
+    expect scene.void(scene.add_account("cy", :monitor), id).status() == 200
+  })
+}
+
+test "stocktakes and a vent that are entered at once lose the gas once" {
+  with_gauges(() => {
+    _ = created(deliver("01-01", cement, 1000))
+    _ = tasks.map_index(3, i => created(match i {
+      0 => stocktake("01-04", 900)
+      1 => stocktake("01-03", 900)
+      else => vent("01-02", 30)
+    }))
+
+    expect each_customers("lost.co2_kg") == [100]
+  })
+}
+
+test "the database keeps a stocktake's tolerance, and refuses one without it or its gauge" {
+  with_gauges(() => {
+    _ = created(stocktake("01-01", 1, tolerance: 5))
+    expect scene.is_refused("""
+      update entry set voided_at = now(), voided_by = 1, void_reason = 'x', tolerance_kg = 6
+      """)
+    expect is_insert_refused("stocktake", meter_id: 1, tolerance: none)
+    expect is_insert_refused("stocktake", meter_id: none, tolerance: 0)
+    expect is_insert_refused("stocktake", meter_id: 1, tolerance: -1)
+    expect is_insert_refused("vent", meter_id: 1, tolerance: 0)
+    expect not is_insert_refused("stocktake", meter_id: 1, tolerance: 0)
+  })
+}
+
+fn is_insert_refused(kind: Str, meter_id: Int?, tolerance: Int?) -> Bool {
+  scene.is_refused("""
+    insert into entry (kind, at, kg, from_id, meter_id, tolerance_kg, entered_by)
+    values ({kind}, '2027-01-02Z', 1, 1, {meter_id}, {tolerance}, 1)
+    """)
+}
