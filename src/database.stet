@@ -260,5 +260,12 @@ pub Migrations is db.Schema {
       "entry",
       "new.tolerance_kg is not distinct from old.tolerance_kg",
     ),
+    db.step(
+      "index_stocktakes",
+      """
+        create index concurrently if not exists stocktake_by_slot
+          on entry (at, coalesce(taken_slot, id), id) where kind = 'stocktake' and voided_at is null
+        """,
+    ),
   ]
 }

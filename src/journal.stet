@@ -32,7 +32,7 @@ data Filter is http.Query {
 }
 
 // A page is sorted by its rows' fields, so this adds the slot, which isn't sent.
-data Listed is Row { saved: format.Flat<Entry>, slot: Int = 0 }
+pub data Listed is Row { saved: format.Flat<Entry>, slot: Int = 0 }
 Listed is Json { skip slot }
 
 fn list_entries(
@@ -44,8 +44,20 @@ fn list_entries(
   var rows = access.entries(viewer)
   if filter.kind is some(kind) { rows = rows.where("kind = {kind}") }
   if filter.meter_id is some(id) { rows = rows.where("meter_id = {id}") }
-  if filter.from is some(from) { rows = rows.where("at >= {from}") }
-  if filter.until is some(until) { rows = rows.where("at < {until}") }
+  page(edit tx, rows, filter.from, filter.until, paging)
+}
+
+// Returns a page of the entries in a period, in the order of counting.
+pub fn page(
+  edit tx: Tx,
+  take entries: sql.Rows<access.Entries>,
+  from: Moment?,
+  until: Moment?,
+  paging: Paging,
+) -> Page<Listed> {
+  var rows = entries
+  if from is some(start) { rows = rows.where("at >= {start}") }
+  if until is some(end) { rows = rows.where("at < {end}") }
   listed: sql.Rows<Listed> = "select *, {entry.slot} as slot from {rows}"
   tx.page<Listed>(listed, "at, slot, id", paging.page())
 }

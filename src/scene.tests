@@ -176,11 +176,11 @@ pub fn each_customers(figure: Str) -> List<Kg> {
   List.filled_by(site.int_at("customers.size"), i => kg_at(site, "customers.{i}.{figure}"))
 }
 
-// Returns the ids that `GET /entries` lists. Its pages are short, so that they end in many places.
-pub fn listed_ids(client: TestClient) -> List<Int> {
+// Returns the ids that a list has. Its pages are short, so that they end in many places.
+pub fn listed_ids(client: TestClient, path: Str = "/entries") -> List<Int> {
   var ids = List<Int>(), after = ""
   loop {
-    page = client.get("/entries?limit=2&after={after}")
+    page = client.get("{path}?limit=2&after={after}")
     for i in 0..page.int_at("items.size") { ids.push(page.int_at("items.{i}.id")) }
     after = json.parse(page.body).at("next").opt_text() else return ids
   }

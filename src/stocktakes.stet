@@ -1,22 +1,37 @@
 // The routes by which the monitoring team checks the books against the tanks' measured stock.
 import format
 import json { Json }
-import server/db { Tx }
-import server/http { Created }
+import server/db { Page, Tx }
+import server/http { Created, Staff }
 import server/verbs { Verbs }
 import ./access { Bearer, Monitor }
 import ./entry { Amount, Entry, Facts, Note }
-import ./inputs { Time }
+import ./inputs { Paging, Time }
 import ./journal
 import ./replay
 import ./stock { Finding }
 
 pub fn add_routes(edit router: http.Router<Bearer>) {
+  router.query("GET /stocktakes", list_stocktakes)
   router.change("POST /stocktakes", add_stocktake)
 }
 
 // A finding is never saved, since a late entry, a void or a correction can change it.
 data Stocktake is Json { saved: format.Flat<Entry>, finding: format.Flat<Finding> }
+
+data Filter is http.Query { from_id: Int? = none, from: Moment? = none, until: Moment? = none }
+
+fn list_stocktakes(
+  staff: Staff<Bearer>,
+  edit tx: Tx,
+  filter: Filter,
+  paging: Paging,
+) -> Page<Stocktake> {
+  var rows = access.all_entries(staff).where("kind = 'stocktake' and voided_at is null")
+  if filter.from_id is some(id) { rows = rows.where("from_id = {id}") }
+  page = journal.page(edit tx, rows, filter.from, filter.until, paging)
+  Page { items: page.items.map(listed => compare(edit tx, listed.saved.value)), next: page.next }
+}
 
 data NewStocktake is Json {
   at: Time,

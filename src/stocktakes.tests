@@ -4,7 +4,7 @@ import server/scenarios { Reply }
 import ./gas { Kg }
 import ./scene {
   admin, cement, correct, created, deliver, each_customers, inject, kg_at, lime, main_gauge,
-  main_tank, steel, stocktake, vent, well, with_gauges,
+  main_tank, spare_tank, start_of, steel, stocktake, vent, well, with_gauges,
 }
 
 with scenarios
@@ -15,6 +15,7 @@ fn found(reply: Reply, prefix: Str = "") -> List<Kg> {
   ["measured_kg", "book_kg", "missing_kg", "surplus_kg"].map(name => kg_at(reply, prefix + name))
 }
 
+fn listed(query: Str = "") -> Reply { admin().get("/stocktakes?{query}") }
 fn shares_of(id: Int) -> Reply { admin().get("/entries/{id}/shares") }
 
 test "what's missing is lost as a vent would be, and follows a late entry and a correction" {
@@ -35,10 +36,12 @@ test "what's missing is lost as a vent would be, and follows a late entry and a 
         + `{"customer_id":2,"co2_kg":20.000,"impurities_kg":0.000}]`
 
     _ = created(vent("2026-01-03", 30))
+    expect found(listed(), "items.1.") == [950, 970, 20, 0]
     expect each_customers("lost.co2_kg") == [27, 20, 0]
     expect each_customers("lost.impurities_kg") == [3, 0, 0]
 
     _ = created(correct(main_gauge, "2026-01-04", "2026-01-05", 1.02))
+    expect found(listed(), "items.1.") == [969, 970, 0, 0] and kg_at(listed(), "items.1.kg") == 950
     expect each_customers("lost.co2_kg") == [16.2, 12, 0]
     expect each_customers("lost.impurities_kg") == [1.8, 0, 0]
     expect shares_of(created(past)).json_at("customers") == "[]"
@@ -73,6 +76,23 @@ test "a stocktake that's entered again keeps its place, and may leave a shortfal
     expect scene.void(admin(), second).status() == 200
     expect each_customers("net_stored_kg") == [100, 100]
     expect kg_at(admin().get("/balance"), "shortfall_kg") == 0
+    expect listed().json_at("items") == "[]"
+  })
+}
+
+test "stocktakes that stand are listed in the order of counting, as their replies showed them" {
+  with_gauges(() => {
+    _ = created(deliver("01-01", cement, 100))
+    voided = created(stocktake("01-03", 100))
+    spare = stocktake("01-03", 5, tolerance: 1, tank: spare_tank)
+    expect scene.void(admin(), voided).status() == 200
+    again = created(stocktake("01-03", 90))
+    (late, early) = (created(stocktake("01-04", 90)), created(stocktake("01-02", 100)))
+
+    expect scene.listed_ids(admin(), "/stocktakes") == [early, again, created(spare), late]
+    expect listed("from_id={spare_tank}").json_at("items") == "[{spare.body}]"
+    period = listed("from_id={main_tank}&from={start_of("01-03")}&until={start_of("01-04")}")
+    expect period.int_at("items.size") == 1 and found(period, "items.0.") == [90, 100, 10, 0]
   })
 }
 
@@ -98,7 +118,7 @@ test "a stocktake that can't be true is refused" {
   })
 }
 
-test "only the monitoring team voids a stocktake, and a customer sees none" {
+test "only the monitoring team voids a stocktake, and only staff see one" {
   with_gauges(() => {
     _ = created(deliver("2026-01-01", cement, 100))
     id = created(stocktake("2026-01-02", 90))
@@ -107,8 +127,9 @@ test "only the monitoring team voids a stocktake, and a customer sees none" {
     ann = scene.add_account("ann", :customer, cement)
     expect scene.listed_ids(ann) == [1]
     expect ann.get("/entries/{id}/shares").status() == 403
-    for client in [ann, scene.add_account("bo", :operator), scene.add_account("di", :certifier)] {
-      expect scene.void(client, id).status() == 403
+    expect ann.get("/stocktakes").status() == 403 and scene.void(ann, id).status() == 403
+    for client in [scene.add_account("bo", :operator), scene.add_account("di", :certifier)] {
+      expect client.get("/stocktakes").status() == 200 and scene.void(client, id).status() == 403
     }
 
     expect scene.void(scene.add_account("cy", :monitor), id).status() == 200
