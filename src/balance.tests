@@ -24,6 +24,7 @@ type Steps = List<Step> where it.size <= 40
 const air = 4
 
 data Parcel { customer_id: Int, place: Int, kg: F64, purity: F64 }
+data Injection { tank: Int, customer_id: Int, co2: F64 }
 data Month { emitted: F64, injected: List<F64>, stored: List<F64> }
 
 type Model {
@@ -31,6 +32,8 @@ type Model {
   months: List<Month> = [],
   emitted: F64 = 0.0,
   injected: List<F64> = [0.0, 0.0, 0.0],
+  injections: List<Injection> = [],     // Those that no stocktake has confirmed.
+  holds: Map<(Int, Int), F64> = Map(),  // By tank and customer.
 }
 
 fn Model.co2(self, customer_id: Int, places: [Int]) -> F64 {
@@ -53,7 +56,9 @@ fn Model.move(edit self, from: Int, to: Int, tonnes: Int) {
     @parcels[i].kg = parcel.kg * (1.0 - fraction)
     @parcels.push(Parcel { ..parcel, place: to, kg: parcel.kg * fraction })
     if to is 2 | 3 {
-      @injected[parcel.customer_id] += parcel.kg * fraction * parcel.purity
+      co2 = parcel.kg * fraction * parcel.purity
+      @injected[parcel.customer_id] += co2
+      @injections.push(Injection { tank: from, customer_id: parcel.customer_id, co2 })
     }
   }
 }
@@ -61,6 +66,13 @@ fn Model.move(edit self, from: Int, to: Int, tonnes: Int) {
 fn Model.gauge(edit self, tank: TankId, reading: Reading, tolerance: Tolerance) {
   book = (@kg_in(tank) / 1000.0).to_int() else panic("a tank holds whole tonnes")
   if book - reading > tolerance { @move(tank, air, book - reading) }
+  if reading - book <= tolerance { @injections.retain(one => one.tank != tank) }
+
+  doubted = @injections.filter(one => one.tank == tank)
+  fraction = min(F64((reading - book) * 1000) / doubted.sum(one => one.co2), 1.0)
+  for id in 0..3 {
+    @holds[(tank, id)] = doubted.filter(one => one.customer_id == id).sum(one => one.co2 * fraction)
+  }
 }
 
 fn Model.end_month(edit self) {
@@ -152,6 +164,7 @@ test "the balances agree with a model of parcels" (steps: Steps) {
     expect is_near(balance.injected.co2, model.co2(id, [2, 3]))
     expect is_near(balance.lost.co2, model.co2(id, [air]))
     expect is_near(balance.net_stored_kg, model.net_stored(id))
+    expect is_near(balance.hold_kg, [0, 1].sum(tank => model.holds.get((tank, id)) else 0.0))
   }
 }
 

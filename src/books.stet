@@ -174,6 +174,42 @@ pub fn Books.apply(edit self, at: Moment, event: Event) {
         }
   }
 
+  // What a surplus can hold is the CO2 injected from its tank since a stocktake there showed none.
+  claim every i, after in @holdings {
+    before = (old @holdings).get(i) else Holding(after.customer_id)
+    every id: Int {
+      so_far = before.unconfirmed_from(id).units
+      after.unconfirmed_from(id).units == match event {
+        :flow(:tank(tank_id), :into(:well(_)), _) if tank_id == id =>
+          so_far + co2_taken(before, after, :tank(id))
+        :stocktake(tank_id, measured, tolerance) if tank_id == id => if (old self).grams_of_surplus(
+          id, measured, tolerance,
+        ) == 0 {
+          0
+        } else {
+          so_far
+        }
+        else => so_far
+      }
+    }
+  }
+
+  // A stocktake replaces its tank's holds, and nothing else changes one.
+  claim if event is :stocktake(tank_id, measured, tolerance) {
+    @has_divided_holds(old self, tank_id, (old self).grams_of_surplus(tank_id, measured, tolerance))
+  } else {
+    every i, after in @holdings {
+      identical(after.holds, ((old @holdings).get(i) else Holding(after.customer_id)).holds)
+    }
+  }
+
+  // No more of a customer's CO2 is held than it had injected from that tank in that time.
+  claim if event is :stocktake(tank_id, _, _) {
+    every after in @holdings {
+      after.grams_held_for(tank_id) <= after.unconfirmed_from(tank_id).units
+    }
+  }
+
   // Emissions are charged only when a month ends, and before the next month's first event counts.
   claim every i, after in @holdings {
     before = (old @holdings).get(i) else Holding(after.customer_id)
@@ -201,6 +237,7 @@ pub fn Books.apply(edit self, at: Moment, event: Event) {
     :stocktake(tank_id, measured, tolerance) => {
       found = @compare(tank_id, measured, tolerance)
       @draw(:tank(tank_id), :air, found.missing_kg)
+      @replace_holds(tank_id, found.surplus_kg)
     }
   }
 }
@@ -211,13 +248,58 @@ pub fn Books.compare(self, tank_id: Int, measured: Mass, tolerance: Mass) -> Fin
 
   claim result.measured_kg == measured and result.book_kg.units == held
   claim result.missing_kg.units == stock.grams_missing(held, measured.units, tolerance.units)
-  claim result.surplus_kg.units == stock.grams_of_surplus(held, measured.units, tolerance.units)
+  claim result.surplus_kg.units == @grams_of_surplus(tank_id, measured, tolerance)
 
   stock.compare(
     @holdings.sum(holding => holding.gas_in(:tank(tank_id)).mass()),
     measured,
     tolerance,
   )
+}
+
+spec fn Books.grams_of_surplus(self, tank_id: Int, measured: Mass, tolerance: Mass) -> Int {
+  stock.grams_of_surplus(@grams_in(:tank(tank_id)), measured.units, tolerance.units)
+}
+
+// Whether this tank's holds are a surplus of that many grams, but no more than the CO2 that was
+// unconfirmed, in proportion to that CO2. Other tanks' holds have to be as they were.
+spec fn Books.has_divided_holds(self, before: Books, tank_id: Int, surplus: Int) -> Bool {
+  whole = before.holdings.sum(holding => holding.unconfirmed_from(tank_id).units)
+  held = min(surplus, whole)
+  @holdings.size == before.holdings.size
+    and @holdings.sum(holding => holding.grams_held_for(tank_id)) == held
+    and every i, earlier in before.holdings {
+      weight = earlier.unconfirmed_from(tank_id).units
+      gas.is_fair_share(@holdings[i].grams_held_for(tank_id), held, weight, whole)
+        and every id: Int {
+          id == tank_id or @holdings[i].holds.get(id) == earlier.holds.get(id)
+        }
+    }
+}
+
+// A surplus may be gas that was counted as injected, so that much is held until it's explained.
+fn Books.replace_holds(edit self, tank_id: Int, surplus: Mass) {
+  claim @has_divided_holds(old self, tank_id, surplus.units)
+  claim every after in @holdings {
+    after.grams_held_for(tank_id) <= after.unconfirmed_from(tank_id).units
+  }
+
+  claim every i, before in old @holdings {
+    every id: Int {
+      @holdings[i].unconfirmed_from(id)
+        == if id == tank_id and surplus == 0 { 0 } else { before.unconfirmed_from(id) }
+    }
+  }
+
+  // No gas moves, and nobody's emissions change.
+  claim every i, before in old @holdings { @holdings[i].differs_only_in_holds(before) }
+
+  weights = @holdings.map(holding => holding.unconfirmed_from(tank_id))
+  shares = gas.divide(min(surplus, weights.sum()), weights)
+  for i in 0..@holdings.size {
+    @holdings[i].replace_hold(tank_id, shares[i])
+    if surplus == 0 { @holdings[i].confirm(tank_id) }
+  }
 }
 
 fn Books.deliver(edit self, customer_id: Int, tank_id: Int, delivered: Gas) {
@@ -233,11 +315,13 @@ fn Books.deliver(edit self, customer_id: Int, tank_id: Int, delivered: Gas) {
   claim every i in (old @holdings).size..@holdings.size { @holdings[i].customer_id == customer_id }
   claim any holding in @holdings { holding.customer_id == customer_id }
 
-  // It's neither injected nor charged for.
+  // It's neither injected, held nor charged for.
   claim every i, after in @holdings {
     before = (old @holdings).get(i) else Holding(customer_id)
     after.emissions == before.emissions
       and after.co2_injected_this_month == before.co2_injected_this_month
+      and identical(after.unconfirmed, before.unconfirmed)
+      and identical(after.holds, before.holds)
   }
 
   if @holdings.find_where(holding => holding.customer_id == customer_id) is some(i) {
@@ -336,6 +420,15 @@ fn Books.draw(edit self, source: Place, destination: Destination, metered: Mass)
       and @holdings[i].emissions == before.emissions
   }
 
+  // What's injected is unconfirmed for the tank that it left, and no hold changes.
+  claim every i, before in old @holdings {
+    identical(@holdings[i].holds, before.holds) and every id: Int {
+      is_injected = source == :tank(id) and destination is :into(:well(_))
+      @holdings[i].unconfirmed_from(id).units - before.unconfirmed_from(id).units
+        == if is_injected { co2_taken(before, @holdings[i], source) } else { 0 }
+    }
+  }
+
   // Gas in other equipment stays where it is.
   claim every i, before in old @holdings {
     every place: Place {
@@ -407,6 +500,8 @@ pub fn Books.close_month(edit self) {
       and after.lost == before.lost
       and identical(after.tanks, before.tanks)
       and identical(after.wells, before.wells)
+      and identical(after.unconfirmed, before.unconfirmed)
+      and identical(after.holds, before.holds)
   }
 
   claim every i, before in old @holdings {

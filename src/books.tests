@@ -100,3 +100,36 @@ test "a surplus isn't added to the tank, and restores no loss or shortfall" {
   expect books.compare(2, 0, tolerance: 0).book_kg == 0
   expect books.co2_lost() == [0, 0, 500] and books.shortfall() == 10
 }
+
+fn Books.held_for(self, tank_id: Int) -> List<Mass> {
+  @holdings.map(holding => holding.holds.get(tank_id) else 0)
+}
+
+test "a surplus holds only what was really injected from that tank, even if it has since leaked" {
+  var books = three_customers()
+  books.draw(:tank(2), :into(:tank(1)), 500)
+  books.draw(:tank(1), :into(:well(9)), 1600)
+  books.draw(:well(9), :air, 750)
+  for tank_id in [1, 2] { books.gauge(tank_id, 5000) }
+  expect books.held_for(1) == [600, 360, 500] and books.held_for(2) == [0, 0, 0]
+}
+
+test "a stocktake that agrees, even by its tolerance, or finds gas missing, ends the holds for good" {
+  var books = three_customers()
+  books.draw(:tank(2), :into(:well(9)), 100)
+  books.gauge(2, 430)
+  expect books.held_for(2) == [0, 0, 30]
+
+  books.gauge(2, each(400, 430, 300), tolerance: 30)
+  expect books.held_for(2) == [0, 0, 0]
+  books.gauge(2, 500)
+  expect books.held_for(2) == [0, 0, 0]
+}
+
+test "a held gram that can't be divided goes to whoever delivered first" {
+  var books = Books()
+  for customer_id in [2, 1] { books.deliver(customer_id, 1, Gas.of(10, 1)) }
+  books.draw(:tank(1), :into(:well(9)), 20)
+  books.gauge(1, 0.003)
+  expect books.held_for(1) == [0.002, 0.001]
+}

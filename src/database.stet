@@ -267,5 +267,12 @@ pub Migrations is db.Schema {
           on entry (at, coalesce(taken_slot, id), id) where kind = 'stocktake' and voided_at is null
         """,
     ),
+    // The saved books don't say which tank each injection came from, so holds would leave it out.
+    // An older build would save more like them, and certify what's held. It can't start after this,
+    // and the new name keeps one that's still serving from reading or saving a checkpoint.
+    db.step(
+      "drop_checkpoints_without_holds",
+      "alter table checkpoint rename books to books_json; delete from checkpoint",
+    ).block_rollback(),
   ]
 }

@@ -9,9 +9,12 @@ import ./scene { admin, cement, created, deliver, steel }
 with scenarios
 with Keys, KeyChecks = scene.server_keys()
 
-// That build's last migration was make_token_index_partial.
-fn upgrade(inserts: [Sql], play: fn()) {
-  test_db.run(main.main, Migrations.steps[..21], inserts: inserts, play)
+// How many migrations each earlier build had.
+const before_places = 21
+const before_stocktakes = 30
+
+fn upgrade(migrations: Int, inserts: [Sql], play: fn()) {
+  test_db.run(main.main, Migrations.steps[..migrations], inserts: inserts, play)
 }
 
 // Both customers' deliveries were voided, and Cement's was entered again, after the injection.
@@ -29,7 +32,7 @@ const journal_by_id: Sql = """
   """
 
 test "saved entries keep their order, and a new one can take an old voided one's place" {
-  upgrade([journal_by_id], () => {
+  upgrade(before_places, [journal_by_id], () => {
     expect scene.listed_ids(admin()) == [1, 2, 3, 4]
     expect scene.each_customers("net_stored_kg") == [0]
 
@@ -51,7 +54,7 @@ const old_tokens: Sql = """
   """
 
 test "a token that was issued for the first admin stops working, and no other does" {
-  upgrade([old_tokens], () => {
+  upgrade(before_places, [old_tokens], () => {
     statuses = [1, 2].map(
       id => scene.with_token("ann", "the token that was issued for account {id}")
         .get("/accounts")
@@ -59,5 +62,44 @@ test "a token that was issued for the first admin stops working, and no other do
     )
     expect statuses == [401, 200] and admin().get("/accounts").status() == 200
     expect scene.is_refused("update account set token_hash = sha256('another') where id = 1")
+  })
+}
+
+// Cement has delivered 600 kg and Steel 400, and 500 kg was injected before the last checkpoint.
+const journal_without_holds: Sql = """
+  insert into customer (name) values ('Cement'), ('Steel');
+  insert into equipment (name, kind) values ('Main', 'tank'), ('Spare', 'tank'), ('North', 'well');
+  insert into meter (name) values ('Cement inlet'), ('Steel inlet'), ('Wellhead'), ('Pipe');
+  insert into entry (kind, at, kg, purity, meter_id, customer_id, from_id, to_id, entered_by) values
+    ('delivery', '2026-01-01Z', 600, 1, 1, 1, null, 1, 1),
+    ('delivery', '2026-01-01Z', 400, 1, 2, 2, null, 1, 1),
+    ('injection', '2026-01-02Z', 500, null, 3, null, 1, 3, 1)
+  """
+
+// This is what that build saved for them.
+const checkpoint_without_holds: Sql = `
+  insert into checkpoint values ('2026-01-02Z', 3, '{"holdings":[
+    {"customer_id":1,"received":{"co2_kg":600.000,"impurities_kg":0.000},
+      "tanks":[[1,{"co2_kg":300.000,"impurities_kg":0.000}]],
+      "wells":[[3,{"co2_kg":300.000,"impurities_kg":0.000}]],
+      "lost":{"co2_kg":0.000,"impurities_kg":0.000},
+      "co2_injected_this_month":300.000,"emissions":0.000},
+    {"customer_id":2,"received":{"co2_kg":400.000,"impurities_kg":0.000},
+      "tanks":[[1,{"co2_kg":200.000,"impurities_kg":0.000}]],
+      "wells":[[3,{"co2_kg":200.000,"impurities_kg":0.000}]],
+      "lost":{"co2_kg":0.000,"impurities_kg":0.000},
+      "co2_injected_this_month":200.000,"emissions":0.000}],
+  "shortfalls":[],"emitted":0.000,"unshared_emissions":0.000,"open_month":"2026-01"}')
+  `
+
+test "injections that were saved before there were holds count toward them" {
+  upgrade(before_stocktakes, [journal_without_holds, checkpoint_without_holds], () => {
+    scene.add_lime()
+    scene.add_gauges()
+    _ = created(scene.stocktake("2026-02-01", 550, tolerance: 10))
+    expect scene.each_customers("hold_kg") == [30, 20]
+
+    // This is how the earlier build reads a checkpoint, or saves one.
+    expect scene.is_refused("select books from checkpoint")
   })
 }

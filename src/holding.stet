@@ -20,6 +20,12 @@ pub type Holding {
   pub readonly lost: Gas = Gas {},
   pub readonly co2_injected_this_month: Mass = 0,
   pub readonly emissions: Mass = 0,  // Of the months that have been closed.
+
+  // By tank: the CO2 that's been injected from it since its last stocktake with no surplus.
+  pub readonly unconfirmed: Map<Int, Mass> = Map(),
+
+  // By tank: how much of that is held back from statements, until a surplus is explained.
+  pub readonly holds: Map<Int, Mass> = Map(),
 }
   // Kilograms received equal those in tanks, injected and lost.
   claim @received.co2
@@ -60,6 +66,14 @@ pub fn Holding.in_wells(self) -> Gas { total(@wells) }
 
 pub spec fn Holding.co2_grams_in_wells(self) -> Int { @wells.values().sum(held => held.co2.units) }
 
+pub fn Holding.unconfirmed_from(self, tank_id: Int) -> Mass { @unconfirmed.get(tank_id) else 0 }
+
+pub spec fn Holding.grams_held_for(self, tank_id: Int) -> Int { (@holds.get(tank_id) else 0).units }
+
+pub spec fn Holding.differs_only_in_holds(self, other: Holding) -> Bool {
+  identical(self, Holding { ..other, unconfirmed: @unconfirmed, holds: @holds })
+}
+
 fn total(by_equipment: Map<Int, Gas>) -> Gas {
   claim result.co2 == by_equipment.values().sum(held => held.co2)
   claim result.impurities == by_equipment.values().sum(held => held.impurities)
@@ -81,7 +95,7 @@ pub fn Holding.receive(edit self, tank_id: Int, delivered: Gas) {
 pub fn Holding.send(edit self, source: Place, destination: Destination, mass: Mass) {
   require mass <= @gas_in(source).mass(), destination != :into(source)
   claim @customer_id == old @customer_id and @received == old @received
-  claim @emissions == old @emissions
+  claim @emissions == old @emissions and identical(@holds, old @holds)
   claim if mass == 0 { identical(self, old self) }
   claim @lost.mass() == (old @lost).mass() + if destination is :air { mass } else { 0 }
   claim every place: Place {
@@ -109,6 +123,11 @@ pub fn Holding.send(edit self, source: Place, destination: Destination, mass: Ma
     == if destination is :air { co2_taken(old self, self, source) } else { 0 }
   claim @co2_injected_this_month.units - (old @co2_injected_this_month).units
     == if destination is :into(:well(_)) { co2_taken(old self, self, source) } else { 0 }
+  claim every id: Int {
+    is_injected = source == :tank(id) and destination is :into(:well(_))
+    @unconfirmed_from(id).units - (old self).unconfirmed_from(id).units
+      == if is_injected { co2_taken(old self, self, source) } else { 0 }
+  }
 
   if mass == 0 { return }
   held = @gas_in(source)
@@ -123,10 +142,16 @@ pub fn Holding.send(edit self, source: Place, destination: Destination, mass: Ma
     :into(:well(id)) => {
       add(edit @wells, id, sent)
       @co2_injected_this_month += sent.co2
+      if source is :tank(tank_id) { @unconfirmed.get_or_insert(tank_id, 0) += sent.co2 }
     }
     :air => @lost = @lost.plus(sent)
   }
 }
+
+pub fn Holding.replace_hold(edit self, tank_id: Int, hold: Mass) { @holds[tank_id] = hold }
+
+// What's been injected from this tank so far can't be held for a later surplus.
+pub fn Holding.confirm(edit self, tank_id: Int) { @unconfirmed[tank_id] = 0 }
 
 pub fn Holding.close_month(edit self, share_of_emissions: Mass) {
   claim identical(self, Holding { ..old self, co2_injected_this_month: 0, emissions: @emissions })

@@ -46,7 +46,9 @@ claim beginning.at.ms() <= time.min_millis and the_end.at.ms() >= time.max_milli
 // A wider spacing stores fewer checkpoints, and makes each request replay more entries.
 pub data Spacing { entries_per_checkpoint: Int }
 
-data Checkpoint is Row { last: Position, books: json.AsText<Books> }
+data Checkpoint { last: Position, books: json.AsText<Books> }
+Checkpoint is Row { books as "books_json" }
+
 data Line is Row { slot: Int, facts: Facts }
 
 // Returns the books after all the entries that come before `end`.

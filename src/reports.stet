@@ -35,6 +35,7 @@ data SiteBalance is Json {
   lost: Gas,
   emissions_kg: Mass,
   net_stored_kg: Kg,
+  hold_kg: Mass,
   shortfall_kg: Mass,
   customers: List<Balance>,
 }
@@ -52,6 +53,7 @@ fn site_balance(books: Books) -> SiteBalance {
   claim result.received.co2 == result.customers.sum(customer => customer.received.co2)
   claim result.injected.co2 == result.customers.sum(customer => customer.injected.co2)
   claim result.lost.co2 == result.customers.sum(customer => customer.lost.co2)
+  claim result.hold_kg == result.customers.sum(customer => customer.hold_kg)
   claim if result.customers.any(customer => customer.injected.co2 > 0) {
     result.net_stored_kg == result.customers.sum(customer => customer.net_stored_kg)
   }
@@ -65,6 +67,7 @@ fn site_balance(books: Books) -> SiteBalance {
     lost: gas.total(customers.map(customer => customer.lost)),
     emissions_kg: books.emitted,
     net_stored_kg: injected.co2 - books.emitted,
+    hold_kg: customers.sum(customer => customer.hold_kg),
     shortfall_kg: books.shortfall(),
     customers: customers.sorted_by(customer => customer.customer_id),
   }

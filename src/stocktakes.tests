@@ -169,3 +169,54 @@ fn is_insert_refused(kind: Str, meter_id: Int?, tolerance: Int?) -> Bool {
     values ({kind}, '2027-01-02Z', 1, 1, {meter_id}, {tolerance}, 1)
     """)
 }
+
+// ## Holds
+
+test "a surplus is held by the CO2 injected since the last stocktake with none, and no further" {
+  with_gauges(() => {
+    _ = created(deliver("2026-01-01", cement, 1000))
+    _ = created(inject("2026-01-02", 1000))
+    _ = created(stocktake("2026-01-03", 0))
+    _ = created(deliver("2026-01-04", steel, 300))
+    _ = created(inject("2026-01-05", 100))
+    _ = created(stocktake("2026-01-06", 240))
+    expect each_customers("hold_kg") == [0, 40]
+
+    _ = created(deliver("2026-01-07", lime, 200, purity: 0.5))
+    _ = created(inject("2026-01-08", 200))
+    expect each_customers("hold_kg") == [0, 40, 0]
+    _ = created(stocktake("2026-01-09", 300))
+    expect each_customers("hold_kg") == [0, 80, 20]
+
+    largest = stocktake("2026-01-10", 800)
+    expect found(largest) == [800, 200, 0, 600]
+    expect shares_of(created(largest)).json_at("customers") == "[]"
+    expect each_customers("hold_kg") == [0, 200, 50]
+
+    until = "until={start_of("2026-01-10")}"
+    expect kg_at(admin().get("/balance?{until}"), "hold_kg") == 100
+    expect [cement, steel, lime].map(
+      id => kg_at(admin().get("/customers/{id}/balance?{until}"), "hold_kg")
+    ) == [0, 80, 20]
+  })
+}
+
+test "a customer's hold is the sum over the tanks, and is on its own balance" {
+  with_gauges(() => {
+    _ = created(deliver("2026-01-01", cement, 100))
+    _ = created(deliver("2026-01-02", cement, 100, tank: spare_tank))
+    _ = created(inject("2026-01-03", 50))
+    _ = created(inject("2026-01-04", 50, from: spare_tank))
+    _ = created(stocktake("2026-01-05", 60))
+    _ = created(stocktake("2026-01-05", 70, tank: spare_tank))
+    ann = scene.add_account("ann", :customer, cement)
+    expect kg_at(ann.get("/customers/{cement}/balance"), "hold_kg") == 30
+
+    ended = created(stocktake("2026-01-06", 50))
+    expect each_customers("hold_kg") == [20]
+    expect listed("from_id={spare_tank}").int_at("items.size") == 1
+
+    expect scene.void(admin(), ended).status() == 200
+    expect each_customers("hold_kg") == [30]
+  })
+}
