@@ -14,22 +14,27 @@ pub data Figures is Json, Row {
   net_stored_kg: Kg,  // At the end of the period.
   stored_in_period_kg: Kg,
   adjustment_kg: Kg,  // Below zero if earlier statements certified too much.
-  withheld_kg: Mass,  // How far the net amount has fallen since the period ended.
+  withheld_kg: Mass,  // How far the net amount has since fallen, and what a hold keeps back.
   certified_kg: Mass,
   certified_total_kg: Mass,
   excess_kg: Mass,  // What's still to be deducted from later statements.
 }
 
-pub fn figures(net: NetStored, certified_before: Mass) -> Figures {
+// `hold` is the customer's hold now.
+pub fn figures(net: NetStored, hold: Mass, certified_before: Mass) -> Figures {
   claim result.certified_total_kg == certified_before + result.certified_kg
 
-  // It doesn't take the total above what's stored, whether at the period's end or now.
+  // It doesn't take the total above what's stored, whether at the period's end or now, less the
+  // hold.
   claim if result.certified_kg > 0 {
-    result.certified_total_kg <= net.at_end and result.certified_total_kg <= net.now
+    result.certified_total_kg <= net.at_end - hold and result.certified_total_kg <= net.now - hold
   }
 
   // Nor does it keep back anything that it could certify.
-  claim result.certified_total_kg >= min(net.at_end, net.now)
+  claim result.certified_total_kg >= min(net.at_end, net.now) - hold
+
+  // A hold never makes an excess.
+  claim result.excess_kg == max(certified_before - min(net.at_end, net.now), 0)
 
   // The figures explain the amount, and what can't be deducted yet is carried forward.
   claim result.stored_in_period_kg + result.adjustment_kg - result.withheld_kg
@@ -43,16 +48,21 @@ pub fn figures(net: NetStored, certified_before: Mass) -> Figures {
   // The adjustment brings the earlier statements to what was really stored before this period.
   claim certified_before + result.adjustment_kg == net.at_start
 
-  // Only what has been lost since the period ended is withheld.
-  claim result.withheld_kg == if net.now < net.at_end { net.at_end - net.now } else { 0 }
+  // Only what has been lost since the period ended is withheld, and as much of the hold as there's
+  // an amount to keep back from.
+  claim result.withheld_kg
+    == (if net.now < net.at_end { net.at_end - net.now } else { 0 })
+      + min(hold, max(min(net.at_end, net.now) - certified_before, 0))
 
   allowed = min(net.at_end, net.now)
-  certified = max(allowed - certified_before, 0)
+  due = max(allowed - certified_before, 0)
+  kept_back = min(hold, due)
+  certified = due - kept_back
   Figures {
     net_stored_kg: net.at_end,
     stored_in_period_kg: net.at_end - net.at_start,
     adjustment_kg: net.at_start - certified_before,
-    withheld_kg: net.at_end - allowed,
+    withheld_kg: net.at_end - allowed + kept_back,
     certified_kg: certified,
     certified_total_kg: certified_before + certified,
     excess_kg: excess(certified_before, allowed),

@@ -96,8 +96,7 @@ test "injections that were saved before there were holds count toward them" {
   upgrade(before_stocktakes, [journal_without_holds, checkpoint_without_holds], () => {
     scene.add_lime()
     scene.add_gauges()
-    _ = created(scene.stocktake("2026-02-01", 550, tolerance: 10))
-    expect scene.each_customers("hold_kg") == [30, 20]
+    scene.hold_a_surplus_until_it_is_explained()
 
     // This is how the earlier build reads a checkpoint, or saves one.
     expect scene.is_refused("select books from checkpoint")

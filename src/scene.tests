@@ -232,3 +232,24 @@ pub fn issue_until(customer_id: Int, day: Str) -> Reply {
   body = json.object().put("customer_id", customer_id).put("until", start_of(day))
   admin().post("/statements", body.finish())
 }
+
+// Goes on from a site with gauges, at which Cement has delivered 600 kg and Steel 400, and 500 kg
+// was injected in January 2026.
+pub fn hold_a_surplus_until_it_is_explained() {
+  expect kg_at(stocktake("2026-02-01", 550, tolerance: 10), "surplus_kg") == 50
+  expect each_customers("hold_kg") == [30, 20] and kg_at(admin().get("/balance"), "hold_kg") == 50
+  expect each_customers("net_stored_kg") == [300, 200]
+  refused = inject("2026-02-02", 550)
+  expect refused.status() == 409 and refused.text_at("code") == "shortfall"
+
+  january = issue_until(cement, "2026-02-01")
+  expect kg_at(january, "stored_in_period_kg") == 300
+  expect kg_at(january, "withheld_kg") == 30 and kg_at(january, "certified_kg") == 270
+
+  _ = created(correct(well_meter, "2026-01-01", "2026-02-01", 0.9))
+  expect kg_at(admin().get("/stocktakes"), "items.0.surplus_kg") == 0
+  expect each_customers("hold_kg") == [0, 0]
+  february = issue_until(cement, "2026-03-01")
+  expect kg_at(february, "certified_kg") == 0 and kg_at(february, "excess_kg") == 0
+  expect kg_at(issue_until(steel, "2026-03-01"), "certified_kg") == 180
+}

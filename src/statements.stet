@@ -96,6 +96,7 @@ fn issue(certifier: Certifier, edit tx: Tx, new: NewStatement) -> Created<Statem
       at_end: at_end.net_stored_kg,
       now: latest.net_stored_kg,
     },
+    latest.hold_kg,
     last?.figures.value.certified_total_kg else 0,
   )
 
@@ -178,12 +179,15 @@ pub spec fn agrees_with_the_books(draft: Draft) -> Bool {
 }
 
 // Whether a draft takes the total up to the lower of its customer's net amounts, at its period's
-// end and now. If the total is already higher, it has to certify nothing and show the excess.
+// end and now, less its hold now. If the total is already higher, it has to certify nothing, and
+// show an excess that the hold is no part of.
 pub spec fn certifies_what_is_stored(draft: Draft) -> Bool {
   Figures { net_stored_kg, withheld_kg, certified_kg, certified_total_kg, excess_kg, .. } =
     draft.figures
   any balance_before(_, customer_id, end) returned now {
-    allowed = min(net_stored_kg, now.net_stored_kg)
+    stored = min(net_stored_kg, now.net_stored_kg)
+    certified_before = certified_total_kg - certified_kg
+    allowed = stored - min(now.hold_kg, max(stored - certified_before, 0))
     customer_id == draft.customer_id
       and end == replay.the_end
       and net_stored_kg - withheld_kg == allowed

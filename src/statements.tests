@@ -1,10 +1,10 @@
 import keys { KeyChecks }
 import tasks
-import server/scenarios
+import server/scenarios { Reply }
 import ./gas { Kg }
 import ./scene {
   admin, cement, correct, created, deliver, each_customers, emit, inject, issue_until, kg_at, steel,
-  vent, well, well_meter, with_site,
+  stocktake, vent, well, well_meter, with_gauges, with_site,
 }
 
 with scenarios
@@ -254,5 +254,60 @@ test "a correction's effects show what's carried, but one customer's excess isn'
     undone = correct(well_meter, "2026-02-01", "2026-03-01", 1)
     expect kg_at(undone, "customers.0.net_stored_before_kg") == 950
     expect kg_at(undone, "customers.0.net_stored_after_kg") == 1000
+  })
+}
+
+// ## Holds
+
+fn figures_of(issued: Reply) -> List<Kg> {
+  ["stored_in_period_kg", "adjustment_kg", "withheld_kg", "certified_kg", "excess_kg"].map(
+    name => kg_at(issued, name)
+  )
+}
+
+test "a statement keeps back a hold, so a correction that explains the surplus leaves no excess" {
+  with_gauges(() => {
+    _ = created(deliver("2026-01-01", cement, 600))
+    _ = created(deliver("2026-01-01", steel, 400))
+    _ = created(inject("2026-01-02", 500))
+    scene.hold_a_surplus_until_it_is_explained()
+  })
+}
+
+test "a hold keeps back no more than the whole amount, which is given back when it ends" {
+  with_gauges(() => {
+    _ = created(deliver("2026-01-01", cement, 1000))
+    _ = created(inject("2026-01-02", 500))
+    expect kg_at(issue_until(cement, "2026-02-01"), "certified_kg") == 500
+
+    _ = created(inject("2026-02-02", 20))
+    _ = created(stocktake("2026-02-03", 530))
+    expect each_customers("hold_kg") == [50]
+    expect figures_of(issue_until(cement, "2026-03-01")) == [20, 0, 20, 0, 0]
+    expect kg_at(scene.balance_of(cement), "excess_kg") == 0
+
+    _ = created(stocktake("2026-03-02", 480))
+    expect figures_of(issue_until(cement, "2026-04-01")) == [0, 20, 0, 20, 0]
+  })
+}
+
+test "the hold on the day of issue is withheld along with a leak, and adds nothing to an excess" {
+  with_gauges(() => {
+    store("2026-01-01", cement, 1000)
+    _ = created(vent("2026-06-01", 100, from: well))
+    _ = created(stocktake("2026-06-02", 50))
+    expect figures_of(issue_until(cement, "2026-02-01")) == [1000, 0, 150, 850, 0]
+
+    _ = created(vent("2026-06-03", 70, from: well))
+    expect figures_of(issue_until(cement, "2026-03-01")) == [0, 150, 170, 0, 20]
+  })
+}
+
+test "a hold that has ended keeps nothing back, even from a period that ended during it" {
+  with_gauges(() => {
+    store("2026-01-01", cement, 1000)
+    _ = created(stocktake("2026-01-02", 50))
+    _ = created(stocktake("2026-06-02", 0))
+    expect figures_of(issue_until(cement, "2026-02-01")) == [1000, 0, 0, 1000, 0]
   })
 }
