@@ -25,13 +25,12 @@ with Keys, KeyChecks = scene.server_keys()
 
 const days: List<Text> = ["01-01", "01-02", "01-31", "02-01", "02-02", "02-28"]
 
-// These are the ids that `with_larger_site` adds, besides Lime's.
+// These are the ids that `with_larger_site` adds, besides Lime's and the gauges'.
 const south_well = 4
-const vent_meter = 6
+const vent_meter = 8
 
 fn with_larger_site(play: fn()) {
-  with_site(() => {
-    scene.add_lime()
+  scene.with_gauges(() => {
     _ = created(admin().post("/equipment", `{"name":"South","kind":"well"}`))
     _ = created(admin().post("/meters", `{"name":"Vent stack"}`))
     play()
@@ -42,10 +41,11 @@ type Day = Int where 0 <= it <= 4
 type CustomerId = Int where 1 <= it <= 3
 type TankId = Int where 1 <= it <= 2
 type WellId = Int where 3 <= it <= 4
-type MeterId = Int where 1 <= it <= 6
+type MeterId = Int where 1 <= it <= 8
 type Bulk = Int where 1 <= it <= 9
 type Tenths = Int where 5 <= it <= 15
 type Gauge = metered | estimated
+type Tolerance = Int where 0 <= it <= 3  // In hundreds of kilograms.
 
 type Happening =
   | deliver(CustomerId, TankId)
@@ -54,6 +54,7 @@ type Happening =
   | vent(TankId, Gauge)
   | leak(WellId, Gauge)
   | emit
+  | stocktake(TankId, Tolerance)
 
 type Action =
   | enter(Day, Happening, Bulk)
@@ -80,6 +81,7 @@ fn Happening.meter_id(self) -> Int? {
     :deliver(customer_id, _) => scene.inlet_of(customer_id)
     :transfer(_) => scene.pipe_meter
     :inject(_, _) => scene.well_meter
+    :stocktake(tank, _) => scene.gauge_of(tank)
     :vent(_, :metered) | :leak(_, :metered) => vent_meter
     :vent(_, :estimated) | :leak(_, :estimated) | :emit => none
   }
@@ -94,7 +96,13 @@ fn Happening.fits_place_of(self, other: Happening) -> Bool {
 }
 
 fn Happening.metered(self, bulk: Bulk) -> Mass {
-  Kg(bulk * if self is :deliver(_, _) { 310 } else { 70 })
+  Kg(
+    bulk * match self {
+      :deliver(_, _) => 310
+      :stocktake(_, _) => 200
+      else => 70
+    }
+  )
 }
 
 table purity_of(customer_id: CustomerId) -> gas.Purity {
@@ -113,6 +121,7 @@ fn Happening.event(self, kg: Mass) -> Event {
     :vent(tank, _) => :flow(:tank(tank), :air, kg)
     :leak(id, _) => :flow(:well(id), :air, kg)
     :emit => :emission(kg)
+    :stocktake(tank, tolerance) => :stocktake(tank, kg, Kg(100 * tolerance))
   }
 }
 
@@ -127,6 +136,8 @@ fn Happening.send(self, day: Str, kg: Mass, insists: Bool) -> Reply {
     :vent(tank, _) => ("/vents", body.put("from_id", tank))
     :leak(id, _) => ("/vents", body.put("from_id", id))
     :emit => ("/emissions", body)
+    :stocktake(tank, tolerance) =>
+      ("/stocktakes", body.put("from_id", tank).put("tolerance_kg", 100 * tolerance))
   }
 
   admin().post(if insists { "{path}?allow_shortfall=true" } else { path }, whole.finish())
@@ -162,12 +173,20 @@ fn Model.void(edit self, id: Int) {
   }
 }
 
+fn Model.true_kg(self, reading: Reading) -> Mass {
+  tenths = @true_tenths.get((reading.happening.meter_id() else 0, reading.day)) else 10
+  Kg.units(reading.metered.units * tenths / 10)
+}
+
 fn Model.books(self, until_day: Int = 5) -> Books {
+  @books_after(@standing().filter(one => one.day < until_day))
+}
+
+fn Model.books_after(self, readings: [Reading]) -> Books {
   var books = Books()
-  for reading in @standing().filter(one => one.day < until_day) {
-    tenths = @true_tenths.get((reading.happening.meter_id() else 0, reading.day)) else 10
+  for reading in readings {
     at = time.parse(start_of(days[reading.day])) else panic("that's a time")
-    books.apply(at, reading.happening.event(Kg.units(reading.metered.units * tenths / 10)))
+    books.apply(at, reading.happening.event(@true_kg(reading)))
   }
 
   books
@@ -175,6 +194,10 @@ fn Model.books(self, until_day: Int = 5) -> Books {
 
 fn Model.net_stored(self, customer_id: Int, until_day: Int) -> Kg {
   balance.of_customer(@books(until_day), customer_id).net_stored_kg
+}
+
+fn Model.hold(self, customer_id: Int, until_day: Int) -> Kg {
+  balance.of_customer(@books(until_day), customer_id).hold_kg
 }
 
 fn Model.enter(edit self, day: Day, happening: Happening, bulk: Bulk, insists: Bool) {
@@ -190,6 +213,7 @@ fn Model.enter(edit self, day: Day, happening: Happening, bulk: Bulk, insists: B
   var tried = copy self
   tried.add(Reading { id: 0, day, happening, metered })
   if not insists
+      and happening is not :deliver(_, _) | :stocktake(_, _)
       and tried.books().shortfalls.any((id, kg) => kg > (before.shortfalls.get(id) else 0)) {
     expect reply.text_at("code") == "shortfall"
   } else {
@@ -210,12 +234,14 @@ fn Model.issue(edit self, customer_id: Int, day: Day) {
   (at_end, now) = (@net_stored(customer_id, day), @net_stored(customer_id, 5))
   room = [at_end - certified, now - certified]
   kg = kg_at(reply, "certified_kg")
-  expect kg == if room.any(left => left <= 0) { 0 } else { min(room[0], room[1]) }
+  amount: Kg = if room.any(left => left <= 0) { 0 } else { min(room[0], room[1]) }
+  kept_back = min(@hold(customer_id, 5), amount)
+  expect kg == amount - kept_back
   expect kg_at(reply, "certified_total_kg") == certified + kg
   expect kg_at(reply, "net_stored_kg") == at_end
   expect kg_at(reply, "stored_in_period_kg") == at_end - at_start
   expect kg_at(reply, "adjustment_kg") == at_start - certified
-  expect kg_at(reply, "withheld_kg") == max(at_end - now, 0)
+  expect kg_at(reply, "withheld_kg") == max(at_end - now, 0) + kept_back
   expect kg_at(reply, "excess_kg") == max(-min(room[0], room[1]), 0)
   @issued.push(Issued { customer_id, day, kg, reply })
 }
@@ -256,6 +282,7 @@ fn Model.compare_reports(self, day: Int) {
     shown = admin().get("/customers/{id}/balance{query}")
     certified = @issued.filter(one => one.customer_id == id and one.day <= day).sum(one => one.kg)
     expect kg_at(shown, "net_stored_kg") == @net_stored(id, day)
+    expect kg_at(shown, "hold_kg") == @hold(id, day)
     expect kg_at(shown, "certified_total_kg") == certified
     expect kg_at(shown, "excess_kg") == max(certified - @net_stored(id, day), 0)
   }
@@ -269,6 +296,27 @@ fn Model.compare_reports(self, day: Int) {
   }
 }
 
+fn Model.compare_stocktakes(self) {
+  shown = admin().get("/stocktakes")
+  standing = @standing()
+  var listed = 0
+  for i, reading in standing {
+    :stocktake(tank, tolerance) = reading.happening else continue
+    book = @books_after(standing[..i]).holdings.sum(one => one.gas_in(:tank(tank)).mass())
+    measured = @true_kg(reading)
+    counted: Kg = if (book - measured).abs() > Kg(100 * tolerance) { book - measured } else { 0 }
+    item = "items.{listed}"
+    expect shown.int_at("{item}.id") == reading.id
+    expect kg_at(shown, "{item}.measured_kg") == measured and kg_at(shown, "{item}.book_kg") == book
+    expect kg_at(shown, "{item}.missing_kg") == max(counted, 0)
+    expect kg_at(shown, "{item}.surplus_kg") == max(-counted, 0)
+    expect kg_at(admin().get("/entries/{reading.id}/shares"), "shortfall_kg") == 0
+    listed += 1
+  }
+
+  expect shown.int_at("items.size") == listed
+}
+
 // Random actions seldom store anything by themselves, so these come first. They put gas in each
 // tank and well, and give each meter a reading to correct.
 const opening: List<Action> = [
@@ -280,6 +328,8 @@ const opening: List<Action> = [
   :enter(1, :vent(spare_tank, :metered), 2),
   :enter(1, :inject(main_tank, well), 9),
   :issue(cement, 2),
+  :enter(2, :stocktake(main_tank, 0), 9),   // A surplus.
+  :enter(2, :stocktake(spare_tank, 1), 3),  // Gas is missing.
 ]
 
 fn compare_with_model(actions: [Action], report_days: [Int]) {
@@ -294,6 +344,7 @@ fn compare_with_model(actions: [Action], report_days: [Int]) {
     }
 
     expect scene.listed_ids(admin()) == model.journal().map(one => one.id)
+    model.compare_stocktakes()
     for day in report_days { model.compare_reports(day) }
     for one in model.issued {
       expect admin().get("/statements/{one.reply.int_at("id")}").body == one.reply.body
@@ -321,7 +372,7 @@ test "the server agrees with the model while every meter is corrected between st
     :issue(steel, 3),
   ]
 
-  for meter_id in 1..=6 {
+  for meter_id in 1..=8 {
     actions.push(:correct(meter_id, meter_id % 2, 3, 5 + meter_id))
   }
 

@@ -1,6 +1,7 @@
 #!/usr/bin/env python3
 """Runs two copies of the built server on one database. They race to make entries and statements,
-and then recalculate a long journal. Pass a number to choose how many hours it covers."""
+recalculate a long journal, and gauge its tank.
+Pass a number to choose how many hours it covers."""
 import json
 import os
 import subprocess
@@ -18,6 +19,7 @@ HOURS = int(sys.argv[1]) if len(sys.argv) > 1 else 2000
 CUSTOMERS = range(1, 9)
 TANK, WELL = 1, 2
 WELL_METER = len(CUSTOMERS) + 1  # Each customer's meter has that customer's id.
+GAUGE = WELL_METER + 1
 START = datetime(2001, 1, 1, tzinfo=timezone.utc)
 LARGEST_KG = 1_000_000_000
 
@@ -59,6 +61,7 @@ def set_up_site():
         call("/customers", {"name": f"Factory {n}"})
         call("/meters", {"name": f"Inlet {n}"})
     call("/meters", {"name": "Wellhead"})
+    call("/meters", {"name": "Gauge"})
     call("/equipment", {"name": "Tank", "kind": "tank"})
     call("/equipment", {"name": "Well", "kind": "well"})
 
@@ -120,6 +123,30 @@ def recalculate_a_long_journal():
     assert statement["certified_total_kg"] - statement["excess_kg"] == site["customers"][0]["net_stored_kg"]
 
 
+def gauge_the_largest_amounts(pool):
+    def gauge(n):
+        call("/stocktakes", {"at": hour(n), "kg": LARGEST_KG, "tolerance_kg": LARGEST_KG,
+                             "meter_id": GAUGE, "from_id": TANK, "note": "€" * 1000}, n)
+
+    # The books have far more than this, so they lose nearly all of it.
+    first = HOURS - 100
+    list(pool.map(gauge, range(first, HOURS)))
+    began = time.monotonic()
+    found = call("/stocktakes?limit=100")["items"]
+    print(f"{len(found)} stocktakes: listed in {time.monotonic() - began:.3f} s")
+    assert len(found) == 100
+    assert sum(one["missing_kg"] for one in found) == mass(checked_balance()["lost"]) > 0
+
+    call("/corrections", {"meter_id": GAUGE, "from": hour(first + 1), "until": hour(HOURS),
+                          "factor": 10, "reason": "recalibrated"})
+    site = checked_balance()
+    assert site["hold_kg"] == sum(one["hold_kg"] for one in site["customers"]) > 0
+
+    issued = pool.map(lambda n: call("/statements", {"customer_id": 2}, n), range(16))
+    second = site["customers"][1]
+    assert sum(one["certified_kg"] for one in issued) == second["net_stored_kg"] - second["hold_kg"]
+
+
 def give_up_behind_a_long_change():
     with subprocess.Popen(["psql", "-qAt", os.environ["DATABASE_URL"]], text=True,
                           stdin=subprocess.PIPE, stdout=subprocess.PIPE) as holder:
@@ -147,7 +174,8 @@ def main():
         set_up_site()
         with ThreadPoolExecutor(8) as pool:
             race_with_the_largest_amounts(pool)
-        recalculate_a_long_journal()
+            recalculate_a_long_journal()
+            gauge_the_largest_amounts(pool)
         give_up_behind_a_long_change()
     finally:
         for server in servers:
