@@ -296,10 +296,28 @@ fn Books.replace_holds(edit self, tank_id: Int, surplus: Mass) {
 
   weights = @holdings.map(holding => holding.unconfirmed_from(tank_id))
   shares = gas.divide(min(surplus, weights.sum()), weights)
+  prove weights.sum(weight => weight.units)
+    == @holdings.sum(holding => holding.unconfirmed_from(tank_id).units)
+  prove every i, share in shares { share <= weights[i] }
   for i in 0..@holdings.size {
-    @holdings[i].replace_hold(tank_id, shares[i])
-    if surplus == 0 { @holdings[i].confirm(tank_id) }
+    invariant every j in 0..i { @holdings[j].grams_held_for(tank_id) == shares[j].units }
+    invariant every j in i..@holdings.size { identical(@holdings[j], (old @holdings)[j]) }
+    invariant every j in 0..i {
+      every id: Int {
+        @holdings[j].unconfirmed_from(id)
+          == if id == tank_id and surplus == 0 {
+            0
+          } else {
+            (old @holdings)[j].unconfirmed_from(id)
+          }
+      }
+    }
+
+    @holdings[i].replace_hold(tank_id, shares[i], confirms: surplus == 0)
   }
+
+  prove @holdings.sum(holding => holding.grams_held_for(tank_id))
+    == shares.sum(share => share.units)
 }
 
 fn Books.deliver(edit self, customer_id: Int, tank_id: Int, delivered: Gas) {

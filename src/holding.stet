@@ -148,10 +148,18 @@ pub fn Holding.send(edit self, source: Place, destination: Destination, mass: Ma
   }
 }
 
-pub fn Holding.replace_hold(edit self, tank_id: Int, hold: Mass) { @holds[tank_id] = hold }
+// A stocktake that confirms the injections from its tank keeps a later surplus from holding them.
+pub fn Holding.replace_hold(edit self, tank_id: Int, hold: Mass, confirms: Bool) {
+  claim @differs_only_in_holds(old self) and @grams_held_for(tank_id) == hold.units
+  claim every id: Int { id == tank_id or @holds.get(id) == (old @holds).get(id) }
+  claim every id: Int {
+    @unconfirmed_from(id)
+      == if id == tank_id and confirms { 0 } else { (old self).unconfirmed_from(id) }
+  }
 
-// What's been injected from this tank so far can't be held for a later surplus.
-pub fn Holding.confirm(edit self, tank_id: Int) { @unconfirmed[tank_id] = 0 }
+  @holds[tank_id] = hold
+  if confirms { @unconfirmed[tank_id] = 0 }
+}
 
 pub fn Holding.close_month(edit self, share_of_emissions: Mass) {
   claim identical(self, Holding { ..old self, co2_injected_this_month: 0, emissions: @emissions })
