@@ -542,11 +542,14 @@ test "each route keeps customers apart, and each role to its own records" {
 }
 
 // Steel's figures differ between the two worlds, though it has as many entries and statements in
-// each. Its gas is in the same well as Cement's, but no vent or emission is shared between them.
+// each. Its gas is in the same well as Cement's, but they share no vent, stocktake or emission.
 fn store_steel(kg: Mass, purity: gas.Purity, factor: scene.Number) -> Reply {
   _ = created(scene.deliver("01-02", steel, kg, purity, tank: spare_tank))
   _ = created(scene.vent("01-05", kg - 250, from: spare_tank))
   _ = created(scene.inject("01-06", Kg.units(kg.units / 4), from: spare_tank))
+  gauged =
+    scene.entry_on("01-07", kg - 100).put("meter_id", scene.pipe_meter).put("from_id", spare_tank)
+  _ = created(admin().post("/stocktakes", gauged.finish()))
   issued = scene.issue_until(steel, "02-01")
   _ = created(scene.correct(scene.steel_meter, "01-01", "02-01", factor))
   issued
@@ -575,6 +578,8 @@ test "nothing that a customer is sent, even a refusal, depends on another's figu
       "/statements?customer_id={steel}",
       "/entries?meter_id={scene.steel_meter}",
       "/entries?kind=vent",
+      "/entries?kind=stocktake",
+      "/stocktakes",
     ])
   })
 }
