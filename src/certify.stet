@@ -48,8 +48,8 @@ pub fn figures(net: NetStored, hold: Mass, certified_before: Mass) -> Figures {
   // The adjustment brings the earlier statements to what was really stored before this period.
   claim certified_before + result.adjustment_kg == net.at_start
 
-  // Only what has been lost since the period ended is withheld, and as much of the hold as there's
-  // an amount to keep back from.
+  // Only what has been lost since the period ended is withheld, and then the hold, or the whole
+  // amount if that's less.
   claim result.withheld_kg
     == (if net.now < net.at_end { net.at_end - net.now } else { 0 })
       + min(hold, max(min(net.at_end, net.now) - certified_before, 0))
