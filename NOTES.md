@@ -5,7 +5,7 @@ None.
 
 ## Rules that must always hold
 1. **No gas appears or vanishes.** Kilograms received equal those in tanks, injected and lost, for
-   the site and for each customer.
+   the site and for each customer. So does the CO2 that a statement shows, to the gram.
 2. **I only pay for venting where my gas was.** It's shared among the customers with gas in that
    equipment at the time, in proportion to what each has there.
 3. **Nobody is certified for more than they stored.** No new statement takes a customer's certified
@@ -69,6 +69,10 @@ None.
 - A statement then keeps back the customer's hold on the day it's issued, or its whole amount if
   that's less, even if its period ended before the surplus. So a hold never makes an excess. Once it
   ends, the next statement's adjustment gives back whatever is still due.
+- A statement's CO2 received, in tanks, injected and lost are totals up to the end of its period, by
+  the books on the day it's issued. They leave out impurities and any surplus, and a hold changes none.
+- A statement that was issued without the CO2 received, in tanks and lost never gains them (rule 4).
+  Those three fields are left out of it, and aren't 0 or null.
 - If a correction shows that too little was certified, the next statement adds it.
 - A statement doesn't wait for its period's emissions. Those that come late are deducted from later
   statements.
