@@ -274,5 +274,16 @@ pub Migrations is db.Schema {
       "drop_checkpoints_without_holds",
       "alter table checkpoint rename books to books_json; delete from checkpoint",
     ).block_rollback(),
+    // These stay null on the statements that have been issued. Those never change, and the books
+    // may have been corrected since, so today's figures needn't even add up with theirs.
+    db.step(
+      "add_rest_of_co2",
+      """
+        alter table statement
+          add received_co2_kg numeric(19, 3),
+          add in_tanks_co2_kg numeric(19, 3),
+          add lost_co2_kg numeric(19, 3)
+        """,
+    ),
   ]
 }

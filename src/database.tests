@@ -12,6 +12,7 @@ with Keys, KeyChecks = scene.server_keys()
 // How many migrations each earlier build had.
 const before_places = 21
 const before_stocktakes = 30
+const before_rest_of_co2 = 35
 
 fn upgrade(migrations: Int, inserts: [Sql], play: fn()) {
   test_db.run(main.main, Migrations.steps[..migrations], inserts: inserts, play)
@@ -100,5 +101,37 @@ test "injections that were saved before there were holds count toward them" {
 
     // This is how the earlier build reads a checkpoint, or saves one.
     expect scene.is_refused("select books from checkpoint")
+  })
+}
+
+// Cement's statement for January, from the journal above.
+const statement_without_the_rest: Sql = """
+  insert into statement
+    (customer_id, ends_at, injected_co2_kg, emissions_kg, net_stored_kg, stored_in_period_kg,
+      adjustment_kg, withheld_kg, certified_kg, certified_total_kg, excess_kg, issued_by, issued_at)
+  values (1, '2026-02-01Z', 300, 0, 300, 300, 0, 0, 300, 300, 0, 1, '2026-02-02Z')
+  """
+
+// This is how that build showed it.
+const shown_without_the_rest: Text = `{"id":1,"customer_id":1,"until":"2026-02-01T00:00:00.000Z",`
+  + `"injected_co2_kg":300.000,"emissions_kg":0.000,"net_stored_kg":300.000,`
+  + `"stored_in_period_kg":300.000,"adjustment_kg":0.000,"withheld_kg":0.000,`
+  + `"certified_kg":300.000,"certified_total_kg":300.000,"excess_kg":0.000,`
+  + `"issued_by":1,"issued_at":"2026-02-02T00:00:00.000Z"}`
+
+test "a statement from before the rest of the CO2 was shown doesn't change, and the next shows it" {
+  upgrade(before_rest_of_co2, [journal_without_holds, statement_without_the_rest], () => {
+    expect admin().get("/statements/1").body == shown_without_the_rest
+
+    _ = created(scene.correct(scene.well_meter, "2026-01-01", "2026-02-01", 0.9))
+    _ = created(scene.vent("2026-01-03", 50))
+    february = scene.issue_until(cement, "2026-03-01")
+    expect scene.co2_on(february) == [600, 300, 270, 30]
+    expect scene.kg_at(february, "excess_kg") == 30
+
+    for client in [admin(), scene.add_account("ann", :customer, cement)] {
+      expect client.get("/statements/1").body == shown_without_the_rest
+      expect client.get("/statements").body.contains("[{shown_without_the_rest},{february.body}]")
+    }
   })
 }

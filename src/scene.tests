@@ -233,6 +233,12 @@ pub fn issue_until(customer_id: Int, day: Str) -> Reply {
   admin().post("/statements", body.finish())
 }
 
+// Returns a statement's CO2 received, in tanks, injected and lost. For one in a list, `prefix` is
+// like "items.0.".
+pub fn co2_on(reply: Reply, prefix: Str = "") -> List<Kg> {
+  ["received", "in_tanks", "injected", "lost"].map(name => kg_at(reply, "{prefix}{name}_co2_kg"))
+}
+
 // Goes on from a site with gauges, at which Cement has delivered 600 kg and Steel 400, and 500 kg
 // was injected in January 2026.
 pub fn hold_a_surplus_until_it_is_explained() {

@@ -27,8 +27,15 @@ data Statement is Json {
   customer_id: Int,
   from: Moment?,  // The first statement has none.
   until: Moment,
-  injected_co2_kg: Mass,  // This and the emissions are totals, up to the end of the period.
+
+  // These five are totals, up to the end of the period. Earlier builds didn't save the optional
+  // ones, so their statements are still shown without them.
+  received_co2_kg: Mass?,
+  in_tanks_co2_kg: Mass?,
+  injected_co2_kg: Mass,
+  lost_co2_kg: Mass?,
   emissions_kg: Mass,
+
   figures: format.Flat<Figures>,
   issued_by: Int,
   issued_at: Moment,
@@ -58,7 +65,10 @@ pub data Draft {
   customer_id: Int,
   from: Moment?,
   until: Moment,
+  received_co2_kg: Mass,
+  in_tanks_co2_kg: Mass,
   injected_co2_kg: Mass,
+  lost_co2_kg: Mass,
   emissions_kg: Mass,
   figures: Figures,
   issued_at: Moment,
@@ -104,7 +114,10 @@ fn issue(certifier: Certifier, edit tx: Tx, new: NewStatement) -> Created<Statem
     customer_id,
     from,
     until,
+    received_co2_kg: at_end.received.co2,
+    in_tanks_co2_kg: at_end.in_tanks.co2,
     injected_co2_kg: at_end.injected.co2,
+    lost_co2_kg: at_end.lost.co2,
     emissions_kg: at_end.emissions_kg,
     figures,
     issued_at: now,
@@ -132,14 +145,16 @@ fn balance_before(edit tx: Tx, customer_id: Int, end: Position) -> Balance {
 fn save(edit tx: Tx, certifier: Certifier, lock: BooksLock, draft: Draft) -> Statement {
   claim if succeeds { access.hold_token returned _ }
 
-  Draft { customer_id, from, until, injected_co2_kg, emissions_kg, figures, issued_at } = draft
+  Draft { customer_id, from, until, emissions_kg, figures, issued_at, .. } = draft
+  Draft { received_co2_kg, in_tanks_co2_kg, injected_co2_kg, lost_co2_kg, .. } = draft
   access.hold_token(edit tx, certifier.staff)
   row.required(tx.execute_one<Statement>("""
     insert into {access.statements_to_issue(certifier, lock)}
-      (customer_id, starts_at, ends_at, injected_co2_kg, emissions_kg, net_stored_kg,
-        stored_in_period_kg, adjustment_kg, withheld_kg, certified_kg, certified_total_kg,
-        excess_kg, issued_by, issued_at)
-    values ({customer_id}, {from}, {until}, {injected_co2_kg}, {emissions_kg},
+      (customer_id, starts_at, ends_at, received_co2_kg, in_tanks_co2_kg, injected_co2_kg,
+        lost_co2_kg, emissions_kg, net_stored_kg, stored_in_period_kg, adjustment_kg, withheld_kg,
+        certified_kg, certified_total_kg, excess_kg, issued_by, issued_at)
+    values ({customer_id}, {from}, {until}, {received_co2_kg}, {in_tanks_co2_kg},
+      {injected_co2_kg}, {lost_co2_kg}, {emissions_kg},
       {figures.net_stored_kg}, {figures.stored_in_period_kg}, {figures.adjustment_kg},
       {figures.withheld_kg}, {figures.certified_kg}, {figures.certified_total_kg},
       {figures.excess_kg}, {certifier.staff.id.account_id}, {issued_at})

@@ -3,8 +3,8 @@ import tasks
 import server/scenarios { Reply }
 import ./gas { Kg }
 import ./scene {
-  admin, cement, correct, created, deliver, each_customers, emit, inject, issue_until, kg_at, steel,
-  stocktake, vent, well, well_meter, with_gauges, with_site,
+  admin, cement, co2_on, correct, created, deliver, each_customers, emit, inject, issue_until,
+  kg_at, steel, stocktake, vent, well, well_meter, with_gauges, with_site,
 }
 
 with scenarios
@@ -309,5 +309,97 @@ test "a hold that has ended keeps nothing back, even from a period that ended du
     _ = created(stocktake("2026-01-02", 50))
     _ = created(stocktake("2026-06-02", 0))
     expect figures_of(issue_until(cement, "2026-02-01")) == [1000, 0, 0, 1000, 0]
+  })
+}
+
+// ## Where the rest of the CO2 is
+
+fn store_in_january() {
+  _ = created(deliver("2026-01-01", cement, 600))
+  _ = created(deliver("2026-01-01", steel, 400, purity: 0.9))
+  _ = created(vent("2026-01-02", 100))
+  _ = created(inject("2026-01-03", 500))
+  _ = created(emit("2026-01-31", 16))
+}
+
+test "a statement shows the CO2 received, in tanks, injected and lost, without impurities" {
+  with_gauges(() => {
+    store_in_january()
+    issued = [cement, steel, scene.lime].map(id => issue_until(id, "2026-02-01"))
+    expect co2_on(issued[0]) == [600, 240, 300, 60] and kg_at(issued[0], "certified_kg") == 290
+    expect co2_on(issued[1]) == [360, 144, 180, 36] and kg_at(issued[1], "certified_kg") == 174
+    expect co2_on(issued[2]) == [0, 0, 0, 0] and issued[2].contains(`"lost_co2_kg":0.000,`)
+  })
+}
+
+test "the CO2 is a total up to the period's end, and the customer sees it as staff do" {
+  with_gauges(() => {
+    store_in_january()
+    for id in [cement, steel, scene.lime] { _ = created(issue_until(id, "2026-02-01")) }
+    _ = created(deliver("2026-02-01", cement, 100))
+    _ = created(inject("2026-02-02", 250))
+    _ = created(deliver("2026-03-01", cement, 70))
+
+    february = issue_until(cement, "2026-03-01")
+    expect co2_on(february) == [700, 170, 470, 60] and kg_at(february, "certified_kg") == 170
+
+    ann = scene.add_account("ann", :customer, cement)
+    for (client, item) in [(ann, "items.1."), (admin(), "items.3.")] {
+      expect co2_on(client.get("/statements/{created(february)}")) == [700, 170, 470, 60]
+      expect co2_on(client.get("/statements"), item) == [700, 170, 470, 60]
+    }
+  })
+}
+
+test "a statement counts every tank, and what was missing or leaked as lost" {
+  with_gauges(() => {
+    _ = created(deliver("2026-01-01", cement, 1000, purity: 0.9))
+    _ = created(scene.transfer("2026-01-02", 400, from: scene.main_tank, to: scene.spare_tank))
+    _ = created(inject("2026-01-03", 300, from: scene.spare_tank))
+    _ = created(stocktake("2026-01-04", 580))
+    _ = created(vent("2026-01-05", 50, from: well))
+    expect co2_on(issue_until(cement, "2026-02-01")) == [900, 612, 225, 63]
+  })
+}
+
+test "a surplus and its hold change none of a statement's CO2" {
+  with_gauges(() => {
+    _ = created(deliver("2026-01-01", cement, 600))
+    _ = created(deliver("2026-01-01", steel, 400))
+    _ = created(inject("2026-01-02", 500))
+    _ = created(stocktake("2026-01-03", 550))
+
+    january = issue_until(cement, "2026-02-01")
+    expect co2_on(january) == [600, 300, 300, 0]
+    expect kg_at(january, "withheld_kg") == 30 and kg_at(january, "certified_kg") == 270
+  })
+}
+
+test "a statement's CO2 allows for the voids and corrections before it, and for none after" {
+  with_gauges(() => {
+    _ = created(deliver("2026-01-01", cement, 1000))
+    expect scene.void(admin(), created(deliver("2026-01-02", cement, 200))).status() == 200
+    injection = created(inject("2026-01-03", 500))
+    _ = created(correct(scene.cement_meter, "2026-01-01", "2026-02-01", 0.98))
+    january = issue_until(cement, "2026-02-01")
+    expect co2_on(january) == [980, 480, 500, 0]
+
+    expect scene.void(admin(), injection).status() == 200
+    _ = created(correct(scene.cement_meter, "2026-01-01", "2026-02-01", 0.9))
+    _ = created(vent("2026-01-04", 10))
+    expect admin().get("/statements/1").body == january.body
+    expect co2_on(issue_until(cement, "2026-03-01")) == [900, 890, 0, 10]
+  })
+}
+
+test "a leak after the period is withheld, but isn't shown as lost" {
+  with_gauges(() => {
+    _ = created(deliver("2026-01-01", cement, 1000))
+    _ = created(inject("2026-01-02", 800))
+    _ = created(vent("2026-02-02", 30, from: well))
+
+    january = issue_until(cement, "2026-02-01")
+    expect co2_on(january) == [1000, 200, 800, 0]
+    expect kg_at(january, "withheld_kg") == 30 and kg_at(january, "certified_kg") == 770
   })
 }
