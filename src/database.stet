@@ -285,5 +285,16 @@ pub Migrations is db.Schema {
           add lost_co2_kg numeric(19, 3)
         """,
     ),
+    // A statement may have none of the three, since an older build that's still serving saves none.
+    db.step(
+      "check_statement_co2",
+      """
+        alter table statement
+          add constraint co2_is_whole
+            check (num_nulls(received_co2_kg, in_tanks_co2_kg, lost_co2_kg) in (0, 3)),
+          add constraint co2_adds_up
+            check (received_co2_kg = in_tanks_co2_kg + injected_co2_kg + lost_co2_kg)
+        """,
+    ),
   ]
 }

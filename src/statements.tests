@@ -124,17 +124,21 @@ data Second {
   certified: Int = 10,
   total: Int = 310,
   excess: Int = 0,
+  received: Kg? = none,
+  in_tanks: Kg? = none,
+  lost: Kg? = none,
 }
 
 fn is_insert_refused(second: Second) -> Bool {
-  Second { from, net_stored, adjustment, certified, total, excess } = second
+  Second { from, net_stored, adjustment, certified, total, excess, received, in_tanks, lost } =
+    second
   scene.is_refused("""
     insert into statement
       (customer_id, starts_at, ends_at, injected_co2_kg, emissions_kg, net_stored_kg,
         stored_in_period_kg, adjustment_kg, withheld_kg, certified_kg, certified_total_kg,
-        excess_kg, issued_by, issued_at)
+        excess_kg, issued_by, issued_at, received_co2_kg, in_tanks_co2_kg, lost_co2_kg)
     values (1, nullif({from}, '')::timestamptz, '2027-02-03Z', {net_stored}, 0, {net_stored}, 10,
-      {adjustment}, 0, {certified}, {total}, {excess}, 1, now())
+      {adjustment}, 0, {certified}, {total}, {excess}, 1, now(), {received}, {in_tanks}, {lost})
     """)
 }
 
@@ -166,6 +170,18 @@ test "the database refuses a statement that doesn't add up, or doesn't follow th
       total: 300,
       excess: 10,
     })
+  })
+}
+
+test "the database refuses a statement whose CO2 is a gram out, or has a figure missing" {
+  with_site(() => {
+    scene.store_some()
+    _ = created(issue_until(cement, "02-01"))
+    expect is_insert_refused(Second { received: 600.001, in_tanks: 230, lost: 60 })
+    expect is_insert_refused(Second { received: 599.999, in_tanks: 230, lost: 60 })
+    expect is_insert_refused(Second { received: 600, in_tanks: 290 })
+    expect is_insert_refused(Second { lost: 60 })
+    expect not is_insert_refused(Second { received: 600, in_tanks: 230, lost: 60 })
   })
 }
 
