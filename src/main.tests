@@ -200,6 +200,15 @@ fn Model.hold(self, customer_id: Int, until_day: Int) -> Kg {
   balance.of_customer(@books(until_day), customer_id).hold_kg
 }
 
+// Returns the CO2 in a customer's true readings, without looking at the books.
+fn Model.delivered(self, customer_id: Int, until_day: Int) -> Kg {
+  @standing().sum(one => match one.happening {
+    :deliver(id, _) if id == customer_id and one.day < until_day =>
+      Gas.of(@true_kg(one), purity_of(id)).co2
+    else => Kg(0)
+  })
+}
+
 fn Model.enter(edit self, day: Day, happening: Happening, bulk: Bulk, insists: Bool) {
   metered = happening.metered(bulk)
   reply = happening.send(days[day], metered, insists)
@@ -243,6 +252,11 @@ fn Model.issue(edit self, customer_id: Int, day: Day) {
   expect kg_at(reply, "adjustment_kg") == at_start - certified
   expect kg_at(reply, "withheld_kg") == max(at_end - now, 0) + kept_back
   expect kg_at(reply, "excess_kg") == max(-min(room[0], room[1]), 0)
+
+  held = @books(day).holding_of(customer_id)
+  in_tanks = held.gas_in(:tank(main_tank)).co2 + held.gas_in(:tank(spare_tank)).co2
+  injected = held.gas_in(:well(well)).co2 + held.gas_in(:well(south_well)).co2
+  expect scene.co2_on(reply) == [@delivered(customer_id, day), in_tanks, injected, held.lost.co2]
   @issued.push(Issued { customer_id, day, kg, reply })
 }
 

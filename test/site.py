@@ -79,6 +79,15 @@ def checked_balance():
     return site
 
 
+def checked_statement(customer, copy=0):
+    statement = call("/statements", {"customer_id": customer}, copy)
+    balance = call(f"/customers/{customer}/balance?until={statement['until']}")
+    for part in ["received", "in_tanks", "injected", "lost"]:
+        assert statement[f"{part}_co2_kg"] == balance[part]["co2_kg"]
+    assert call(f"/statements/{statement['id']}", copy=copy + 1) == statement
+    return statement
+
+
 def race_with_the_largest_amounts(pool):
     def deliver(n):
         customer = CUSTOMERS[n % len(CUSTOMERS)]
@@ -92,7 +101,7 @@ def race_with_the_largest_amounts(pool):
     site = checked_balance()
     assert mass(site["received"]) == 400 * LARGEST_KG
 
-    issued = pool.map(lambda n: call("/statements", {"customer_id": 1}, n), range(16))
+    issued = pool.map(lambda n: checked_statement(1, n), range(16))
     assert sum(one["certified_kg"] for one in issued) == site["customers"][0]["net_stored_kg"] > 0
 
 
@@ -118,7 +127,7 @@ def recalculate_a_long_journal():
           f"and read in {time.monotonic() - recalculated:.3f} s")
     assert mass(site["injected"]) == (LARGEST_KG + 7000 * HOURS) // 2
 
-    statement = call("/statements", {"customer_id": 1})
+    statement = checked_statement(1)
     assert statement["adjustment_kg"] < 0
     assert statement["certified_total_kg"] - statement["excess_kg"] == site["customers"][0]["net_stored_kg"]
 
@@ -142,7 +151,7 @@ def gauge_the_largest_amounts(pool):
     site = checked_balance()
     assert site["hold_kg"] == sum(one["hold_kg"] for one in site["customers"]) > 0
 
-    issued = pool.map(lambda n: call("/statements", {"customer_id": 2}, n), range(16))
+    issued = pool.map(lambda n: checked_statement(2, n), range(16))
     second = site["customers"][1]
     assert sum(one["certified_kg"] for one in issued) == second["net_stored_kg"] - second["hold_kg"]
 
