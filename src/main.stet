@@ -26,6 +26,7 @@ claim never uses access.statements_to_issue except [statements.save]
 claim before statements.save(_, _, _, draft) inside statements.issue {
   statements.follows_the_last(draft)
     and statements.agrees_with_the_books(draft)
+    and statements.accounts_for_all_co2(draft)
     and statements.certifies_what_is_stored(draft)
 }
 

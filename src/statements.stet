@@ -180,7 +180,10 @@ pub spec fn agrees_with_the_books(draft: Draft) -> Bool {
     customer_id == draft.customer_id
       and end == replay.start_of(draft.until)
       and found.net_stored_kg == net_stored_kg
+      and found.received.co2 == draft.received_co2_kg
+      and found.in_tanks.co2 == draft.in_tanks_co2_kg
       and found.injected.co2 == draft.injected_co2_kg
+      and found.lost.co2 == draft.lost_co2_kg
       and found.emissions_kg == draft.emissions_kg
   }
 
@@ -191,6 +194,11 @@ pub spec fn agrees_with_the_books(draft: Draft) -> Bool {
   }
 
   shows_the_end and shows_the_rise
+}
+
+// Whether an auditor who adds up a draft's figures finds every gram of the CO2 that was received.
+pub spec fn accounts_for_all_co2(draft: Draft) -> Bool {
+  draft.received_co2_kg == draft.in_tanks_co2_kg + draft.injected_co2_kg + draft.lost_co2_kg
 }
 
 // Whether a draft takes the total up to the lower of its customer's net amounts, at its period's
