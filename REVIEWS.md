@@ -62,3 +62,64 @@ the one before.
   minutes of holding the books' lock. With it, they took 1.4 s and 3 s.
 - **Enter history in the order of its times.** A year of one meter's hourly readings took 9 s, and a
   second meter's for the same year took 78 s.
+
+## 2027-01-09, of 622e7b8
+**One bug found.** It's rare, and the gas still adds up. This review looked where the one above didn't.
+
+### The bug: an outflow of more than was there can be accepted with no warning
+On an empty site with one customer, one tank and one well, enter these in this order. Dates are in
+2026, at midnight UTC, and purity is 1. No request has `allow_shortfall`.
+
+1. Deliveries of 100 kg on 1 January, and of 1,000 kg on the 3rd.
+2. An injection of 1,000 kg on the 5th.
+3. A stocktake of 950 kg on the 4th, with a `tolerance_kg` of 50. That injection is now 50 kg short.
+4. An injection of **140 kg on the 2nd,** when the tank held 100.
+
+**The right answer** to step 4 is 409 `shortfall`, with nothing saved. README.md says "An outflow of
+more than was there gets 409 `shortfall`", and NOTES.md that one "is refused if it would make any
+shortfall grow, even a later one".
+
+**The program** answered 201, and `GET /entries/5/shares` then showed that entry's own `shortfall_kg`
+as 40. The customer's net amount rose from 950 to 1,100, and a statement certified all of it.
+
+- A vent of 140 kg in step 4 is accepted too. Without step 2, the injection is rightly refused.
+- A later outflow's shortfall can be missed as well. With 40 kg already injected at noon on the 2nd,
+  an injection of 100 kg in step 4 got 201, and took the noon one's shortfall from 0 to 40.
+- A refusal can give the wrong amount. With 160 kg in step 4, it says "10.000 kg more than was there",
+  though that's 60 more than the tank held.
+
+### What else was tried
+All of it was sent to the built server, on Postgres, and found nothing wrong.
+- **Refusals, judged by each outflow's own shortfall,** for 3,640 random outflows on 120 sites. None
+  met the bug, which was found by reading.
+- **Reads during corrections:** 22,000 balances, contents, shares and lists of stocktakes, while 568
+  corrections went back and forth. Each showed the books before or after one, and never a mixture.
+  A copy in another time zone showed the same.
+- **A failing database:** 720 writes while its connections were cut 4,000 times, some at the commit.
+  Every 201 was saved once, and a retry with a key never saved twice. A copy that was frozen in
+  mid-recalculation held up another for 4 s, and saved nothing.
+- **Upgrades** from c5de9b8, the first finished build, and from 97348a0, before stocktakes, with three
+  new copies starting at once. Statements were unchanged, the books and holds equalled a fresh site's,
+  and the old copy answered 500. An upgrade of a million entries survived 11 kills during startup.
+- **A dump and a restore** kept the books and statements, but see case 11.
+- **Size:** with 200,000 entries and 20,000 overlapping corrections, recalculating took 26 s and 100
+  stocktakes were listed in 4 s. With 60 customers, no earlier corrections and checkpoints 2,000
+  entries apart, each took under 1 s.
+
+### For the owner to decide
+These follow the written rules, and go on from the nine above, which are still open.
+
+10. **One kilogram can bring a whole month's emissions.** A has stored 100,000 kg, and B 9,999. In a
+    month when only 1 kg is injected, which is B's, the site emits 5,000. B's net amount falls to
+    5,000, and A bears none. Had that kilogram waited, A would have borne nine tenths.
+11. **Restoring a backup undoes what came after it.** A token that was revoked since works again, and
+    the id of a statement that was issued since goes to another customer's. README.md says nothing
+    of backups.
+12. **A vent can take an unrelated vent's place.** A has 100 kg in a tank. At one instant, a vent with
+    no meter is entered by mistake and voided, B delivers 900 kg, and 100 kg is vented with no meter.
+    That vent counts before B's delivery, so A loses 100 and B nothing, in place of 10 and 90.
+13. **A wide correction silently ends a narrower one.** A well's meter is corrected by 0.9 for January,
+    which leaves 900 of 1,000 kg stored. A correction of 0.99 for January to November makes that 990,
+    and undoing it with a factor of 1 makes it 1,000, not 900. No reply names what was replaced.
+14. **An emission, or a vent with no meter, counts twice if it's sent twice** without an
+    `Idempotency-Key`. A repeated reading of a meter is refused. Should the key be required for these?
