@@ -13,6 +13,7 @@ with Keys, KeyChecks = scene.server_keys()
 const before_places = 21
 const before_stocktakes = 30
 const before_rest_of_co2 = 35
+const before_lasting_holds = 37
 
 fn upgrade(migrations: Int, inserts: [Sql], play: fn()) {
   test_db.run(main.main, Migrations.steps[..migrations], inserts: inserts, play)
@@ -134,4 +135,44 @@ test "a statement from before the rest of the CO2 was shown doesn't change, and 
       expect client.get("/statements").body.contains("[{shown_without_the_rest},{february.body}]")
     }
   })
+}
+
+// A surplus of 100 kg was held and then vented, and the next stocktake ended the hold.
+const journal_with_held_gas_vented: Sql = """
+  insert into customer (name) values ('Cement');
+  insert into equipment (name, kind) values ('Main', 'tank'), ('Spare', 'tank'), ('North', 'well');
+  insert into meter (name) values ('Cement inlet'), ('Steel inlet'), ('Wellhead'), ('Main gauge');
+  insert into entry
+    (kind, at, kg, tolerance_kg, purity, meter_id, customer_id, from_id, to_id, entered_by)
+  values
+    ('delivery', '2026-01-01Z', 1000, null, 1, 1, 1, null, 1, 1),
+    ('injection', '2026-01-02Z', 1000, null, null, 3, null, 1, 3, 1),
+    ('stocktake', '2026-01-03Z', 100, 0, null, 4, null, 1, null, 1),
+    ('vent', '2026-01-04Z', 100, null, null, null, null, 1, null, 1),
+    ('stocktake', '2026-01-05Z', 0, 0, null, 4, null, 1, null, 1)
+  """
+
+// This is what that build saved for them.
+const checkpoint_without_lasting_holds: Sql = `
+  insert into checkpoint values ('2026-01-05Z', 5, '{"holdings":[
+    {"customer_id":1,"received":{"co2_kg":1000.000,"impurities_kg":0.000},
+      "tanks":[[1,{"co2_kg":0.000,"impurities_kg":0.000}]],
+      "wells":[[3,{"co2_kg":1000.000,"impurities_kg":0.000}]],
+      "lost":{"co2_kg":0.000,"impurities_kg":0.000},
+      "co2_injected_this_month":1000.000,"emissions":0.000,
+      "unconfirmed":[[1,0.000]],"holds":[[1,0.000]]}],
+  "shortfalls":[[1,100.000]],"emitted":0.000,"unshared_emissions":0.000,"open_month":"2026-01"}')
+  `
+
+test "a vent that was saved before holds could last makes one last" {
+  upgrade(
+    before_lasting_holds,
+    [journal_with_held_gas_vented, checkpoint_without_lasting_holds],
+    () => {
+      scene.hold_vented_gas_until_it_is_explained()
+
+      // This is how the earlier build reads a checkpoint, or saves one.
+      expect scene.is_refused("select books_json from checkpoint")
+    },
+  )
 }

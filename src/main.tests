@@ -140,7 +140,7 @@ fn Happening.send(self, day: Str, kg: Mass, insists: Bool) -> Reply {
       ("/stocktakes", body.put("from_id", tank).put("tolerance_kg", 100 * tolerance))
   }
 
-  admin().post(if insists { "{path}?allow_shortfall=true" } else { path }, whole.finish())
+  scene.post_entry(path, whole, insists)
 }
 
 // Returns every reading, in the order of counting.

@@ -137,18 +137,34 @@ pub fn deliver(
   admin().post("/deliveries", body.finish())
 }
 
-pub fn transfer(day: Str, kg: Kg, from: Int, to: Int) -> Reply {
+pub fn post_entry(path: Str, take body: json.Writer, insists: Bool) -> Reply {
+  admin().post(if insists { "{path}?allow_shortfall=true" } else { path }, body.finish())
+}
+
+pub fn transfer(day: Str, kg: Kg, from: Int, to: Int, insists: Bool = false) -> Reply {
   body = entry_on(day, kg).put("meter_id", pipe_meter).put("from_id", from).put("to_id", to)
-  admin().post("/transfers", body.finish())
+  post_entry("/transfers", body, insists)
 }
 
-pub fn inject(day: Str, kg: Kg, from: Int = main_tank, to: Int = well) -> Reply {
+pub fn inject(
+  day: Str,
+  kg: Kg,
+  from: Int = main_tank,
+  to: Int = well,
+  insists: Bool = false,
+) -> Reply {
   body = entry_on(day, kg).put("meter_id", well_meter).put("from_id", from).put("to_id", to)
-  admin().post("/injections", body.finish())
+  post_entry("/injections", body, insists)
 }
 
-pub fn vent(day: Str, kg: Kg, from: Int = main_tank, meter_id: Int? = none) -> Reply {
-  admin().post("/vents", entry_on(day, kg).put("from_id", from).put("meter_id", meter_id).finish())
+pub fn vent(
+  day: Str,
+  kg: Kg,
+  from: Int = main_tank,
+  meter_id: Int? = none,
+  insists: Bool = false,
+) -> Reply {
+  post_entry("/vents", entry_on(day, kg).put("from_id", from).put("meter_id", meter_id), insists)
 }
 
 pub fn emit(day: Str, kg: Kg) -> Reply { admin().post("/emissions", entry_on(day, kg).finish()) }
@@ -258,4 +274,19 @@ pub fn hold_a_surplus_until_it_is_explained() {
   february = issue_until(cement, "2026-03-01")
   expect kg_at(february, "certified_kg") == 0 and kg_at(february, "excess_kg") == 0
   expect kg_at(issue_until(steel, "2026-03-01"), "certified_kg") == 180
+}
+
+// Goes on from a site at which Cement's 1,000 kg was metered into the well in January 2026, but
+// 100 kg was then found in the tank and vented, and the tank was found empty.
+pub fn hold_vented_gas_until_it_is_explained() {
+  expect each_customers("hold_kg") == [100] and kg_at(admin().get("/balance"), "hold_kg") == 100
+  expect each_customers("net_stored_kg") == [1000] and each_customers("lost.co2_kg") == [0]
+
+  january = issue_until(cement, "2026-02-01")
+  expect kg_at(january, "withheld_kg") == 100 and kg_at(january, "certified_kg") == 900
+
+  expect kg_at(correct(well_meter, "2026-01-01", "2026-02-01", 0.9), "shortfall_kg") == 0
+  expect each_customers("hold_kg") == [0] and each_customers("lost.co2_kg") == [100]
+  february = issue_until(cement, "2026-03-01")
+  expect kg_at(february, "certified_kg") == 0 and kg_at(february, "excess_kg") == 0
 }

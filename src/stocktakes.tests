@@ -220,3 +220,55 @@ test "a customer's hold is the sum over the tanks, and is on its own balance" {
     expect each_customers("hold_kg") == [30]
   })
 }
+
+// ## Lasting holds
+
+test "held gas that's vented stays held, until a correction explains it" {
+  with_gauges(() => {
+    _ = created(deliver("2026-01-01", cement, 1000))
+    _ = created(inject("2026-01-02", 1000))
+    _ = created(stocktake("2026-01-03", 100))
+    _ = created(vent("2026-01-04", 100, insists: true))
+    _ = created(stocktake("2026-01-05", 0))
+    scene.hold_vented_gas_until_it_is_explained()
+  })
+}
+
+test "only a vent's shortfall makes a hold last, and voiding that vent ends it" {
+  with_gauges(() => {
+    _ = created(deliver("2026-01-01", cement, 600))
+    _ = created(deliver("2026-01-01", steel, 400))
+    _ = created(inject("2026-01-02", 900))
+    _ = created(stocktake("2026-01-03", 200))
+    expect each_customers("hold_kg") == [60, 40]
+    vented = created(vent("2026-01-04", 150, insists: true))
+    expect each_customers("hold_kg") == [60, 40]
+    _ = created(stocktake("2026-01-05", 50))
+    expect each_customers("hold_kg") == [60, 40]
+
+    _ = created(inject("2026-01-06", 50, insists: true))
+    _ = created(stocktake("2026-01-07", 0))
+    expect each_customers("hold_kg") == [30, 20] and each_customers("net_stored_kg") == [540, 360]
+    expect [cement, steel].map(
+      id => kg_at(admin().get("/customers/{id}/balance?until={start_of("2026-01-07")}"), "hold_kg")
+    ) == [60, 40]
+
+    expect scene.void(admin(), vented).status() == 200
+    expect each_customers("hold_kg") == [0, 0] and each_customers("net_stored_kg") == [570, 380]
+  })
+}
+
+test "a vent makes no more last than was held, and a later surplus doesn't hold that again" {
+  with_gauges(() => {
+    _ = created(deliver("2026-01-01", cement, 50))
+    _ = created(inject("2026-01-02", 50))
+    _ = created(stocktake("2026-01-03", 100))
+    expect each_customers("hold_kg") == [50]
+    _ = created(vent("2026-01-04", 60, insists: true))
+    expect each_customers("hold_kg") == [50]
+    for (day, kg) in [("2026-01-05", 40), ("2026-01-06", 0)] {
+      _ = created(stocktake(day, Kg(kg)))
+      expect each_customers("hold_kg") == [50]
+    }
+  })
+}
