@@ -1,5 +1,6 @@
 // Compares the balances with a plain model of NOTES.md, which keeps a list of parcels of gas in
 // floating point, and shares the emissions once, at the end.
+import ./books { Event }
 
 type CustomerId = Int where 0 <= it <= 2
 type TankId = Int where 0 <= it <= 1
@@ -34,6 +35,7 @@ type Model {
   injected: List<F64> = [0.0, 0.0, 0.0],
   injections: List<Injection> = [],     // Those that no stocktake has confirmed.
   holds: Map<(Int, Int), F64> = Map(),  // By tank and customer.
+  lasting: List<F64> = [0.0, 0.0, 0.0],
 }
 
 fn Model.co2(self, customer_id: Int, places: [Int]) -> F64 {
@@ -69,10 +71,29 @@ fn Model.gauge(edit self, tank: TankId, reading: Reading, tolerance: Tolerance) 
   if reading - book <= tolerance { @injections.retain(one => one.tank != tank) }
 
   doubted = @injections.filter(one => one.tank == tank)
-  fraction = min(F64((reading - book) * 1000) / doubted.sum(one => one.co2), 1.0)
+  (surplus, whole) = (F64((reading - book) * 1000), doubted.sum(one => one.co2))
+  fraction = if surplus > 0.0 and surplus < whole { surplus / whole } else { 1.0 }
   for id in 0..3 {
     @holds[(tank, id)] = doubted.filter(one => one.customer_id == id).sum(one => one.co2 * fraction)
   }
+}
+
+fn Model.vent(edit self, tank: TankId, tonnes: Tonnes) {
+  shortfall = F64(tonnes * 1000) - @kg_in(tank)
+  @move(tank, air, tonnes)
+
+  holds = List.filled_by(3, id => @holds.get((tank, id)) else 0.0)
+  if shortfall <= 0.0 or holds.sum() == 0.0 { return }
+  for id, hold in holds {
+    vented = hold * min(shortfall / holds.sum(), 1.0)
+    @holds[(tank, id)] = hold - vented
+    @lasting[id] += vented
+    @injections.push(Injection { tank, customer_id: id, co2: -vented })
+  }
+}
+
+fn Model.hold(self, customer_id: Int) -> F64 {
+  @lasting[customer_id] + [0, 1].sum(tank => @holds.get((tank, customer_id)) else 0.0)
 }
 
 fn Model.end_month(edit self) {
@@ -109,46 +130,49 @@ fn is_near(exact: Kg, modeled: F64) -> Bool { (F64(exact) - modeled).abs() <= 0.
 
 fn in_kg(tonnes: Int) -> Mass { Kg(tonnes * 1000) }
 
-test "the balances agree with a model of parcels" (steps: Steps) {
+fn Step.event(self) -> Event? {
+  match self {
+    :deliver(customer_id, tank, tonnes, percent) =>
+      Event.delivery(customer_id, tank, Gas.of(in_kg(tonnes), gas.Purity.units(percent * 10_000)))
+    :transfer(tank, tonnes) => Event.flow(:tank(tank), :into(:tank(1 - tank)), in_kg(tonnes))
+    :inject(tank, well, tonnes) => Event.flow(:tank(tank), :into(:well(well)), in_kg(tonnes))
+    :vent(tank, tonnes) => Event.flow(:tank(tank), :air, in_kg(tonnes))
+    :leak(well, tonnes) => Event.flow(:well(well), :air, in_kg(tonnes))
+    :emit(kg) => Event.emission(Kg(kg))
+    :gauge(tank, reading, tolerance) => Event.stocktake(tank, in_kg(reading), in_kg(tolerance))
+    :next_month => none
+  }
+}
+
+// Random steps seldom vent a tank that has holds. These leave some on both tanks.
+const with_holds: List<Step> = [
+  :deliver(0, 0, 9, 97),
+  :deliver(1, 0, 7, 83),
+  :deliver(2, 1, 11, 100),
+  :transfer(0, 3),
+  :inject(0, 2, 11),
+  :inject(1, 3, 13),
+  :gauge(0, 9, 0),
+  :gauge(1, 20, 0),
+]
+
+test "the balances agree with a model of parcels" (steps: Steps, begins_with_holds: Bool) {
   var books = Books(), model = Model {}, at = Moment.epoch()
-  for step in steps {
+  for step in if begins_with_holds { with_holds + steps } else { steps } {
+    if step.event() is some(event) { books.apply(at, event) }
     match step {
-      :deliver(customer_id, tank, tonnes, percent) => {
-        books.apply(
-          at,
-          :delivery(customer_id, tank, Gas.of(in_kg(tonnes), gas.Purity.units(percent * 10_000))),
-        )
-        model.parcels.push(Parcel {
-          customer_id,
-          place: tank,
-          kg: F64(tonnes * 1000),
-          purity: F64(percent) / 100.0,
-        })
-      }
-      :transfer(tank, tonnes) => {
-        books.apply(at, :flow(:tank(tank), :into(:tank(1 - tank)), in_kg(tonnes)))
-        model.move(tank, 1 - tank, tonnes)
-      }
-      :inject(tank, well, tonnes) => {
-        books.apply(at, :flow(:tank(tank), :into(:well(well)), in_kg(tonnes)))
-        model.move(tank, well, tonnes)
-      }
-      :vent(tank, tonnes) => {
-        books.apply(at, :flow(:tank(tank), :air, in_kg(tonnes)))
-        model.move(tank, air, tonnes)
-      }
-      :leak(well, tonnes) => {
-        books.apply(at, :flow(:well(well), :air, in_kg(tonnes)))
-        model.move(well, air, tonnes)
-      }
-      :emit(kg) => {
-        books.apply(at, :emission(Kg(kg)))
-        model.emitted += F64(kg)
-      }
-      :gauge(tank, reading, tolerance) => {
-        books.apply(at, :stocktake(tank, in_kg(reading), in_kg(tolerance)))
-        model.gauge(tank, reading, tolerance)
-      }
+      :deliver(customer_id, tank, tonnes, percent) => model.parcels.push(Parcel {
+        customer_id,
+        place: tank,
+        kg: F64(tonnes * 1000),
+        purity: F64(percent) / 100.0,
+      })
+      :transfer(tank, tonnes) => model.move(tank, 1 - tank, tonnes)
+      :inject(tank, well, tonnes) => model.move(tank, well, tonnes)
+      :vent(tank, tonnes) => model.vent(tank, tonnes)
+      :leak(well, tonnes) => model.move(well, air, tonnes)
+      :emit(kg) => model.emitted += F64(kg)
+      :gauge(tank, reading, tolerance) => model.gauge(tank, reading, tolerance)
       :next_month => {
         at += 24h * 31
         model.end_month()
@@ -164,7 +188,41 @@ test "the balances agree with a model of parcels" (steps: Steps) {
     expect is_near(balance.injected.co2, model.co2(id, [2, 3]))
     expect is_near(balance.lost.co2, model.co2(id, [air]))
     expect is_near(balance.net_stored_kg, model.net_stored(id))
-    expect is_near(balance.hold_kg, [0, 1].sum(tank => model.holds.get((tank, id)) else 0.0))
+    expect is_near(balance.hold_kg, model.hold(id))
+  }
+}
+
+// Returns each customer's hold, once each of these tanks has had a stocktake with no surplus.
+fn holds_once_confirmed(books: Books, tanks: [Int]) -> List<Mass> {
+  var confirmed = copy books
+  for tank in tanks { confirmed.apply(Moment.epoch(), :stocktake(tank, 0, 0)) }
+  all(confirmed).map(balance => balance.hold_kg)
+}
+
+// This looks only at the balances, and at what a stocktake would do to them.
+test "no stocktake frees held gas that was vented, and nothing else is held for good" (
+  steps: Steps,
+) {
+  var books = Books()
+  for step in with_holds + steps {
+    before = copy books
+    books.apply(Moment.epoch(), step.event() else continue)
+    holds = holds_once_confirmed(books, [])
+    (kept_before, kept) =
+      (holds_once_confirmed(before, [0, 1]), holds_once_confirmed(books, [0, 1]))
+    for i, earlier in kept_before { expect earlier <= kept[i] <= holds[i] }
+
+    var vented: Kg = 0
+    if step is :vent(tank, _) {
+      expect holds == holds_once_confirmed(before, [])
+      held_for_tank = holds.sum() - holds_once_confirmed(before, [tank]).sum()
+      vented = min(books.shortfall() - before.shortfall(), held_for_tank)
+    }
+
+    expect kept.sum() == kept_before.sum() + vented
+
+    // Nothing is held twice. All the steps are in one month.
+    for i, holding in books.holdings { expect holds[i] <= holding.co2_injected_this_month }
   }
 }
 
