@@ -23,6 +23,7 @@ None.
 10. **The books don't keep gas that a gauge says is gone.** Just after a stocktake, they never have
     more in that tank than was measured plus the tolerance.
 11. **A stocktake gives nobody gas,** and takes it only from those who had gas in that tank.
+12. **Once held gas has been vented, no stocktake frees it to be certified.**
 
 ## Other rules
 - Tanks and wells are perfectly mixed. Whatever leaves has each customer's CO2 and impurities in the
@@ -39,7 +40,7 @@ None.
 - An entry can't be dated in the future, and a meter has one entry for any one time.
 - If the meters say that more left a tank or a well than was in it, only what the books hold is
   moved. The rest is a *shortfall*, which is nobody's gas and is never certified. It falls on
-  whichever outflow came last, and doesn't stop statements or get deducted. If 1,000 kg is
+  whichever outflow came last, and isn't deducted, though a vent's can make a hold last. If 1,000 kg is
   delivered, 900 injected and 100 vented, and the delivery is then corrected to 900, the vent
   becomes the shortfall and 900 is still certified.
 - A new outflow is refused if it would make any shortfall grow, even a later one, unless the operator
@@ -60,10 +61,15 @@ None.
   since the tank's last stocktake with no surplus, or ever. No more than that CO2 is held. A leak
   doesn't reduce it, and gas that was transferred counts only for the tank that it was injected from.
 - Each stocktake replaces its tank's holds, and one with no surplus ends them, even if that's only
-  thanks to its tolerance. They don't change between stocktakes. A customer's hold is the sum over
-  the tanks. It changes no net amount or share of emissions, and can be more than the net amount.
+  thanks to its tolerance.
+- When a vent from a tank has a shortfall, that much of the tank's holds, or all if they're less,
+  becomes *lasting*, in proportion to those holds. It's then no longer the tank's, so no stocktake
+  replaces or ends it, and no later vent counts it. It's also taken off that customer's CO2 injected
+  from that tank, by which later surpluses are divided and limited.
+- A customer's hold is the sum over the tanks, plus what's lasting, so it doesn't change between
+  stocktakes. It changes no net amount or share of emissions, and can be more than the net amount.
 - What's missing, a surplus and the holds are worked out afresh after any late entry, void or
-  correction.
+  correction. That's the only way in which a lasting hold ends.
 - A customer's statements cover consecutive periods. One for an earlier period is also limited by
   what's stored on the day it's issued, so gas that has since leaked isn't certified.
 - A statement then keeps back the customer's hold on the day it's issued, or its whole amount if

@@ -22,14 +22,14 @@ spec fn adds_up(balance: Balance) -> Bool {
       == balance.in_tanks.impurities + balance.injected.impurities + balance.lost.impurities
 }
 
-// Whether a balance shows this holding's own gas, and the sum of its holds.
+// Whether a balance shows this holding's own gas, and the sum of its holds, lasting or not.
 spec fn shows(balance: Balance, holding: Holding) -> Bool {
   balance.customer_id == holding.customer_id
     and balance.received == holding.received
     and balance.lost == holding.lost
     and balance.injected.co2.units == holding.co2_grams_in_wells()
     and balance.injected.impurities == holding.wells.values().sum(held => held.impurities)
-    and balance.hold_kg == holding.holds.values().sum()
+    and balance.hold_kg == holding.holds.values().sum() + holding.lasting
 }
 
 // Returns a balance for each customer who has delivered gas. What's carried is worked out afresh
@@ -119,7 +119,7 @@ fn of_holding(holding: Holding) -> Balance {
     lost: holding.lost,
     emissions_kg: holding.emissions,
     net_stored_kg: injected.co2 - holding.emissions,
-    hold_kg: holding.holds.values().sum(),
+    hold_kg: holding.holds.values().sum() + holding.lasting,
   }
 }
 

@@ -2,7 +2,7 @@
 import json { Json }
 import time { YearMonth }
 import ./gas { Gas, Mass }
-import ./holding { Destination, Holding, Place, co2_taken }
+import ./holding { Destination, Holding, Place, co2_taken, has_made_lasting }
 import ./stock { Finding }
 
 pub type Books {
@@ -174,7 +174,8 @@ pub fn Books.apply(edit self, at: Moment, event: Event) {
         }
   }
 
-  // What a surplus can hold is the CO2 injected from its tank since a stocktake there showed none.
+  // What a surplus can hold is the CO2 injected from its tank since a stocktake there showed none,
+  // less what has become lasting.
   claim every i, after in @holdings {
     before = (old @holdings).get(i) else Holding(after.customer_id)
     every id: Int {
@@ -182,6 +183,8 @@ pub fn Books.apply(edit self, at: Moment, event: Event) {
       after.unconfirmed_from(id).units == match event {
         :flow(:tank(tank_id), :into(:well(_)), _) if tank_id == id =>
           so_far + co2_taken(before, after, :tank(id))
+        :flow(:tank(tank_id), :air, _) if tank_id == id =>
+          so_far - (after.lasting.units - before.lasting.units)
         :stocktake(tank_id, measured, tolerance) if tank_id == id => if (old self).grams_of_surplus(
           id, measured, tolerance,
         ) == 0 {
@@ -194,13 +197,29 @@ pub fn Books.apply(edit self, at: Moment, event: Event) {
     }
   }
 
-  // A stocktake replaces its tank's holds, and nothing else changes one.
-  claim if event is :stocktake(tank_id, measured, tolerance) {
-    @has_divided_holds(old self, tank_id, (old self).grams_of_surplus(tank_id, measured, tolerance))
-  } else {
-    every i, after in @holdings {
+  // A stocktake replaces its tank's holds, and a vent's shortfall makes that much of them last.
+  // Nothing else changes one.
+  claim match event {
+    :stocktake(tank_id, measured, tolerance) => @has_divided_holds(
+      old self,
+      tank_id,
+      (old self).grams_of_surplus(tank_id, measured, tolerance),
+    )
+    :flow(:tank(tank_id), :air, metered) => @has_made_holds_last(
+      old self,
+      tank_id,
+      max(metered.units - (old self).grams_in(:tank(tank_id)), 0),
+    )
+    else => every i, after in @holdings {
       identical(after.holds, ((old @holdings).get(i) else Holding(after.customer_id)).holds)
     }
+  }
+
+  // Nothing frees held gas that has been vented, and only a vent from a tank adds to it.
+  claim every i, after in @holdings {
+    before = (old @holdings).get(i) else Holding(after.customer_id)
+    after.lasting == before.lasting
+      or (after.lasting > before.lasting and event is :flow(:tank(_), :air, _))
   }
 
   // No more of a customer's CO2 is held than it had injected from that tank in that time.
@@ -229,14 +248,17 @@ pub fn Books.apply(edit self, at: Moment, event: Event) {
 
   match event {
     :delivery(customer_id, tank_id, delivered) => @deliver(customer_id, tank_id, delivered)
-    :flow(source, destination, mass) => @draw(source, destination, mass)
+    :flow(source, destination, mass) => {
+      shortfall = @draw(source, destination, mass)
+      if source is :tank(tank_id) and destination is :air { @make_holds_last(tank_id, shortfall) }
+    }
     :emission(mass) => {
       @emitted += mass
       @unshared_emissions += mass
     }
     :stocktake(tank_id, measured, tolerance) => {
       found = @compare(tank_id, measured, tolerance)
-      @draw(:tank(tank_id), :air, found.missing_kg)
+      _ = @draw(:tank(tank_id), :air, found.missing_kg)
       @replace_holds(tank_id, found.surplus_kg)
     }
   }
@@ -291,8 +313,10 @@ fn Books.replace_holds(edit self, tank_id: Int, surplus: Mass) {
     }
   }
 
-  // No gas moves, and nobody's emissions change.
-  claim every i, before in old @holdings { @holdings[i].differs_only_in_holds(before) }
+  // No gas moves, and nobody's emissions or lasting hold change.
+  claim every i, before in old @holdings {
+    @holdings[i].differs_only_in_holds(before) and @holdings[i].lasting == before.lasting
+  }
 
   weights = @holdings.map(holding => holding.unconfirmed_from(tank_id))
   shares = gas.divide(min(surplus, weights.sum()), weights)
@@ -320,6 +344,36 @@ fn Books.replace_holds(edit self, tank_id: Int, surplus: Mass) {
     == shares.sum(share => share.units)
 }
 
+// Whether that many grams of this tank's holds have become lasting, or all if they were less, in
+// proportion to those holds.
+spec fn Books.has_made_holds_last(self, before: Books, tank_id: Int, shortfall: Int) -> Bool {
+  whole = before.holdings.sum(holding => holding.grams_held_for(tank_id))
+  vented = min(shortfall, whole)
+  @holdings.size == before.holdings.size
+    and @holdings.sum(holding => holding.lasting.units)
+      == before.holdings.sum(holding => holding.lasting.units) + vented
+    and every i, earlier in before.holdings {
+      part = @holdings[i].lasting.units - earlier.lasting.units
+      gas.is_fair_share(part, vented, earlier.grams_held_for(tank_id), whole)
+        and has_made_lasting(earlier, @holdings[i], tank_id)
+    }
+}
+
+// What a vent took beyond the books' gas was the surplus. The next stocktake won't find it, but
+// that's no sign that it was stored.
+fn Books.make_holds_last(edit self, tank_id: Int, shortfall: Mass) {
+  claim @has_made_holds_last(old self, tank_id, shortfall.units)
+
+  // No gas moves, and nobody's emissions change.
+  claim every i, before in old @holdings {
+    @holdings[i].differs_only_in_holds(before) and @holdings[i].lasting >= before.lasting
+  }
+
+  weights = @holdings.map(holding => holding.held_for(tank_id))
+  shares = gas.divide(min(shortfall, weights.sum()), weights)
+  for i in 0..@holdings.size { @holdings[i].make_lasting(tank_id, shares[i]) }
+}
+
 fn Books.deliver(edit self, customer_id: Int, tank_id: Int, delivered: Gas) {
   // The site receives just what was delivered, and nobody else is credited with it.
   claim @holdings.sum(holding => holding.received.co2)
@@ -340,6 +394,7 @@ fn Books.deliver(edit self, customer_id: Int, tank_id: Int, delivered: Gas) {
       and after.co2_injected_this_month == before.co2_injected_this_month
       and identical(after.unconfirmed, before.unconfirmed)
       and identical(after.holds, before.holds)
+      and after.lasting == before.lasting
   }
 
   if @holdings.find_where(holding => holding.customer_id == customer_id) is some(i) {
@@ -402,12 +457,13 @@ spec fn has_gained_nothing(before: Holding, after: Holding) -> Bool {
 }
 
 // Moves a metered mass out of `source`, taking from each customer in proportion to what they have
-// there. Whatever `source` doesn't hold is a shortfall, which is nobody's gas.
-fn Books.draw(edit self, source: Place, destination: Destination, metered: Mass) {
+// there. Returns the shortfall, which is what `source` doesn't hold, and is nobody's gas.
+fn Books.draw(edit self, source: Place, destination: Destination, metered: Mass) -> Mass {
   require destination != :into(source)
   spec held = (old self).grams_in(source)
   spec moved = min(metered.units, held)
 
+  claim result.units == metered.units - moved
   claim @holdings.size == (old @holdings).size
   claim every i, before in old @holdings {
     @holdings[i].customer_id == before.customer_id and @holdings[i].received == before.received
@@ -440,11 +496,13 @@ fn Books.draw(edit self, source: Place, destination: Destination, metered: Mass)
 
   // What's injected is unconfirmed for the tank that it left, and no hold changes.
   claim every i, before in old @holdings {
-    identical(@holdings[i].holds, before.holds) and every id: Int {
-      is_injected = source == :tank(id) and destination is :into(:well(_))
-      @holdings[i].unconfirmed_from(id).units - before.unconfirmed_from(id).units
-        == if is_injected { co2_taken(before, @holdings[i], source) } else { 0 }
-    }
+    identical(@holdings[i].holds, before.holds)
+      and @holdings[i].lasting == before.lasting
+      and every id: Int {
+        is_injected = source == :tank(id) and destination is :into(:well(_))
+        @holdings[i].unconfirmed_from(id).units - before.unconfirmed_from(id).units
+          == if is_injected { co2_taken(before, @holdings[i], source) } else { 0 }
+      }
   }
 
   // Gas in other equipment stays where it is.
@@ -475,9 +533,9 @@ fn Books.draw(edit self, source: Place, destination: Destination, metered: Mass)
     @holdings[i].send(source, destination, shares[i])
   }
 
-  if available < metered {
-    @shortfalls.get_or_insert(source.id(), 0) += metered - available
-  }
+  shortfall = metered - available
+  if shortfall > 0 { @shortfalls.get_or_insert(source.id(), 0) += shortfall }
+  shortfall
 }
 
 spec fn Books.co2_grams_injected_this_month(self) -> Int {
@@ -520,6 +578,7 @@ pub fn Books.close_month(edit self) {
       and identical(after.wells, before.wells)
       and identical(after.unconfirmed, before.unconfirmed)
       and identical(after.holds, before.holds)
+      and after.lasting == before.lasting
   }
 
   claim every i, before in old @holdings {

@@ -296,5 +296,11 @@ pub Migrations is db.Schema {
             check (received_co2_kg = in_tanks_co2_kg + injected_co2_kg + lost_co2_kg)
         """,
     ),
+    // The saved books have no lasting holds, though the journal may have vents that make some. As
+    // before, the new name stops an older build, which would certify the gas that was vented.
+    db.step(
+      "drop_checkpoints_without_lasting_holds",
+      "alter table checkpoint rename books_json to saved_books; delete from checkpoint",
+    ).block_rollback(),
   ]
 }

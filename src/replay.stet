@@ -47,7 +47,7 @@ claim beginning.at.ms() <= time.min_millis and the_end.at.ms() >= time.max_milli
 pub data Spacing { entries_per_checkpoint: Int }
 
 data Checkpoint { last: Position, books: json.AsText<Books> }
-Checkpoint is Row { books as "books_json" }
+Checkpoint is Row { books as "saved_books" }
 
 data Line is Row { slot: Int, facts: Facts }
 
