@@ -178,6 +178,29 @@ test "a voided entry stays in the journal, stops counting, and can be entered ag
   })
 }
 
+test "a customer doesn't see a delivery that was entered for it and voided" {
+  with_site(() => {
+    for day in ["2026-01-01", "2026-01-02", "2026-01-03"] { _ = created(deliver(day, cement, 100)) }
+    void(2)
+    _ = created(deliver("2026-01-02", steel, 100, meter_id: scene.cement_meter))
+
+    ann = scene.add_account("ann", :customer, cement)
+    for query in ["limit=100", "limit=1", "meter_id={scene.cement_meter}", "kind=delivery"] {
+      expect scene.listed_ids(ann, query: query) == [1, 3]
+    }
+
+    period = "from={scene.start_of("2026-01-02")}&until={scene.start_of("2026-01-03")}"
+    expect scene.listed_ids(ann, query: period) == []
+    expect scene.listed_ids(scene.add_account("bo", :customer, steel)) == [4]
+    expect scene.listed_ids(scene.add_account("cy", :operator)) == [1, 2, 4, 3]
+
+    // A page still follows on from a delivery that has since been voided.
+    next = ann.get("/entries?limit=1").text_at("next")
+    void(1)
+    expect ann.get("/entries?after={next}").int_at("items.0.id") == 3
+  })
+}
+
 test "an entry is voided only by the role that makes its kind" {
   with_site(() => {
     (delivery, emission) = (created(deliver("01-01", cement, 1)), created(emit("01-01", 1)))

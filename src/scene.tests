@@ -193,10 +193,10 @@ pub fn each_customers(figure: Str) -> List<Kg> {
 }
 
 // Returns the ids that a list has. Its pages are short, so that they end in many places.
-pub fn listed_ids(client: TestClient, path: Str = "/entries") -> List<Int> {
+pub fn listed_ids(client: TestClient, path: Str = "/entries", query: Str = "limit=2") -> List<Int> {
   var ids = List<Int>(), after = ""
   loop {
-    page = client.get("{path}?limit=2&after={after}")
+    page = client.get("{path}?{query}&after={after}")
     for i in 0..page.int_at("items.size") { ids.push(page.int_at("items.{i}.id")) }
     after = json.parse(page.body).at("next").opt_text() else return ids
   }
