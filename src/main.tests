@@ -310,6 +310,16 @@ fn Model.compare_reports(self, day: Int) {
   }
 }
 
+// Staff see every entry, and a customer just its own deliveries that stand.
+fn Model.compare_entries(self) {
+  expect scene.listed_ids(admin()) == @journal().map(one => one.id)
+  for id in [cement, steel, lime] {
+    own = @standing().filter(one => one.happening is :deliver(sender_id, _) and sender_id == id)
+    expect scene.listed_ids(scene.add_account("factory {id}", :customer, id))
+      == own.map(one => one.id)
+  }
+}
+
 fn Model.compare_stocktakes(self) {
   shown = admin().get("/stocktakes")
   standing = @standing()
@@ -357,7 +367,7 @@ fn compare_with_model(actions: [Action], report_days: [Int]) {
       expect kg_at(shown, "shortfall_kg") == model.books().shortfall()
     }
 
-    expect scene.listed_ids(admin()) == model.journal().map(one => one.id)
+    model.compare_entries()
     model.compare_stocktakes()
     for day in report_days { model.compare_reports(day) }
     for one in model.issued {
@@ -557,7 +567,10 @@ test "each route keeps customers apart, and each role to its own records" {
 
 // Steel's figures differ between the two worlds, though it has as many entries and statements in
 // each. Its gas is in the same well as Cement's, but they share no vent, stocktake or emission.
+// Its delivery is first entered for Cement by mistake.
 fn store_steel(kg: Mass, purity: gas.Purity, factor: scene.Number) -> Reply {
+  slip = scene.deliver("01-02", cement, kg, purity, tank: spare_tank, meter_id: scene.steel_meter)
+  expect scene.void(admin(), created(slip)).status() == 200
   _ = created(scene.deliver("01-02", steel, kg, purity, tank: spare_tank))
   _ = created(scene.vent("01-05", kg - 250, from: spare_tank))
   _ = created(scene.inject("01-06", Kg.units(kg.units / 4), from: spare_tank))
