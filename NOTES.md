@@ -15,7 +15,8 @@ None.
 5. **Every kilogram that the site emits is deducted once,** as soon as anything is stored. No
    customer's net stored amount is above zero while another's is below it.
 6. **A correction gives the books that a true meter would have given.**
-7. **Other factories can't see my figures,** and each role enters only its own kind of record.
+7. **Other factories can't see my figures,** and each role enters only its own kind of record. A
+   factory sees only its own deliveries that still stand.
 8. **If I'm told that a token is revoked or replaced, it no longer works.** Nothing more is saved by
    it, even by a request that was already under way.
 9. **Voiding a reading and entering it again for the same meter and time** gives the books that I'd

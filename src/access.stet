@@ -228,10 +228,10 @@ pub Entries is row_ids.Table {
   fn column() -> row_ids.Column { Entries.whole().ids_in("id") }
 }
 
-// A customer sees its own deliveries.
+// A customer sees its own deliveries that stand. A voided one may have been another factory's.
 pub fn entries(viewer: Viewer) -> sql.Rows<Entries> {
   id = viewer.only_customer_id else return Entries.rows().read_only()
-  Entries.rows().where("customer_id = {id}").read_only()
+  Entries.rows().where("customer_id = {id} and voided_at is null").read_only()
 }
 
 pub fn all_entries(_: Staff<Bearer>) -> sql.Rows<Entries> { Entries.rows().read_only() }

@@ -321,7 +321,7 @@ test "a customer's own deliveries are listed in the order of counting" {
     _ = created(deliver("01-01", steel, 1))
     void(1)
     _ = created(deliver("01-01", cement, 2))
-    expect scene.listed_ids(scene.add_account("ann", :customer, cement)) == [1, 4, 2]
+    expect scene.listed_ids(scene.add_account("ann", :customer, cement)) == [4, 2]
   })
 }
 
