@@ -132,7 +132,7 @@ const recalculations: List<(Text, Text, Text)> = [
 ]
 
 // Every route that writes.
-const writes = recalculations + other_writes
+pub const writes = recalculations + other_writes
 
 const other_writes: List<(Text, Text, Text)> = [
   ("POST", "/accounts", `"name":"cy","role":"customer","customer_id":1`),
@@ -151,7 +151,7 @@ const locks_for_every_write: List<Sql> = [
 ]
 
 // All that's saved, apart from account 2, whose token the test ends.
-fn saved_rows() -> List<List<Text?>> {
+pub fn saved_rows() -> List<List<Text?>> {
   test_db.rows("""
     select account::text from account where id <> 2
     union all select customer::text from customer

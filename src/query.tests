@@ -1,5 +1,6 @@
 import keys { KeyChecks }
 import server/scenarios { Reply, anonymous }
+import ./accounts
 import ./scene { admin, cement, created, deliver, inject, kg_at, with_site }
 
 with scenarios
@@ -38,5 +39,68 @@ test "a misplaced or misspelled parameter is refused, and issues no statement" {
     }
 
     expect anonymous().get("/healthz?x=1").status() == 200
+  })
+}
+
+// Every route that reads, with the parameters that README.md gives it.
+const reads: List<(Text, Text)> = [
+  ("/accounts", "after limit"),
+  ("/customers", "after limit"),
+  ("/equipment", "after limit"),
+  ("/meters", "after limit"),
+  ("/corrections", "after limit"),
+  ("/entries", "after limit kind meter_id from until"),
+  ("/stocktakes", "after limit from_id from until"),
+  ("/statements", "after limit customer_id"),
+  ("/statements/1", ""),
+  ("/balance", "until"),
+  ("/customers/1/balance", "until"),
+  ("/equipment/1/contents", "until"),
+  ("/entries/3/shares", ""),
+]
+
+// Each route's parameters, and some that no route takes.
+const names_to_try: List<Text> = [
+  "after", "limit", "kind", "meter_id", "from", "until", "from_id", "customer_id",
+  "allow_shortfall", "id", "Until", "until.x", "é",
+]
+
+test "each read takes its own parameters, and refuses any other, however it's written" {
+  with_site(() => {
+    scene.store_some()
+    _ = created(scene.issue_until(cement, "02-01"))
+    for (path, taken) in reads {
+      own = taken.words()
+        .map(name => if name == "limit" { "limit=1&" } else { "{name}=&" })
+        .join("")
+      expect admin().get("{path}?{own}").status() == 200
+      for name in names_to_try.filter(name => not taken.words().has(name)) {
+        for value in ["", "=", "=1"] {
+          expect is_refused_for(admin().get("{path}?{own}{name.percent_encode()}{value}"), name)
+        }
+      }
+    }
+
+    expect admin().get("/balance?%75ntil=").status() == 200
+    expect admin().get("/balance?=1").status() == 400
+    expect admin().call("HEAD", "/balance?until=", "").status() == 200
+    expect admin().call("HEAD", "/balance?x=", "").status() == 400
+  })
+}
+
+test "a write saves nothing if it has any parameter but an outflow's allow_shortfall" {
+  (method, path, fields) = accounts.writes[each(0..accounts.writes.size)]
+  taken = if path is "/transfers" | "/injections" | "/vents" { "allow_shortfall=true" } else { "" }
+  with_site(() => {
+    scene.store_some()
+    for name in ["ann", "bo"] { _ = scene.add_account(name, :operator) }
+    at_first = accounts.saved_rows()
+    for name in names_to_try.filter(name => name != taken.cut('=').0) {
+      reply = admin().call(method, "{path}?{name.percent_encode()}=&{taken}", "\{{fields}}")
+      expect is_refused_for(reply, name)
+    }
+
+    expect accounts.saved_rows() == at_first
+    expect admin().call(method, "{path}?{taken}", "\{{fields}}").status() < 300
   })
 }
