@@ -24,7 +24,7 @@ pub fn add_routes(edit router: http.Router<Bearer>) {
   router.change("POST /entries/:id/void", void_entry)
 }
 
-data Filter is http.Query {
+pub data Filter is http.Query {
   kind: Kind? = none,
   meter_id: Int? = none,
   from: Moment? = none,
@@ -80,7 +80,7 @@ fn add_delivery(operator: Operator, edit tx: Tx, new: NewDelivery) -> Created<En
   Created(enter(edit tx, access.lock_books(edit tx, operator.staff), facts))
 }
 
-data Options is http.Query { allow_shortfall: Bool = false }
+pub data Options is http.Query { allow_shortfall: Bool = false }
 
 data NewFlow is Json {
   at: Time,

@@ -13,6 +13,7 @@ import ./accounts
 import ./corrections
 import ./database
 import ./journal
+import ./query
 import ./replay
 import ./reports
 import ./site
@@ -87,6 +88,7 @@ pub fn main() {
         request => access.sign_in(request, admin_token),
         http.json_errors,
         add_routes,
+        order: query.Checked {},
       )
     }
   })

@@ -87,6 +87,10 @@ fn Happening.meter_id(self) -> Int? {
   }
 }
 
+fn Happening.is_outflow(self) -> Bool {
+  self is :transfer(_) | :inject(_, _) | :vent(_, _) | :leak(_, _)
+}
+
 fn Happening.fits_place_of(self, other: Happening) -> Bool {
   match self {
     :emit => false
@@ -140,7 +144,7 @@ fn Happening.send(self, day: Str, kg: Mass, insists: Bool) -> Reply {
       ("/stocktakes", body.put("from_id", tank).put("tolerance_kg", 100 * tolerance))
   }
 
-  scene.post_entry(path, whole, insists)
+  scene.post_entry(path, whole, insists and @is_outflow())
 }
 
 // Returns every reading, in the order of counting.

@@ -23,7 +23,7 @@ pub fn add_routes(edit router: http.Router<Bearer>) {
   router.query("GET /entries/:id/shares", show_shares)
 }
 
-data AsOf is http.Query { until: Moment? = none }
+pub data AsOf is http.Query { until: Moment? = none }
 
 fn AsOf.end(self) -> Moment { @until else replay.the_end.at }
 fn AsOf.books(self, edit tx: Tx) -> Books { replay.books_before(edit tx, replay.start_of(@end())) }

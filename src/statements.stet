@@ -46,7 +46,7 @@ Statement is Row {
   until as "ends_at"
 }
 
-data Filter is http.Query { customer_id: Int? = none }
+pub data Filter is http.Query { customer_id: Int? = none }
 
 fn list_statements(viewer: Viewer, edit tx: Tx, filter: Filter, paging: Paging) -> Page<Statement> {
   var rows = access.statements(viewer)

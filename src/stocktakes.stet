@@ -19,7 +19,7 @@ pub fn add_routes(edit router: http.Router<Bearer>) {
 // A finding is never saved, since a late entry, a void or a correction can change it.
 data Stocktake is Json { saved: format.Flat<Entry>, finding: format.Flat<Finding> }
 
-data Filter is http.Query { from_id: Int? = none, from: Moment? = none, until: Moment? = none }
+pub data Filter is http.Query { from_id: Int? = none, from: Moment? = none, until: Moment? = none }
 
 fn list_stocktakes(
   staff: Staff<Bearer>,
