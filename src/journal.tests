@@ -1,6 +1,6 @@
 import keys { KeyChecks }
 import tasks
-import server/scenarios
+import server/scenarios { Reply }
 import ./scene {
   admin, cement, created, deliver, emit, inject, main_tank, spare_tank, steel, transfer, vent, well,
   with_site,
@@ -153,6 +153,47 @@ test "an operator can insist on an outflow, and what wasn't there is nobody's" {
 
     _ = created(deliver("01-02", steel, 10))
     expect scene.kg_at(admin().get("/balance"), "shortfall_kg") == 0
+  })
+}
+
+fn is_short_by(reply: Reply, kg: Str) -> Bool {
+  reply.status() == 409
+    and reply.text_at("code") == "shortfall"
+    and reply.text_at("error") == "the meters would then have taken {kg} kg more than was there"
+}
+
+test "an outflow's shortfall isn't excused by a later one that shrinks" {
+  scene.with_gauges(() => {
+    _ = created(deliver("2026-01-01", cement, 100))
+    _ = created(deliver("2026-01-03", cement, 1000))
+    _ = created(inject("2026-01-05", 1000))
+    _ = created(scene.stocktake("2026-01-04", 950, tolerance: 50))
+
+    expect is_short_by(inject("2026-01-02", 140), "40.000")
+    expect is_short_by(vent("2026-01-02", 140), "40.000")
+    expect is_short_by(transfer("2026-01-02", 140, main_tank, spare_tank), "40.000")
+    expect is_short_by(inject("2026-01-02", 160), "60.000")
+    expect scene.each_customers("net_stored_kg") == [950]
+
+    at_noon = `{"at":"2026-01-02T12:00:00Z","kg":40,"meter_id":3,"from_id":1,"to_id":3}`
+    _ = created(admin().post("/injections", at_noon))
+    expect scene.each_customers("net_stored_kg") == [990]
+    expect is_short_by(inject("2026-01-02", 100), "40.000")
+    _ = created(inject("2026-01-02", 100, insists: true))
+    expect scene.each_customers("net_stored_kg") == [1100]
+  })
+}
+
+test "an outflow can't move a shortfall to another outflow from the same tank" {
+  with_site(() => {
+    _ = created(deliver("2026-01-01", cement, 60))
+    _ = created(vent("2026-01-03", 60))
+    _ = created(transfer("2026-01-04", 60, spare_tank, main_tank, insists: true))
+    _ = created(inject("2026-01-05", 60, insists: true))
+
+    expect is_short_by(transfer("2026-01-02", 60, main_tank, spare_tank), "60.000")
+    expect scene.each_customers("lost.co2_kg") == [60]
+    expect scene.each_customers("net_stored_kg") == [0]
   })
 }
 
