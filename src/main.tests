@@ -188,12 +188,25 @@ fn Model.books(self, until_day: Int = 5) -> Books {
 
 fn Model.books_after(self, readings: [Reading]) -> Books {
   var books = Books()
-  for reading in readings {
-    at = time.parse(start_of(days[reading.day])) else panic("that's a time")
-    books.apply(at, reading.happening.event(@true_kg(reading)))
+  for reading in readings { @apply(edit books, reading) }
+  books
+}
+
+fn Model.apply(self, edit books: Books, reading: Reading) {
+  at = time.parse(start_of(days[reading.day])) else panic("that's a time")
+  books.apply(at, reading.happening.event(@true_kg(reading)))
+}
+
+// Returns each standing reading's own shortfall, by its id.
+fn Model.shortfalls(self) -> Map<Int, Kg> {
+  var books = Books(), by_id = Map<Int, Kg>()
+  for reading in @standing() {
+    before = books.shortfall()
+    @apply(edit books, reading)
+    by_id[reading.id] = books.shortfall() - before
   }
 
-  books
+  by_id
 }
 
 fn Model.net_stored(self, customer_id: Int, until_day: Int) -> Kg {
@@ -222,13 +235,13 @@ fn Model.enter(edit self, day: Day, happening: Happening, bulk: Bulk, insists: B
     return
   }
 
-  before = @books()
+  before = @shortfalls()
   var tried = copy self
   tried.add(Reading { id: 0, day, happening, metered })
-  if not insists
-      and happening is not :deliver(_, _) | :stocktake(_, _)
-      and tried.books().shortfalls.any((id, kg) => kg > (before.shortfalls.get(id) else 0)) {
+  growth = tried.shortfalls().map((id, kg) => max(kg - (before.get(id) else 0), 0)).sum()
+  if happening.is_outflow() and not insists and growth > 0 {
     expect reply.text_at("code") == "shortfall"
+    expect reply.text_at("error").contains(" {growth} kg ")
   } else {
     @add(Reading { id: created(reply), day, happening, metered })
   }
@@ -408,6 +421,47 @@ test "the server agrees with the model while every meter is corrected between st
   for id in 1..=3 { actions.push(:issue(id, 4)) }
   actions.append([:enter_again(0, 3), :void(3), :enter_again(0, 4)])
   compare_with_model(actions, [0, 1, 2, 3, 4, 5])
+}
+
+// The tanks are seldom near empty after `opening`. After these, a late outflow can shrink one
+// shortfall as it adds to another, by way of either the spare tank or the stocktake's tolerance.
+const running_short: List<Action> = [
+  :enter(0, :deliver(cement, main_tank), 1),
+  :enter(2, :vent(main_tank, :metered), 3),
+  :enter(2, :deliver(steel, main_tank), 2),
+  :enter(3, :stocktake(main_tank, 3), 2),
+  :insist(3, :transfer(spare_tank), 5),
+  :insist(4, :inject(main_tank, well), 9),
+  :insist(4, :leak(well, :metered), 9),
+]
+
+test "an outflow is refused for just what it adds to each outflow's shortfall" (
+  actions: Actions,
+  day: Day,
+  bulk: Bulk,
+) {
+  set_time_limit(5m)
+  with_larger_site(() => {
+    var model = Model {}
+    for action in running_short + actions { model.act(action) }
+
+    // Each kind is tried on the same books.
+    for happening in [
+      Happening.transfer(main_tank),
+      :transfer(spare_tank),
+      :inject(main_tank, well),
+      :vent(main_tank, :estimated),
+      :leak(well, :metered),
+    ] {
+      earlier = model.standing()
+      model.enter(day, happening, bulk, insists: false)
+      for added in model.standing().filter(one => not earlier.has(one)) { model.void(added.id) }
+    }
+
+    for id, kg in model.shortfalls().filter((_, kg) => kg > 0) {
+      expect kg_at(admin().get("/entries/{id}/shares"), "shortfall_kg") == kg
+    }
+  })
 }
 
 // ## Mended readings
