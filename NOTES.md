@@ -25,6 +25,7 @@ None.
     more in that tank than was measured plus the tolerance.
 11. **A stocktake gives nobody gas,** and takes it only from those who had gas in that tank.
 12. **Once held gas has been vented, no stocktake frees it to be certified.**
+13. **No outflow's shortfall grows by a new outflow,** unless the operator insists.
 
 ## Other rules
 - Tanks and wells are perfectly mixed. Whatever leaves has each customer's CO2 and impurities in the
@@ -44,8 +45,9 @@ None.
   whichever outflow came last, and isn't deducted, though a vent's can make a hold last. If 1,000 kg is
   delivered, 900 injected and 100 vented, and the delivery is then corrected to 900, the vent
   becomes the shortfall and 900 is still certified.
-- A new outflow is refused if it would make any shortfall grow, even a later one, unless the operator
-  insists. It's checked in the place that it takes.
+- Unless the operator insists, a new outflow is refused if it would have a shortfall of its own, or
+  make any other outflow's larger. One that shrinks makes up for none that grows, even in the same
+  tank. It's checked in the place that it takes, and the refusal gives the total of those increases.
 - An entry is never edited. A wrong one, such as a wrong purity, is voided and entered again.
   Voiding is never refused for leaving a shortfall. A voided outflow shows no shares.
 - A correction multiplies what one meter read in a period, including entries that are made later.

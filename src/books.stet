@@ -42,11 +42,16 @@ pub fn Books.holding_of(self, customer_id: Int) -> Holding {
 
 pub fn Books.shortfall(self) -> Mass { @shortfalls.values().sum() }
 
-// One tank's shortfall falling doesn't make up for another's growing.
-pub fn Books.shortfall_since(self, before: Books) -> Mass {
-  claim (result > 0) == any id, now in @shortfalls { now.units > before.grams_short(id) }
+// Returns the shortfall that an event would have, if it were the next.
+pub fn Books.shortfall_of(self, event: Event) -> Mass {
+  claim result.units == @grams_short_for(event)
 
-  @shortfalls.map((id, now) => max(now - (before.shortfalls.get(id) else 0), 0)).sum()
+  :flow(source, _, metered) = event else return 0
+  max(metered - @holdings.sum(holding => holding.gas_in(source).mass()), 0)
+}
+
+pub spec fn Books.grams_short_for(self, event: Event) -> Int {
+  if event is :flow(source, _, metered) { max(metered.units - @grams_in(source), 0) } else { 0 }
 }
 
 pub type Event =

@@ -15,6 +15,8 @@ pub type Kind = delivery | transfer | injection | vent | leak | emission | stock
 pub Kind is Json
 pub Kind is Row
 
+pub fn Kind.is_outflow(self) -> Bool { self is :transfer | :injection | :vent | :leak }
+
 // A million tonnes is more than a large site takes in a month, and leaves totals room in 64 bits.
 pub type Amount = Kg where 0 <= it <= 1_000_000_000
 

@@ -9,7 +9,7 @@ import server/row
 import server/verbs { Verbs }
 import ./access { Bearer, BooksLock, Monitor, Operator }
 import ./entry { Amount, Entry, Facts, Kind, Note }
-import ./gas { Purity }
+import ./gas { Mass, Purity }
 import ./inputs { Paging, Reason, Time }
 import ./replay
 import ./site { EquipmentKind }
@@ -100,7 +100,7 @@ fn add_transfer(operator: Operator, edit tx: Tx, new: NewFlow, options: Options)
   }
 
   facts = Facts { kind: :transfer, at, kg, meter_id, from_id, to_id, note }
-  enter_outflow(edit tx, operator.staff, facts, options)
+  Created(enter(edit tx, access.lock_books(edit tx, operator.staff), facts, options))
 }
 
 fn add_injection(
@@ -113,7 +113,7 @@ fn add_injection(
   check_kind(edit tx, operator.staff, "from_id", from_id, :tank)
   check_kind(edit tx, operator.staff, "to_id", to_id, :well)
   facts = Facts { kind: :injection, at, kg, meter_id, from_id, to_id, note }
-  enter_outflow(edit tx, operator.staff, facts, options)
+  Created(enter(edit tx, access.lock_books(edit tx, operator.staff), facts, options))
 }
 
 // A vent that was estimated has no meter.
@@ -134,7 +134,7 @@ fn add_vent(operator: Operator, edit tx: Tx, new: NewVent, options: Options) -> 
   }
 
   facts = Facts { kind, at, kg, meter_id, from_id, note }
-  enter_outflow(edit tx, operator.staff, facts, options)
+  Created(enter(edit tx, access.lock_books(edit tx, operator.staff), facts, options))
 }
 
 data NewEmission is Json { at: Time, kg: Amount, note: Note? = none }
@@ -158,33 +158,6 @@ pub fn check_kind(
   })
 }
 
-// An outflow that the books can't cover is usually a slip, or is ahead of the delivery that fed it.
-// But meters do disagree, so the operator can insist.
-fn enter_outflow(
-  edit tx: Tx,
-  staff: Staff<Bearer>,
-  facts: Facts,
-  options: Options,
-) -> Created<Entry> {
-  proved require may_write(staff, facts.kind), facts.at >= replay.beginning.at
-
-  // Otherwise it could be blamed for another request's shortfall, or excused by its delivery.
-  claim before replay.books_before(_, _) { access.lock_books returned _ }
-
-  lock = access.lock_books(edit tx, staff)
-  before = replay.books_before(edit tx, replay.the_end)
-  added = enter(edit tx, lock, facts)
-  missing = replay.books_before(edit tx, replay.the_end).shortfall_since(before)
-  if missing > 0 and not options.allow_shortfall {
-    fail error.conflict(
-      "the meters would then have taken {missing} kg more than was there",
-      code: "shortfall",
-    )
-  }
-
-  Created(added)
-}
-
 // The monitoring team enters and voids emissions and stocktakes, and operators the other kinds.
 pub spec fn may_write(staff: Staff<Bearer>, kind: Kind) -> Bool {
   match kind {
@@ -193,12 +166,19 @@ pub spec fn may_write(staff: Staff<Bearer>, kind: Kind) -> Bool {
   }
 }
 
-pub fn enter(edit tx: Tx, lock: BooksLock, facts: Facts) -> Entry {
+pub fn enter(edit tx: Tx, lock: BooksLock, facts: Facts, options: Options = Options {}) -> Entry {
   proved require may_write(lock.staff, facts.kind), facts.at >= replay.beginning.at
   claim if succeeds { access.hold_token returned _ }
   claim if succeeds {
     after Tx.execute_one(_, _) returned _ {
       replay.has_recalculated(result.facts.value.at, result.taken_slot else result.id.value)
+    }
+  }
+
+  // No outflow's shortfall grows by a new outflow, unless the operator insists.
+  claim if succeeds and facts.kind is not :delivery | :emission | :stocktake {
+    options.allow_shortfall or any replay.recalculate_outflow(_, _, position) returned growth {
+      position == replay.position_of(result) and growth == 0
     }
   }
 
@@ -217,8 +197,24 @@ pub fn enter(edit tx: Tx, lock: BooksLock, facts: Facts) -> Entry {
     """)
     else fail error.conflict("that meter has an entry for that time", code: "already_entered")
 
-  _ = replay.recalculate(edit tx, lock, replay.position_of(added))
+  position = replay.position_of(added)
+  if kind.is_outflow() and not options.allow_shortfall {
+    refuse_shortfall(replay.recalculate_outflow(edit tx, lock, position))
+  } else {
+    _ = replay.recalculate(edit tx, lock, position)
+  }
+
   added
+}
+
+// An outflow that the books can't cover is usually a slip, or is ahead of the delivery that fed it.
+// But meters do disagree, so the operator can insist.
+fn refuse_shortfall(growth: Mass) {
+  if growth == 0 { return }
+  fail error.conflict(
+    "the meters would then have taken {growth} kg more than was there",
+    code: "shortfall",
+  )
 }
 
 // Returns the earliest slot that these facts fit, of those whose entries are all void. An emission

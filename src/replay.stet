@@ -9,6 +9,8 @@ import ./access { BooksLock }
 import ./bias { Bias }
 import ./books { Books, Event }
 import ./entry { Entry, Facts }
+import ./gas { Mass }
+import ./trial { Trial }
 
 // A place in the journal, whose order is by time and then by slot.
 pub data Position is Row { at: Moment, slot: Int }
@@ -54,7 +56,7 @@ data Line is Row { slot: Int, facts: Facts }
 // Returns the books after all the entries that come before `end`.
 pub fn books_before(edit tx: Tx, end: Position) -> Books {
   var reached = checkpoint_before(edit tx, end)
-  while reached.advance(edit tx, end) {}
+  while reached.advance(edit tx, end, ignore) {}
   reached.books.value
 }
 
@@ -65,19 +67,38 @@ pub fn event_of(edit tx: Tx, facts: Facts) -> Event {
 
 // Whatever changes the journal or the corrections has to call this in the same transaction, with a
 // position that's no later than the first entry it affects. Returns the books as they now are.
-pub fn recalculate(edit tx: Tx, lock: BooksLock, from: Position) -> Books {
+// `watch` is given each entry that's replayed, with the books just before it.
+pub fn recalculate(
+  edit tx: Tx,
+  lock: BooksLock,
+  from: Position,
+  watch: fn(Position, Books, Event) = ignore,
+) -> Books {
   checkpoints = access.checkpoints_to_write(lock)
   tx.execute("delete from {checkpoints} where (at, slot) >= ({from.at}, {from.slot})")
 
   var reached = checkpoint_before(edit tx, from)
-  while reached.advance(edit tx, the_end) { tx.insert(checkpoints, reached) }
+  while reached.advance(edit tx, the_end, watch) { tx.insert(checkpoints, reached) }
   access.hold_token(edit tx, lock.staff)
   reached.books.value
 }
 
+pub fn ignore(_: Position, _: Books, _: Event) {}
+
+// Recalculates from a new outflow. Returns its own shortfall, plus all that it adds to later ones.
+pub fn recalculate_outflow(edit tx: Tx, lock: BooksLock, outflow: Position) -> Mass {
+  var tried: Trial? = none
+  _ = recalculate(edit tx, lock, outflow, (position, books, event) => {
+    if edit tried is some(begun) { begun.follow(books, position.at, event) }
+    if position == outflow { tried = Trial(books, event) }
+  })
+
+  tried?.growth else panic("the new outflow is in the journal")
+}
+
 // Whether the books have been recalculated, from no later than an entry with this time and slot.
 pub spec fn has_recalculated(at: Moment, slot: Int) -> Bool {
-  any recalculate(_, _, from) returned _ { not Position { at, slot }.is_before(from) }
+  any recalculate(_, _, from, _) returned _ { not Position { at, slot }.is_before(from) }
 }
 
 fn checkpoint_before(edit tx: Tx, end: Position) -> Checkpoint {
@@ -89,7 +110,12 @@ fn checkpoint_before(edit tx: Tx, end: Position) -> Checkpoint {
 }
 
 // Applies the entries up to the next checkpoint. Returns false if it got to `end` first.
-fn Checkpoint.advance(edit self, edit tx: Tx, end: Position) -> Bool {
+fn Checkpoint.advance(
+  edit self,
+  edit tx: Tx,
+  end: Position,
+  watch: fn(Position, Books, Event),
+) -> Bool {
   wanted = settings.Given<Spacing>.get().entries_per_checkpoint
   lines = tx.all<Line>("""
     select *, {entry.slot} as slot from {access.journal_to_replay()}
@@ -100,8 +126,10 @@ fn Checkpoint.advance(edit self, edit tx: Tx, end: Position) -> Bool {
   newest = lines.last() else return false
   biases = biases_between(edit tx, @last.at, newest.facts.at)
   for line in lines {
-    @books.value.apply(line.facts.at, line.facts.event(biases))
+    event = line.facts.event(biases)
     @last = Position { at: line.facts.at, slot: line.slot }
+    watch(@last, @books.value, event)
+    @books.value.apply(@last.at, event)
   }
 
   lines.size == wanted

@@ -137,7 +137,7 @@ fn show_shares(staff: Staff<Bearer>, edit tx: Tx, id: Int) -> Division {
       left = after.holding_of(holding.customer_id).gas_in(source)
       share(holding.customer_id, holding.gas_in(source).minus(left))
     }),
-    after.shortfall_since(before),
+    after.shortfall() - before.shortfall(),
   )
 }
 
