@@ -176,3 +176,20 @@ test "a vent that was saved before holds could last makes one last" {
     },
   )
 }
+
+const blank_names: Sql = """
+  insert into customer (name) values (' ');
+  insert into equipment (name, kind) values (' ', 'tank');
+  insert into meter (name) values (' ');
+  insert into account (name, role) values (' ', 'operator')
+  """
+
+test "a blank name that was saved is still listed, and its customer is still given statements" {
+  upgrade(before_lasting_holds, [blank_names], () => {
+    for path in ["/customers", "/equipment", "/meters", "/accounts"] {
+      expect admin().get(path).body.contains(`"name":" "`)
+    }
+
+    _ = created(scene.issue_until(1, "2026-02-01"))
+  })
+}

@@ -40,3 +40,21 @@ test "an admin adds tanks, wells and meters, which only staff can list" {
     expect admin().post("/equipment", `{"name":"Pipe","kind":"pipe"}`).status() == 400
   })
 }
+
+test "a name can't be blank" {
+  with_server(() => {
+    for (path, rest) in [
+      ("/customers", ""),
+      ("/meters", ""),
+      ("/equipment", `,"kind":"tank"`),
+      ("/accounts", `,"role":"operator"`),
+    ] {
+      for name in ["", " ", `\t `, `\r\n`, `\u00a0\u3000`] {
+        refused = admin().post(path, "\{\"name\":\"{name}\"{rest}}")
+        expect refused.status() == 400 and refused.text_at("field") == "name"
+      }
+
+      expect admin().post(path, "\{\"name\":\"North well\"{rest}}").status() == 201
+    }
+  })
+}
