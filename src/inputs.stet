@@ -3,7 +3,7 @@ import error
 import time
 import server/owned
 
-pub type Name = Text where 1 <= it.char_count() <= 100
+pub type Name = Text where 1 <= it.char_count() <= 100, not it.is_blank(), "can't be blank"
 pub type Reason = Text where not it.is_blank() and it.char_count() <= 1000
 
 // A time that's saved. Its zone can take it outside these years, and RFC 3339 then can't show it.
