@@ -376,7 +376,22 @@ fn Books.make_holds_last(edit self, tank_id: Int, shortfall: Mass) {
 
   weights = @holdings.map(holding => holding.held_for(tank_id))
   shares = gas.divide(min(shortfall, weights.sum()), weights)
-  for i in 0..@holdings.size { @holdings[i].make_lasting(tank_id, shares[i]) }
+  prove weights.sum(weight => weight.units)
+    == @holdings.sum(holding => holding.grams_held_for(tank_id))
+  prove shares.sum(share => share.units)
+    == min(shortfall.units, weights.sum(weight => weight.units))
+  for i in 0..@holdings.size {
+    invariant @holdings.sum(holding => holding.lasting.units)
+      == (old @holdings).sum(holding => holding.lasting.units)
+        + shares[..i].sum(share => share.units)
+    invariant every j in i..@holdings.size { identical(@holdings[j], (old @holdings)[j]) }
+    invariant every j in 0..i {
+      @holdings[j].lasting == (old @holdings)[j].lasting + shares[j]
+        and has_made_lasting((old @holdings)[j], @holdings[j], tank_id)
+    }
+
+    @holdings[i].make_lasting(tank_id, shares[i])
+  }
 }
 
 fn Books.deliver(edit self, customer_id: Int, tank_id: Int, delivered: Gas) {
@@ -508,6 +523,11 @@ fn Books.draw(edit self, source: Place, destination: Destination, metered: Mass)
         @holdings[i].unconfirmed_from(id).units - before.unconfirmed_from(id).units
           == if is_injected { co2_taken(before, @holdings[i], source) } else { 0 }
       }
+  }
+
+  // Nobody gains by what goes into the air.
+  claim if destination is :air {
+    every i, before in old @holdings { has_gained_nothing(before, @holdings[i]) }
   }
 
   // Gas in other equipment stays where it is.
