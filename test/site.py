@@ -1,6 +1,6 @@
 #!/usr/bin/env python3
 """Runs two copies of the built server on one database. They race to make entries and statements,
-recalculate a long journal, and gauge its tank.
+recalculate a long journal, and gauge and vent its tank.
 Pass a number to choose how many hours it covers."""
 import json
 import os
@@ -156,6 +156,26 @@ def gauge_the_largest_amounts(pool):
     assert sum(one["certified_kg"] for one in issued) == second["net_stored_kg"] - second["hold_kg"]
 
 
+def vent_the_held_gas():
+    held = checked_balance()["hold_kg"]
+    for _ in range(2):
+        call("/vents?allow_shortfall=true", {"at": hour(HOURS), "kg": LARGEST_KG, "from_id": TANK})
+    call("/stocktakes", {"at": hour(HOURS + 1), "kg": 0, "meter_id": GAUGE, "from_id": TANK})
+    site = checked_balance()
+    assert site["hold_kg"] == held < site["shortfall_kg"]
+
+    # The first of these is lost before a stocktake that finds gas missing, so it adds to no shortfall.
+    began = time.monotonic()
+    call("/vents", {"at": hour(0), "kg": LARGEST_KG, "from_id": TANK})
+    print(f"a vent at the journal's start: checked in {time.monotonic() - began:.2f} s")
+    try:
+        call("/vents", {"at": hour(HOURS - 1), "kg": 1, "from_id": TANK})
+        raise AssertionError("a vent added to a later one's shortfall")
+    except Refused as refused:
+        assert refused.status == 409
+    assert checked_balance()["shortfall_kg"] == site["shortfall_kg"]
+
+
 def give_up_behind_a_long_change():
     with subprocess.Popen(["psql", "-qAt", os.environ["DATABASE_URL"]], text=True,
                           stdin=subprocess.PIPE, stdout=subprocess.PIPE) as holder:
@@ -185,6 +205,7 @@ def main():
             race_with_the_largest_amounts(pool)
             recalculate_a_long_journal()
             gauge_the_largest_amounts(pool)
+        vent_the_held_gas()
         give_up_behind_a_long_change()
     finally:
         for server in servers:
