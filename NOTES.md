@@ -42,9 +42,9 @@ None.
 - An entry can't be dated in the future, and a meter has one entry for any one time.
 - If the meters say that more left a tank or a well than was in it, only what the books hold is
   moved. The rest is a *shortfall*, which is nobody's gas and is never certified. It falls on
-  whichever outflow came last, and isn't deducted, though a vent's can make a hold last. If 1,000 kg is
-  delivered, 900 injected and 100 vented, and the delivery is then corrected to 900, the vent
-  becomes the shortfall and 900 is still certified.
+  whichever outflow came last, and doesn't stop statements or get deducted, though a vent's can make
+  a hold last. If 1,000 kg is delivered, 900 injected and 100 vented, and the delivery is then
+  corrected to 900, the vent becomes the shortfall and 900 is still certified.
 - Unless the operator insists, a new outflow is refused if it would have a shortfall of its own, or
   make any other outflow's larger. One that shrinks makes up for none that grows, even in the same
   tank. It's checked in the place that it takes, and the refusal gives the total of those increases.

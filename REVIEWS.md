@@ -1,5 +1,8 @@
 # Reviews
 
+Cases 1, 8 and 9 below, and the second review's bug, have since been mended. The owner decided that the
+other cases stay as they are.
+
 ## 2027-01-09, of 9c0f5f6
 **No bug found.** The cases further down follow the written rules, but could hurt someone.
 
