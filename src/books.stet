@@ -616,6 +616,11 @@ pub fn Books.close_month(edit self) {
   stores = @holdings.map(holding => holding.in_wells().co2)
   prove every i, holding in @holdings { stores[i].units == holding.co2_grams_in_wells() }
   prove stores.sum(store => store.units) == stored
+  prove every i, holding in @holdings { holding.co2_injected_this_month == injections[i] }
+  prove if injections.sum() == 0 {
+    every injected in injections { injected == 0 }
+  }
+
   weights = if injections.sum() > 0 { injections } else { stores }
   if weights.sum() == 0 { return }
 
