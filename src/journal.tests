@@ -106,6 +106,18 @@ test "a meter's reading is entered once" {
   })
 }
 
+test "an emission that's sent twice counts twice, unless both have the same key" {
+  with_site(() => {
+    expect created(emit("2026-01-01", 5)) != created(emit("2026-01-01", 5))
+    expect scene.kg_at(admin().get("/balance"), "emissions_kg") == 10
+
+    keyed = admin().with_header("idempotency-key", "a")
+    body = scene.entry_on("2026-01-01", 5).finish()
+    expect created(keyed.post("/emissions", body)) == created(keyed.post("/emissions", body))
+    expect scene.kg_at(admin().get("/balance"), "emissions_kg") == 15
+  })
+}
+
 test "operators enter gas, and the monitoring team enters emissions and stocktakes" {
   with_site(() => {
     for role in access.Role.all {

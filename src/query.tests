@@ -42,6 +42,18 @@ test "a misplaced or misspelled parameter is refused, and issues no statement" {
   })
 }
 
+test "an unknown parameter is refused after an unknown path or method, and before a stranger" {
+  with_site(() => {
+    for stranger in [anonymous(), scene.with_token("eve", "a token that was never issued")] {
+      expect is_refused_for(stranger.get("/balance?x=1"), "x")
+      expect stranger.get("/balance").status() == 401
+    }
+
+    expect admin().get("/nowhere?x=1").status() == 404
+    expect admin().delete("/balance?x=1").status() == 405
+  })
+}
+
 // Every route that reads, with the parameters that README.md gives it.
 const reads: List<(Text, Text)> = [
   ("/accounts", "after limit"),

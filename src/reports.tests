@@ -148,6 +148,33 @@ test "staff can see how each outflow was divided" {
   })
 }
 
+test "an outflow's shares show its own shortfall, and a tank's or a well's contents its total" {
+  with_site(() => {
+    _ = created(deliver("2026-01-01", cement, 600))
+    _ = created(deliver("2026-01-01", steel, 400, purity: 0.9))
+    transferred = created(transfer("2026-01-02", 1100, main_tank, spare_tank, insists: true))
+    _ = created(inject("2026-01-03", 500, from: spare_tank))
+    leaked = created(vent("2026-01-04", 520, from: well, insists: true))
+
+    of_transfer = admin().get("/entries/{transferred}/shares")
+    expect of_transfer.json_at("customers")
+      == `[{"customer_id":1,"co2_kg":600.000,"impurities_kg":0.000},`
+        + `{"customer_id":2,"co2_kg":360.000,"impurities_kg":40.000}]`
+    expect kg_at(of_transfer, "shortfall_kg") == 100
+
+    of_leak = admin().get("/entries/{leaked}/shares")
+    expect of_leak.json_at("customers")
+      == `[{"customer_id":1,"co2_kg":300.000,"impurities_kg":0.000},`
+        + `{"customer_id":2,"co2_kg":180.000,"impurities_kg":20.000}]`
+    expect kg_at(of_leak, "shortfall_kg") == 20
+
+    expect [main_tank, spare_tank, well].map(
+      id => kg_at(admin().get("/equipment/{id}/contents"), "shortfall_kg")
+    ) == [100, 0, 20]
+    expect kg_at(admin().get("/balance"), "shortfall_kg") == 120
+  })
+}
+
 test "an outflow's shares are those of its place, and a voided one doesn't show its successor's" {
   with_site(() => {
     _ = created(deliver("01-01", cement, 100))

@@ -196,6 +196,23 @@ test "a vent that a correction leaves short isn't deducted" {
   })
 }
 
+test "a certified delivery that was another customer's leaves an excess, and its statement stands" {
+  with_site(() => {
+    delivery = created(deliver("2026-01-01", cement, 1000))
+    _ = created(inject("2026-01-02", 1000))
+    first = issue_until(cement, "2026-02-01")
+    expect kg_at(first, "certified_kg") == 1000
+
+    expect scene.void(admin(), delivery).status() == 200
+    _ = created(deliver("2026-01-01", steel, 1000, meter_id: scene.cement_meter))
+    expect kg_at(issue_until(steel, "2026-02-01"), "certified_kg") == 1000
+
+    second = issue_until(cement, "2026-03-01")
+    expect kg_at(second, "certified_kg") == 0 and kg_at(second, "excess_kg") == 1000
+    expect admin().get("/statements/{created(first)}").body == first.body
+  })
+}
+
 // ## Emissions that a customer's stored CO2 doesn't cover
 
 fn store(day: Str, customer_id: Int, kg: Kg) {

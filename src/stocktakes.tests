@@ -80,6 +80,18 @@ test "a stocktake that's entered again keeps its place, and may leave a shortfal
   })
 }
 
+test "a late delivery is accepted, though it takes a later stocktake past its tolerance" {
+  with_gauges(() => {
+    _ = created(deliver("2026-01-01", cement, 1000))
+    _ = created(stocktake("2026-01-03", 950, tolerance: 50))
+    _ = created(inject("2026-01-04", 1000))
+
+    _ = created(deliver("2026-01-02", steel, 1))
+    expect each_customers("net_stored_kg") == [949.051, 0.949]
+    expect kg_at(admin().get("/balance"), "shortfall_kg") == 50
+  })
+}
+
 test "stocktakes that stand are listed in the order of counting, as their replies showed them" {
   with_gauges(() => {
     _ = created(deliver("01-01", cement, 100))
@@ -270,5 +282,58 @@ test "a vent makes no more last than was held, and a later surplus doesn't hold 
       _ = created(stocktake(day, Kg(kg)))
       expect each_customers("hold_kg") == [50]
     }
+  })
+}
+
+test "a lasting hold on certified gas is kept back from later statements, and makes no excess" {
+  with_gauges(() => {
+    _ = created(deliver("2026-01-01", cement, 1000))
+    _ = created(inject("2026-01-02", 1000))
+    expect kg_at(scene.issue_until(cement, "2026-02-01"), "certified_kg") == 1000
+
+    _ = created(stocktake("2026-01-03", 100))
+    _ = created(vent("2026-01-04", 100, insists: true))
+    _ = created(stocktake("2026-01-05", 0))
+    held = scene.balance_of(cement)
+    expect kg_at(held, "hold_kg") == 100 and kg_at(held, "excess_kg") == 0
+
+    _ = created(deliver("2026-02-01", cement, 300))
+    _ = created(inject("2026-02-02", 300))
+    february = scene.issue_until(cement, "2026-03-01")
+    expect kg_at(february, "withheld_kg") == 100 and kg_at(february, "certified_kg") == 200
+    expect kg_at(february, "excess_kg") == 0
+  })
+}
+
+test "a vent that a later delivery covers makes no hold last" {
+  with_gauges(() => {
+    _ = created(deliver("2026-01-01", cement, 1000))
+    _ = created(inject("2026-01-02", 1000))
+    _ = created(stocktake("2026-01-03", 100))
+    _ = created(deliver("2026-01-04", steel, 500))
+    _ = created(vent("2026-01-05", 100))
+    _ = created(inject("2026-01-06", 500, insists: true))
+    expect each_customers("hold_kg") == [100, 0]
+
+    _ = created(stocktake("2026-01-07", 0))
+    expect each_customers("hold_kg") == [0, 0] and each_customers("lost.co2_kg") == [0, 100]
+    expect each_customers("net_stored_kg") == [1000, 400]
+    expect kg_at(admin().get("/balance"), "shortfall_kg") == 100
+  })
+}
+
+test "a late delivery that explains part of a vent ends that much of the lasting hold" {
+  with_gauges(() => {
+    _ = created(deliver("2026-01-01", cement, 1000))
+    _ = created(inject("2026-01-03", 1000))
+    _ = created(stocktake("2026-01-04", 100))
+    _ = created(vent("2026-01-05", 100, insists: true))
+    _ = created(stocktake("2026-01-06", 0))
+    expect each_customers("hold_kg") == [100]
+
+    _ = created(deliver("2026-01-02", cement, 60))
+    expect each_customers("hold_kg") == [40] and each_customers("lost.co2_kg") == [60]
+    expect each_customers("net_stored_kg") == [1000]
+    expect kg_at(admin().get("/balance"), "shortfall_kg") == 40
   })
 }
