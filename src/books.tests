@@ -166,3 +166,38 @@ test "a lasting gram that can't be divided goes to whoever delivered first" {
   books.send(:tank(1), :air, 0.003)
   expect books.lasting() == [0.002, 0.001]
 }
+
+// ## Saved books
+
+// Checkpoints in today's databases look like this. Reading them any other way takes a migration.
+const as_saved: Str = `
+  {"holdings":[
+  {"customer_id":1,"received":{"co2_kg":600.000,"impurities_kg":0.000},
+    "tanks":[[1,{"co2_kg":0.000,"impurities_kg":0.000}]],
+    "wells":[[9,{"co2_kg":600.000,"impurities_kg":0.000}]],
+    "lost":{"co2_kg":0.000,"impurities_kg":0.000},
+    "co2_injected_this_month":600.000,"emissions":0.000,
+    "unconfirmed":[[1,570.000]],"holds":[[1,30.000]],"lasting":30.000},
+  {"customer_id":2,"received":{"co2_kg":360.000,"impurities_kg":40.000},
+    "tanks":[[1,{"co2_kg":0.000,"impurities_kg":0.000}]],
+    "wells":[[9,{"co2_kg":360.000,"impurities_kg":40.000}]],
+    "lost":{"co2_kg":0.000,"impurities_kg":0.000},
+    "co2_injected_this_month":360.000,"emissions":0.000,
+    "unconfirmed":[[1,342.000]],"holds":[[1,18.000]],"lasting":18.000},
+  {"customer_id":3,"received":{"co2_kg":500.000,"impurities_kg":0.000},
+    "tanks":[[2,{"co2_kg":500.000,"impurities_kg":0.000}]],"wells":[],
+    "lost":{"co2_kg":0.000,"impurities_kg":0.000},
+    "co2_injected_this_month":0.000,"emissions":0.000,
+    "unconfirmed":[],"holds":[[1,0.000]],"lasting":0.000}],
+  "shortfalls":[[1,48.000]],"emitted":16.000,"unshared_emissions":16.000,"open_month":"2027-01"}
+  `
+
+test "the books are saved and read back in the form that databases already have" {
+  var books = three_customers()
+  books.send(:tank(1), :into(:well(9)), 1000)
+  books.gauge(1, 96)
+  books.send(:tank(1), :air, 48)
+  books.apply(noon_on("2027-01-10"), :emission(16))
+  expect json.encode(books) == as_saved.words().list().join("")
+  expect json.decode<Books>(as_saved) == books
+}
