@@ -1,6 +1,6 @@
 // Compares the balances with a plain model of NOTES.md, which keeps a list of parcels of gas in
 // floating point, and shares the emissions once, at the end.
-import ./books { Event }
+import ./event { Event }
 
 type CustomerId = Int where 0 <= it <= 2
 type TankId = Int where 0 <= it <= 1

@@ -6,7 +6,7 @@ import sql { Row }
 import server/row_ids { Id }
 import ./access { Entries }
 import ./bias { Bias }
-import ./books { Event }
+import ./event { Event }
 import ./gas { Gas, Kg, Purity }
 import ./holding { Place }
 

@@ -9,7 +9,8 @@ import server/scenarios { Reply, anonymous, kill, start }
 import server/test_db
 import server/two_worlds
 import ./balance
-import ./books { Books, Event }
+import ./books { Books }
+import ./event { Event }
 import ./gas { Gas, Kg, Mass }
 import ./holding { Place }
 import ./scene {

@@ -7,8 +7,9 @@ import time
 import server/db { Tx }
 import ./access { BooksLock }
 import ./bias { Bias }
-import ./books { Books, Event }
+import ./books { Books }
 import ./entry { Entry, Facts }
+import ./event { Event }
 import ./gas { Mass }
 import ./trial { Trial }
 

@@ -1,6 +1,7 @@
 // What a new outflow does to the shortfalls. They're compared one outflow at a time, since in any
 // total, even one tank's, a shortfall that shrinks would hide another that grows.
-import ./books { Books, Event }
+import ./books { Books }
+import ./event { Event }
 import ./gas { Mass }
 
 pub type Trial {

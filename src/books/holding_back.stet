@@ -1,0 +1,108 @@
+// How a surplus, or a vent's shortfall, is divided among the customers' holds.
+part of books
+
+// A surplus may be gas that was counted as injected, so that much is held until it's explained.
+fn Books.replace_holds(edit self, tank_id: Int, surplus: Mass) {
+  claim @has_divided_holds(old self, tank_id, surplus.units)
+  claim every after in @holdings {
+    after.grams_held_for(tank_id) <= after.unconfirmed_from(tank_id).units
+  }
+
+  claim every i, before in old @holdings {
+    every id: Int {
+      @holdings[i].unconfirmed_from(id)
+        == if id == tank_id and surplus == 0 { 0 } else { before.unconfirmed_from(id) }
+    }
+  }
+
+  // No gas moves, and nobody's emissions or lasting hold change.
+  claim every i, before in old @holdings {
+    @holdings[i].differs_only_in_holds(before) and @holdings[i].lasting == before.lasting
+  }
+
+  weights = @holdings.map(holding => holding.unconfirmed_from(tank_id))
+  shares = gas.divide(min(surplus, weights.sum()), weights)
+  prove weights.sum(weight => weight.units)
+    == @holdings.sum(holding => holding.unconfirmed_from(tank_id).units)
+  prove every i, share in shares { share <= weights[i] }
+  for i in 0..@holdings.size {
+    invariant every j in 0..i { @holdings[j].grams_held_for(tank_id) == shares[j].units }
+    invariant every j in i..@holdings.size { identical(@holdings[j], (old @holdings)[j]) }
+    invariant every j in 0..i {
+      every id: Int {
+        @holdings[j].unconfirmed_from(id)
+          == if id == tank_id and surplus == 0 {
+            0
+          } else {
+            (old @holdings)[j].unconfirmed_from(id)
+          }
+      }
+    }
+
+    @holdings[i].replace_hold(tank_id, shares[i], confirms: surplus == 0)
+  }
+
+  prove @holdings.sum(holding => holding.grams_held_for(tank_id))
+    == shares.sum(share => share.units)
+}
+
+// Whether this tank's holds are a surplus of that many grams, but no more than the CO2 that was
+// unconfirmed, in proportion to that CO2. Other tanks' holds have to be as they were.
+spec fn Books.has_divided_holds(self, before: Books, tank_id: Int, surplus: Int) -> Bool {
+  whole = before.holdings.sum(holding => holding.unconfirmed_from(tank_id).units)
+  held = min(surplus, whole)
+  @holdings.size == before.holdings.size
+    and @holdings.sum(holding => holding.grams_held_for(tank_id)) == held
+    and every i, earlier in before.holdings {
+      weight = earlier.unconfirmed_from(tank_id).units
+      gas.is_fair_share(@holdings[i].grams_held_for(tank_id), held, weight, whole)
+        and every id: Int {
+          id == tank_id or @holdings[i].holds.get(id) == earlier.holds.get(id)
+        }
+    }
+}
+
+// What a vent took beyond the books' gas was the surplus. The next stocktake won't find it, but
+// that's no sign that it was stored.
+fn Books.make_holds_last(edit self, tank_id: Int, shortfall: Mass) {
+  claim @has_made_holds_last(old self, tank_id, shortfall.units)
+
+  // No gas moves, and nobody's emissions change.
+  claim every i, before in old @holdings {
+    @holdings[i].differs_only_in_holds(before) and @holdings[i].lasting >= before.lasting
+  }
+
+  weights = @holdings.map(holding => holding.held_for(tank_id))
+  shares = gas.divide(min(shortfall, weights.sum()), weights)
+  prove weights.sum(weight => weight.units)
+    == @holdings.sum(holding => holding.grams_held_for(tank_id))
+  prove shares.sum(share => share.units)
+    == min(shortfall.units, weights.sum(weight => weight.units))
+  for i in 0..@holdings.size {
+    invariant @holdings.sum(holding => holding.lasting.units)
+      == (old @holdings).sum(holding => holding.lasting.units)
+        + shares[..i].sum(share => share.units)
+    invariant every j in i..@holdings.size { identical(@holdings[j], (old @holdings)[j]) }
+    invariant every j in 0..i {
+      @holdings[j].lasting == (old @holdings)[j].lasting + shares[j]
+        and has_made_lasting((old @holdings)[j], @holdings[j], tank_id)
+    }
+
+    @holdings[i].make_lasting(tank_id, shares[i])
+  }
+}
+
+// Whether that many grams of this tank's holds have become lasting, or all if they were less, in
+// proportion to those holds.
+spec fn Books.has_made_holds_last(self, before: Books, tank_id: Int, shortfall: Int) -> Bool {
+  whole = before.holdings.sum(holding => holding.grams_held_for(tank_id))
+  vented = min(shortfall, whole)
+  @holdings.size == before.holdings.size
+    and @holdings.sum(holding => holding.lasting.units)
+      == before.holdings.sum(holding => holding.lasting.units) + vented
+    and every i, earlier in before.holdings {
+      part = @holdings[i].lasting.units - earlier.lasting.units
+      gas.is_fair_share(part, vented, earlier.grams_held_for(tank_id), whole)
+        and has_made_lasting(earlier, @holdings[i], tank_id)
+    }
+}

@@ -1,0 +1,167 @@
+// How gas comes to the site, and moves between tanks, wells and the air.
+part of books
+
+pub spec fn Books.grams_in(self, place: Place) -> Int {
+  @holdings.sum(holding => holding.grams_in(place))
+}
+
+fn Books.deliver(edit self, customer_id: Int, tank_id: Int, delivered: Gas) {
+  // The site receives just what was delivered, and nobody else is credited with it.
+  claim @holdings.sum(holding => holding.received.co2)
+    == (old @holdings).sum(holding => holding.received.co2) + delivered.co2
+  claim @holdings.sum(holding => holding.received.impurities)
+    == (old @holdings).sum(holding => holding.received.impurities) + delivered.impurities
+  claim every i, before in old @holdings {
+    before.customer_id == customer_id or identical(@holdings[i], before)
+  }
+
+  claim every i in (old @holdings).size..@holdings.size { @holdings[i].customer_id == customer_id }
+  claim any holding in @holdings { holding.customer_id == customer_id }
+
+  // It's neither injected, held nor charged for.
+  claim every i, after in @holdings {
+    before = (old @holdings).get(i) else Holding(customer_id)
+    after.emissions == before.emissions
+      and after.co2_injected_this_month == before.co2_injected_this_month
+      and identical(after.unconfirmed, before.unconfirmed)
+      and identical(after.holds, before.holds)
+      and after.lasting == before.lasting
+  }
+
+  if @holdings.find_where(holding => holding.customer_id == customer_id) is some(i) {
+    @holdings[i].receive(tank_id, delivered)
+  } else {
+    var holding = Holding(customer_id)
+    holding.receive(tank_id, delivered)
+    @holdings.push(holding)
+  }
+}
+
+// Moves a metered mass out of `source`, taking from each customer in proportion to what they have
+// there. Returns the shortfall, which is what `source` doesn't hold, and is nobody's gas.
+fn Books.draw(edit self, source: Place, destination: Destination, metered: Mass) -> Mass {
+  require destination != :into(source)
+  spec held = (old self).grams_in(source)
+  spec moved = min(metered.units, held)
+
+  claim result.units == metered.units - moved
+  claim @holdings.size == (old @holdings).size
+  claim every i, before in old @holdings {
+    @holdings[i].customer_id == before.customer_id and @holdings[i].received == before.received
+  }
+
+  // A customer with no gas in this equipment isn't touched.
+  claim every i, before in old @holdings {
+    if before.grams_in(source) == 0 { identical(@holdings[i], before) }
+  }
+
+  // The others give up their fair shares, which add up to what was moved.
+  claim every i, before in old @holdings {
+    gave_its_share(before, @holdings[i], source, moved, held)
+  }
+
+  claim @grams_in(source) == held - moved
+  claim every i, before in old @holdings { has_arrived(before, @holdings[i], source, destination) }
+
+  // It counts as injected only if it goes into a well, and nobody's emissions change.
+  claim every i, before in old @holdings {
+    injected = if destination is :into(:well(_)) {
+      co2_taken(before, @holdings[i], source)
+    } else {
+      0
+    }
+
+    @holdings[i].co2_injected_this_month.units == before.co2_injected_this_month.units + injected
+      and @holdings[i].emissions == before.emissions
+  }
+
+  // What's injected is unconfirmed for the tank that it left, and no hold changes.
+  claim every i, before in old @holdings {
+    identical(@holdings[i].holds, before.holds)
+      and @holdings[i].lasting == before.lasting
+      and every id: Int {
+        is_injected = source == :tank(id) and destination is :into(:well(_))
+        @holdings[i].unconfirmed_from(id).units - before.unconfirmed_from(id).units
+          == if is_injected { co2_taken(before, @holdings[i], source) } else { 0 }
+      }
+  }
+
+  // Nobody gains by what goes into the air.
+  claim if destination is :air {
+    every i, before in old @holdings { has_gained_nothing(before, @holdings[i]) }
+  }
+
+  // Gas in other equipment stays where it is.
+  claim every i, before in old @holdings {
+    every place: Place {
+      if place != source and destination != :into(place) {
+        @holdings[i].gas_in(place) == before.gas_in(place)
+      }
+    }
+  }
+
+  // What couldn't be moved is recorded, against this equipment alone.
+  claim every id: Int {
+    @grams_short(id)
+      == (old self).grams_short(id) + if id == source.id() { metered.units - moved } else { 0 }
+  }
+
+  weights = @holdings.map(holding => holding.gas_in(source).mass())
+  available = min(metered, weights.sum())
+  shares = gas.divide(available, weights)
+  prove weights.sum(weight => weight.units) == held
+  prove shares.sum(share => share.units) == moved
+  for i in 0..@holdings.size {
+    // Without this, the proof that the shares add up needs a long search.
+    invariant @holdings.sum(holding => holding.grams_in(source))
+      == held - shares[..i].sum(share => share.units)
+
+    @holdings[i].send(source, destination, shares[i])
+  }
+
+  shortfall = metered - available
+  if shortfall > 0 { @shortfalls.get_or_insert(source.id(), 0) += shortfall }
+  shortfall
+}
+
+// Whether one customer gave up its fair share, when `moved` of the `held` grams left `source`.
+spec fn gave_its_share(
+  before: Holding,
+  after: Holding,
+  source: Place,
+  moved: Int,
+  held: Int,
+) -> Bool {
+  taken = before.grams_in(source) - after.grams_in(source)
+  co2 = co2_taken(before, after, source)
+  gas.is_fair_share(taken, moved, before.grams_in(source), held)
+    and gas.is_fair_share(co2, taken, before.co2_grams_in(source), before.grams_in(source))
+}
+
+// Whether what a customer gave up has arrived, or been lost, in its name.
+spec fn has_arrived(
+  before: Holding,
+  after: Holding,
+  source: Place,
+  destination: Destination,
+) -> Bool {
+  taken = before.grams_in(source) - after.grams_in(source)
+  co2 = co2_taken(before, after, source)
+  match destination {
+    :into(place) => after.grams_in(place) == before.grams_in(place) + taken
+      and after.co2_grams_in(place) == before.co2_grams_in(place) + co2
+      and after.lost == before.lost
+    :air => after.grams_lost() == before.grams_lost() + taken
+      and after.lost.co2.units == before.lost.co2.units + co2
+  }
+}
+
+spec fn has_gained_nothing(before: Holding, after: Holding) -> Bool {
+  after.received == before.received
+    and after.lost.co2 >= before.lost.co2
+    and after.lost.impurities >= before.lost.impurities
+    and every place: Place {
+      after.gas_in(place).co2 <= before.gas_in(place).co2
+        and after.gas_in(place).impurities <= before.gas_in(place).impurities
+    }
+}

@@ -1,0 +1,20 @@
+// What the meters say left a tank or a well, beyond what the books had there.
+part of books
+
+// Returns the shortfall that an event would have, if it were the next.
+pub fn Books.shortfall_of(self, event: Event) -> Mass {
+  claim result.units == @grams_short_for(event)
+
+  :flow(source, _, metered) = event else return 0
+  max(metered - @holdings.sum(holding => holding.gas_in(source).mass()), 0)
+}
+
+pub spec fn Books.grams_short_for(self, event: Event) -> Int {
+  if event is :flow(source, _, metered) { max(metered.units - @grams_in(source), 0) } else { 0 }
+}
+
+pub fn Books.shortfall(self) -> Mass { @shortfalls.values().sum() }
+
+spec fn Books.grams_short(self, equipment_id: Int) -> Int {
+  (@shortfalls.get(equipment_id) else 0).units
+}
