@@ -29,7 +29,7 @@ spec fn shows(balance: Balance, holding: Holding) -> Bool {
     and balance.lost == holding.lost
     and balance.injected.co2.units == holding.co2_grams_in_wells()
     and balance.injected.impurities == holding.wells.values().sum(held => held.impurities)
-    and balance.hold_kg == holding.holds.values().sum() + holding.lasting
+    and balance.hold_kg.units == holding.grams_held_in_all()
 }
 
 // Returns a balance for each customer who has delivered gas. What's carried is worked out afresh
@@ -119,7 +119,7 @@ fn of_holding(holding: Holding) -> Balance {
     lost: holding.lost,
     emissions_kg: holding.emissions,
     net_stored_kg: injected.co2 - holding.emissions,
-    hold_kg: holding.holds.values().sum() + holding.lasting,
+    hold_kg: holding.held_in_all(),
   }
 }
 

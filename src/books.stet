@@ -5,7 +5,7 @@ import json { Json }
 import time { YearMonth }
 import ./event { Event }
 import ./gas { Gas, Mass }
-import ./holding { Destination, Holding, Place, co2_taken, has_made_lasting }
+import ./holding { Destination, Holding, Place, co2_taken }
 import ./stock { Finding }
 
 pub type Books {
@@ -178,8 +178,11 @@ pub fn Books.apply(edit self, at: Moment, event: Event) {
       tank_id,
       max(metered.units - (old self).grams_in(:tank(tank_id)), 0),
     )
-    else => every i, after in @holdings {
-      identical(after.holds, ((old @holdings).get(i) else Holding(after.customer_id)).holds)
+    :flow(source, destination, _) => every i, before in old @holdings {
+      @holdings[i].has_counted_flow(before, source, destination)
+    }
+    :delivery(_, _, _) | :emission(_) => every i, after in @holdings {
+      after.has_same_holds((old @holdings).get(i) else Holding(after.customer_id))
     }
   }
 

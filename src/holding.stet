@@ -1,4 +1,6 @@
-// Where one customer's gas is, and what they've been charged of the site's emissions.
+// Where one customer's gas is, what they've been charged of the site's emissions, and their holds.
+part holding/holds
+
 import json { Json }
 import ./gas { Gas, Mass }
 
@@ -21,12 +23,15 @@ pub type Holding {
   pub readonly co2_injected_this_month: Mass = 0,
   pub readonly emissions: Mass = 0,  // Of the months that have been closed.
 
+  // The rest belong to holding/holds.stet. They'd be a record, but checkpoints have them here, and
+  // `books.books_read_back` can't be proved of one that's flattened or converted.
+
   // By tank: the CO2 that's been injected from it since its last stocktake with no surplus, less
   // what has become lasting.
-  pub readonly unconfirmed: Map<Int, Mass> = Map(),
+  unconfirmed: Map<Int, Mass> = Map(),
 
   // By tank: how much of that is held back from statements, until a surplus is explained.
-  pub readonly holds: Map<Int, Mass> = Map(),
+  holds: Map<Int, Mass> = Map(),
 
   // What was held for any tank and then vented. It's still held, whatever a stocktake finds.
   pub readonly lasting: Mass = 0,
@@ -70,16 +75,6 @@ pub fn Holding.in_wells(self) -> Gas { total(@wells) }
 
 pub spec fn Holding.co2_grams_in_wells(self) -> Int { @wells.values().sum(held => held.co2.units) }
 
-pub fn Holding.unconfirmed_from(self, tank_id: Int) -> Mass { @unconfirmed.get(tank_id) else 0 }
-
-pub fn Holding.held_for(self, tank_id: Int) -> Mass { @holds.get(tank_id) else 0 }
-
-pub spec fn Holding.grams_held_for(self, tank_id: Int) -> Int { (@holds.get(tank_id) else 0).units }
-
-pub spec fn Holding.differs_only_in_holds(self, other: Holding) -> Bool {
-  identical(self, Holding { ..other, unconfirmed: @unconfirmed, holds: @holds, lasting: @lasting })
-}
-
 fn total(by_equipment: Map<Int, Gas>) -> Gas {
   claim result.co2 == by_equipment.values().sum(held => held.co2)
   claim result.impurities == by_equipment.values().sum(held => held.impurities)
@@ -102,7 +97,6 @@ pub fn Holding.send(edit self, source: Place, destination: Destination, mass: Ma
   require mass <= @gas_in(source).mass(), destination != :into(source)
   claim @customer_id == old @customer_id and @received == old @received
   claim @emissions == old @emissions
-  claim identical(@holds, old @holds) and @lasting == old @lasting
   claim if mass == 0 { identical(self, old self) }
   claim @lost.mass() == (old @lost).mass() + if destination is :air { mass } else { 0 }
   claim every place: Place {
@@ -128,13 +122,10 @@ pub fn Holding.send(edit self, source: Place, destination: Destination, mass: Ma
 
   claim @lost.co2.units - (old @lost).co2.units
     == if destination is :air { co2_taken(old self, self, source) } else { 0 }
+  claim @lost.impurities >= (old @lost).impurities
   claim @co2_injected_this_month.units - (old @co2_injected_this_month).units
     == if destination is :into(:well(_)) { co2_taken(old self, self, source) } else { 0 }
-  claim every id: Int {
-    is_injected = source == :tank(id) and destination is :into(:well(_))
-    @unconfirmed_from(id).units - (old self).unconfirmed_from(id).units
-      == if is_injected { co2_taken(old self, self, source) } else { 0 }
-  }
+  claim @has_counted_flow(old self, source, destination)
 
   if mass == 0 { return }
   held = @gas_in(source)
@@ -149,47 +140,10 @@ pub fn Holding.send(edit self, source: Place, destination: Destination, mass: Ma
     :into(:well(id)) => {
       add(edit @wells, id, sent)
       @co2_injected_this_month += sent.co2
-      if source is :tank(tank_id) { @unconfirmed.get_or_insert(tank_id, 0) += sent.co2 }
+      if source is :tank(tank_id) { @count_injection(tank_id, sent.co2) }
     }
     :air => @lost = @lost.plus(sent)
   }
-}
-
-// A stocktake that confirms the injections from its tank keeps a later surplus from holding them.
-pub fn Holding.replace_hold(edit self, tank_id: Int, hold: Mass, confirms: Bool) {
-  claim @differs_only_in_holds(old self) and @lasting == old @lasting
-  claim @grams_held_for(tank_id) == hold.units
-  claim every id: Int { id == tank_id or @holds.get(id) == (old @holds).get(id) }
-  claim every id: Int {
-    @unconfirmed_from(id)
-      == if id == tank_id and confirms { 0 } else { (old self).unconfirmed_from(id) }
-  }
-
-  @holds[tank_id] = hold
-  if confirms { @unconfirmed[tank_id] = 0 }
-}
-
-// Puts part of a tank's hold out of any stocktake's reach, and keeps it from being held again.
-pub fn Holding.make_lasting(edit self, tank_id: Int, part: Mass) {
-  require part <= @held_for(tank_id)
-  claim @differs_only_in_holds(old self) and has_made_lasting(old self, self, tank_id)
-  claim @lasting == old @lasting + part
-
-  if part == 0 { return }
-  @holds[tank_id] = @held_for(tank_id) - part
-  @unconfirmed[tank_id] = @unconfirmed_from(tank_id) - part
-  @lasting += part
-}
-
-// Whether all that has become lasting was taken off this tank's hold and its unconfirmed CO2.
-pub spec fn has_made_lasting(before: Holding, after: Holding, tank_id: Int) -> Bool {
-  part = after.lasting.units - before.lasting.units
-  after.holds.values().sum() + after.lasting == before.holds.values().sum() + before.lasting
-    and every id: Int {
-      taken = if id == tank_id { part } else { 0 }
-      after.grams_held_for(id) == before.grams_held_for(id) - taken
-        and after.unconfirmed_from(id).units == before.unconfirmed_from(id).units - taken
-    }
 }
 
 pub fn Holding.close_month(edit self, share_of_emissions: Mass) {

@@ -16,9 +16,7 @@ pub fn Books.close_month(edit self) {
       and after.lost == before.lost
       and identical(after.tanks, before.tanks)
       and identical(after.wells, before.wells)
-      and identical(after.unconfirmed, before.unconfirmed)
-      and identical(after.holds, before.holds)
-      and after.lasting == before.lasting
+      and after.has_same_holds(before)
   }
 
   claim every i, before in old @holdings {

@@ -4,20 +4,9 @@ part of books
 // A surplus may be gas that was counted as injected, so that much is held until it's explained.
 fn Books.replace_holds(edit self, tank_id: Int, surplus: Mass) {
   claim @has_divided_holds(old self, tank_id, surplus.units)
+  claim every i, before in old @holdings { @holdings[i].has_same_gas_and_emissions(before) }
   claim every after in @holdings {
     after.grams_held_for(tank_id) <= after.unconfirmed_from(tank_id).units
-  }
-
-  claim every i, before in old @holdings {
-    every id: Int {
-      @holdings[i].unconfirmed_from(id)
-        == if id == tank_id and surplus == 0 { 0 } else { before.unconfirmed_from(id) }
-    }
-  }
-
-  // No gas moves, and nobody's emissions or lasting hold change.
-  claim every i, before in old @holdings {
-    @holdings[i].differs_only_in_holds(before) and @holdings[i].lasting == before.lasting
   }
 
   weights = @holdings.map(holding => holding.unconfirmed_from(tank_id))
@@ -29,14 +18,7 @@ fn Books.replace_holds(edit self, tank_id: Int, surplus: Mass) {
     invariant every j in 0..i { @holdings[j].grams_held_for(tank_id) == shares[j].units }
     invariant every j in i..@holdings.size { identical(@holdings[j], (old @holdings)[j]) }
     invariant every j in 0..i {
-      every id: Int {
-        @holdings[j].unconfirmed_from(id)
-          == if id == tank_id and surplus == 0 {
-            0
-          } else {
-            (old @holdings)[j].unconfirmed_from(id)
-          }
-      }
+      @holdings[j].has_replaced_hold((old @holdings)[j], tank_id, confirms: surplus == 0)
     }
 
     @holdings[i].replace_hold(tank_id, shares[i], confirms: surplus == 0)
@@ -47,7 +29,7 @@ fn Books.replace_holds(edit self, tank_id: Int, surplus: Mass) {
 }
 
 // Whether this tank's holds are a surplus of that many grams, but no more than the CO2 that was
-// unconfirmed, in proportion to that CO2. Other tanks' holds have to be as they were.
+// unconfirmed, in proportion to that CO2. With no surplus, that CO2 has to be confirmed.
 spec fn Books.has_divided_holds(self, before: Books, tank_id: Int, surplus: Int) -> Bool {
   whole = before.holdings.sum(holding => holding.unconfirmed_from(tank_id).units)
   held = min(surplus, whole)
@@ -56,9 +38,7 @@ spec fn Books.has_divided_holds(self, before: Books, tank_id: Int, surplus: Int)
     and every i, earlier in before.holdings {
       weight = earlier.unconfirmed_from(tank_id).units
       gas.is_fair_share(@holdings[i].grams_held_for(tank_id), held, weight, whole)
-        and every id: Int {
-          id == tank_id or @holdings[i].holds.get(id) == earlier.holds.get(id)
-        }
+        and @holdings[i].has_replaced_hold(earlier, tank_id, confirms: surplus == 0)
     }
 }
 
@@ -66,11 +46,7 @@ spec fn Books.has_divided_holds(self, before: Books, tank_id: Int, surplus: Int)
 // that's no sign that it was stored.
 fn Books.make_holds_last(edit self, tank_id: Int, shortfall: Mass) {
   claim @has_made_holds_last(old self, tank_id, shortfall.units)
-
-  // No gas moves, and nobody's emissions change.
-  claim every i, before in old @holdings {
-    @holdings[i].differs_only_in_holds(before) and @holdings[i].lasting >= before.lasting
-  }
+  claim every i, before in old @holdings { @holdings[i].has_same_gas_and_emissions(before) }
 
   weights = @holdings.map(holding => holding.held_for(tank_id))
   shares = gas.divide(min(shortfall, weights.sum()), weights)
@@ -85,7 +61,7 @@ fn Books.make_holds_last(edit self, tank_id: Int, shortfall: Mass) {
     invariant every j in i..@holdings.size { identical(@holdings[j], (old @holdings)[j]) }
     invariant every j in 0..i {
       @holdings[j].lasting == (old @holdings)[j].lasting + shares[j]
-        and has_made_lasting((old @holdings)[j], @holdings[j], tank_id)
+        and @holdings[j].has_made_lasting((old @holdings)[j], tank_id)
     }
 
     @holdings[i].make_lasting(tank_id, shares[i])
@@ -103,6 +79,6 @@ spec fn Books.has_made_holds_last(self, before: Books, tank_id: Int, shortfall: 
     and every i, earlier in before.holdings {
       part = @holdings[i].lasting.units - earlier.lasting.units
       gas.is_fair_share(part, vented, earlier.grams_held_for(tank_id), whole)
-        and has_made_lasting(earlier, @holdings[i], tank_id)
+        and @holdings[i].has_made_lasting(earlier, tank_id)
     }
 }

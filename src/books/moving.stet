@@ -23,9 +23,7 @@ fn Books.deliver(edit self, customer_id: Int, tank_id: Int, delivered: Gas) {
     before = (old @holdings).get(i) else Holding(customer_id)
     after.emissions == before.emissions
       and after.co2_injected_this_month == before.co2_injected_this_month
-      and identical(after.unconfirmed, before.unconfirmed)
-      and identical(after.holds, before.holds)
-      and after.lasting == before.lasting
+      and after.has_same_holds(before)
   }
 
   if @holdings.find_where(holding => holding.customer_id == customer_id) is some(i) {
@@ -77,13 +75,7 @@ fn Books.draw(edit self, source: Place, destination: Destination, metered: Mass)
 
   // What's injected is unconfirmed for the tank that it left, and no hold changes.
   claim every i, before in old @holdings {
-    identical(@holdings[i].holds, before.holds)
-      and @holdings[i].lasting == before.lasting
-      and every id: Int {
-        is_injected = source == :tank(id) and destination is :into(:well(_))
-        @holdings[i].unconfirmed_from(id).units - before.unconfirmed_from(id).units
-          == if is_injected { co2_taken(before, @holdings[i], source) } else { 0 }
-      }
+    @holdings[i].has_counted_flow(before, source, destination)
   }
 
   // Nobody gains by what goes into the air.
