@@ -70,3 +70,42 @@ spec fn Books.co2_grams_injected_this_month(self) -> Int {
 spec fn Books.co2_grams_in_wells(self) -> Int {
   @holdings.sum(holding => holding.co2_grams_in_wells())
 }
+
+// ## The rules that `apply` keeps
+// `opens_month` is true of a month's first event, which closes the month before.
+
+// An emission waits to be shared, along with any that a closed month had nobody to charge for.
+spec fn Books.has_counted_an_emission(
+  self,
+  before: Books,
+  event: Event,
+  opens_month: Bool,
+) -> Bool {
+  added = if event is :emission(mass) { mass.units } else { 0 }
+  were_shared = opens_month and before.can_share_emissions()
+  @emitted.units == before.emitted.units + added
+    and @unshared_emissions.units
+      == added + if were_shared { 0 } else { before.unshared_emissions.units }
+}
+
+// A month's injected CO2 is what has gone into the wells in it. A leak doesn't take it back.
+spec fn Books.has_counted_the_months_injections(
+  self,
+  before: Books,
+  event: Event,
+  opens_month: Bool,
+) -> Bool {
+  @every_holding_since(before, (was, now) => {
+    so_far = if opens_month { 0 } else { was.co2_injected_this_month.units }
+    added = if event is :flow(source, :into(:well(_)), _) { co2_taken(was, now, source) } else { 0 }
+    now.co2_injected_this_month.units == so_far + added
+  })
+}
+
+// Emissions are charged only when a month ends, and before the next month's first event counts.
+spec fn Books.has_charged_only_a_closed_month(self, before: Books, opens_month: Bool) -> Bool {
+  @every_holding_since(before, (was, now) => {
+    charged = now.emissions.units - was.emissions.units
+    if opens_month { before.is_fair_charge(was, charged) } else { charged == 0 }
+  })
+}

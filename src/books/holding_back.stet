@@ -82,3 +82,37 @@ spec fn Books.has_made_holds_last(self, before: Books, tank_id: Int, shortfall: 
         and @holdings[i].has_made_lasting(earlier, tank_id)
     }
 }
+
+// ## The rules that `apply` keeps
+
+// A stocktake replaces its tank's holds, and a vent's shortfall makes that much of them last.
+// Nothing else changes one, though an injection adds to what a later surplus can hold.
+spec fn Books.has_updated_holds(self, before: Books, event: Event) -> Bool {
+  match event {
+    :stocktake(tank_id, measured, tolerance) =>
+      @has_divided_holds(before, tank_id, before.grams_of_surplus(tank_id, measured, tolerance))
+    :flow(:tank(tank_id), :air, _) =>
+      @has_made_holds_last(before, tank_id, before.grams_short_for(event))
+    :flow(source, destination, _) =>
+      @every_holding_since(before, (was, now) => now.has_counted_flow(was, source, destination))
+    :delivery(_, _, _) | :emission(_) =>
+      @every_holding_since(before, (was, now) => now.has_same_holds(was))
+  }
+}
+
+// Nothing frees held gas that has been vented, and only a vent from a tank adds to it.
+spec fn Books.has_freed_no_lasting_hold(self, before: Books, event: Event) -> Bool {
+  @every_holding_since(
+    before,
+    (was, now) => now.lasting == was.lasting
+      or (now.lasting > was.lasting and event is :flow(:tank(_), :air, _)),
+  )
+}
+
+// A stocktake holds no more of a customer's CO2 than is unconfirmed for that tank.
+spec fn Books.holds_no_more_than_was_injected(self, event: Event) -> Bool {
+  :stocktake(tank_id, _, _) = event else return true
+  every holding in @holdings {
+    holding.grams_held_for(tank_id) <= holding.unconfirmed_from(tank_id).units
+  }
+}

@@ -7,10 +7,7 @@ pub spec fn Books.grams_in(self, place: Place) -> Int {
 
 fn Books.deliver(edit self, customer_id: Int, tank_id: Int, delivered: Gas) {
   // The site receives just what was delivered, and nobody else is credited with it.
-  claim @holdings.sum(holding => holding.received.co2)
-    == (old @holdings).sum(holding => holding.received.co2) + delivered.co2
-  claim @holdings.sum(holding => holding.received.impurities)
-    == (old @holdings).sum(holding => holding.received.impurities) + delivered.impurities
+  claim @has_received(old self, delivered)
   claim every i, before in old @holdings {
     before.customer_id == customer_id or identical(@holdings[i], before)
   }
@@ -19,12 +16,12 @@ fn Books.deliver(edit self, customer_id: Int, tank_id: Int, delivered: Gas) {
   claim any holding in @holdings { holding.customer_id == customer_id }
 
   // It's neither injected, held nor charged for.
-  claim every i, after in @holdings {
-    before = (old @holdings).get(i) else Holding(customer_id)
-    after.emissions == before.emissions
-      and after.co2_injected_this_month == before.co2_injected_this_month
-      and after.has_same_holds(before)
-  }
+  claim @every_holding_since(
+    old self,
+    (was, now) => now.emissions == was.emissions
+      and now.co2_injected_this_month == was.co2_injected_this_month
+      and now.has_same_holds(was),
+  )
 
   if @holdings.find_where(holding => holding.customer_id == customer_id) is some(i) {
     @holdings[i].receive(tank_id, delivered)
@@ -33,6 +30,13 @@ fn Books.deliver(edit self, customer_id: Int, tank_id: Int, delivered: Gas) {
     holding.receive(tank_id, delivered)
     @holdings.push(holding)
   }
+}
+
+spec fn Books.has_received(self, before: Books, delivered: Gas) -> Bool {
+  @holdings.sum(holding => holding.received.co2)
+      == before.holdings.sum(holding => holding.received.co2) + delivered.co2
+    and @holdings.sum(holding => holding.received.impurities)
+      == before.holdings.sum(holding => holding.received.impurities) + delivered.impurities
 }
 
 // Moves a metered mass out of `source`, taking from each customer in proportion to what they have
@@ -53,13 +57,8 @@ fn Books.draw(edit self, source: Place, destination: Destination, metered: Mass)
     if before.grams_in(source) == 0 { identical(@holdings[i], before) }
   }
 
-  // The others give up their fair shares, which add up to what was moved.
-  claim every i, before in old @holdings {
-    gave_its_share(before, @holdings[i], source, moved, held)
-  }
-
-  claim @grams_in(source) == held - moved
-  claim every i, before in old @holdings { has_arrived(before, @holdings[i], source, destination) }
+  // The others give up their fair shares.
+  claim @has_moved(old self, source, destination, moved)
 
   // It counts as injected only if it goes into a well, and nobody's emissions change.
   claim every i, before in old @holdings {
@@ -116,6 +115,24 @@ fn Books.draw(edit self, source: Place, destination: Destination, metered: Mass)
   shortfall
 }
 
+// Whether that many grams have left `source`, and each customer's fair share of them has arrived,
+// or been lost, in its name.
+spec fn Books.has_moved(
+  self,
+  before: Books,
+  source: Place,
+  destination: Destination,
+  grams: Int,
+) -> Bool {
+  held = before.grams_in(source)
+  @holdings.size == before.holdings.size
+    and @grams_in(source) == held - grams
+    and every i, was in before.holdings {
+      gave_its_share(was, @holdings[i], source, grams, held)
+        and has_arrived(was, @holdings[i], source, destination)
+    }
+}
+
 // Whether one customer gave up its fair share, when `moved` of the `held` grams left `source`.
 spec fn gave_its_share(
   before: Holding,
@@ -156,4 +173,48 @@ spec fn has_gained_nothing(before: Holding, after: Holding) -> Bool {
       after.gas_in(place).co2 <= before.gas_in(place).co2
         and after.gas_in(place).impurities <= before.gas_in(place).impurities
     }
+}
+
+// ## The rules that `apply` keeps
+
+// Only a delivery brings gas to the site.
+spec fn Books.has_received_only_a_delivery(self, before: Books, event: Event) -> Bool {
+  @has_received(before, if event is :delivery(_, _, delivered) { delivered } else { Gas {} })
+}
+
+// A customer's first delivery opens its holding, and nothing else does. None is ever closed.
+spec fn Books.has_opened_only_a_senders_holding(self, before: Books, event: Event) -> Bool {
+  :delivery(sender_id, _, _) = event else return @holdings.size == before.holdings.size
+  @holdings.size >= before.holdings.size
+    and any holding in @holdings { holding.customer_id == sender_id }
+}
+
+// An outflow takes what was metered, or else all that's there.
+spec fn Books.has_shared_an_outflow(self, before: Books, event: Event) -> Bool {
+  :flow(source, destination, metered) = event else return true
+  @has_moved(before, source, destination, min(metered.units, before.grams_in(source)))
+}
+
+// A delivery goes into its tank, in its sender's name. No other gas moves, except in an outflow or
+// out of a stocktake's tank.
+spec fn Books.has_moved_no_other_gas(self, before: Books, event: Event) -> Bool {
+  @every_holding_since(
+    before,
+    (was, now) => now.customer_id == was.customer_id and every place: Place {
+      added = event.delivered_to(now.customer_id, place)
+      event.flows_through(place)
+        or (now.gas_in(place).co2 == was.gas_in(place).co2 + added.co2
+          and now.gas_in(place).impurities == was.gas_in(place).impurities + added.impurities)
+    },
+  )
+}
+
+// Nobody loses gas, except by a vent or a stocktake of equipment that they had gas in.
+spec fn Books.has_lost_gas_only_where_it_was(self, before: Books, event: Event) -> Bool {
+  @every_holding_since(
+    before,
+    (was, now) => now.lost == was.lost
+      or (event is :flow(source, :air, _) and was.grams_in(source) > 0)
+      or (event is :stocktake(tank_id, _, _) and was.grams_in(:tank(tank_id)) > 0),
+  )
 }

@@ -18,3 +18,14 @@ pub fn Books.shortfall(self) -> Mass { @shortfalls.values().sum() }
 spec fn Books.grams_short(self, equipment_id: Int) -> Int {
   (@shortfalls.get(equipment_id) else 0).units
 }
+
+// ## The rules that `apply` keeps
+
+// An outflow's shortfall is added to the total of the equipment that it left, and to no other.
+spec fn Books.has_recorded_its_shortfall(self, before: Books, event: Event) -> Bool {
+  every id: Int {
+    is_source = event is :flow(source, _, _) and source.id() == id
+    @grams_short(id)
+      == before.grams_short(id) + if is_source { before.grams_short_for(event) } else { 0 }
+  }
+}
