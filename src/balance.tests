@@ -216,7 +216,7 @@ test "no stocktake frees held gas that was vented, and nothing else is held for 
     if step is :vent(tank, _) {
       expect holds == holds_once_confirmed(before, [])
       held_for_tank = holds.sum() - holds_once_confirmed(before, [tank]).sum()
-      vented = min(books.shortfall() - before.shortfall(), held_for_tank)
+      vented = min(books.total_shortfall() - before.total_shortfall(), held_for_tank)
     }
 
     expect kept.sum() == kept_before.sum() + vented

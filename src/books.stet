@@ -11,7 +11,7 @@ import ./stock { Finding }
 pub type Books {
   pub readonly holdings: List<Holding> = [],
 
-  // By equipment: how much more was metered out of it than the books said it held.
+  // By equipment: the total of its outflows' shortfalls.
   pub readonly shortfalls: Map<Int, Mass> = Map(),
 
   pub readonly emitted: Mass = 0,
@@ -83,8 +83,10 @@ pub fn Books.apply(edit self, at: Moment, event: Event) {
 
   match event {
     :delivery(customer_id, tank_id, delivered) => @deliver(customer_id, tank_id, delivered)
-    :flow(source, destination, mass) => {
-      shortfall = @draw(source, destination, mass)
+    :flow(source, destination, metered) => {
+      shortfall = @shortfall_of(event)
+      @draw(source, destination, metered - shortfall)
+      @record_shortfall(source, shortfall)
       if source is :tank(tank_id) and destination is :air { @make_holds_last(tank_id, shortfall) }
     }
     :emission(mass) => {
@@ -93,7 +95,7 @@ pub fn Books.apply(edit self, at: Moment, event: Event) {
     }
     :stocktake(tank_id, measured, tolerance) => {
       found = @compare(tank_id, measured, tolerance)
-      _ = @draw(:tank(tank_id), :air, found.missing_kg)
+      @draw(:tank(tank_id), :air, found.missing_kg)
       @replace_holds(tank_id, found.surplus_kg)
     }
   }

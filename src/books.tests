@@ -7,40 +7,44 @@ fn three_customers() -> Books {
   books
 }
 
+fn noon_on(date: Str) -> Moment { time.parse("{date}T12:00:00Z") else panic("that's a date") }
+
+fn Books.send(edit self, source: Place, destination: Destination, metered: Mass) {
+  @apply(noon_on("2027-01-10"), :flow(source, destination, metered))
+}
+
 fn Books.co2_lost(self) -> List<Mass> { @holdings.map(holding => holding.lost.co2) }
 fn Books.co2_in_wells(self) -> List<Mass> { @holdings.map(holding => holding.in_wells().co2) }
 
 test "a vent is shared by those with gas in that tank" {
   var books = three_customers()
-  _ = books.draw(:tank(1), :air, 100)
+  books.send(:tank(1), :air, 100)
   expect books.co2_lost() == [60, 36, 0]
 }
 
 test "a customer whose gas has moved on doesn't share a later vent" {
   var books = three_customers()
-  _ = books.draw(:tank(1), :into(:well(9)), 1000)
-  _ = books.draw(:tank(2), :into(:tank(1)), 200)
-  _ = books.draw(:tank(1), :air, 50)
+  books.send(:tank(1), :into(:well(9)), 1000)
+  books.send(:tank(2), :into(:tank(1)), 200)
+  books.send(:tank(1), :air, 50)
   expect books.co2_lost() == [0, 0, 50]
 }
 
 test "a well's leak is shared by those with gas in that well" {
   var books = three_customers()
-  _ = books.draw(:tank(1), :into(:well(8)), 500)
-  _ = books.draw(:tank(2), :into(:well(9)), 500)
-  _ = books.draw(:well(8), :air, 50)
+  books.send(:tank(1), :into(:well(8)), 500)
+  books.send(:tank(2), :into(:well(9)), 500)
+  books.send(:well(8), :air, 50)
   expect books.co2_in_wells() == [270, 162, 500]
 }
 
 test "what a tank doesn't hold is a shortfall, and is nobody's" {
   var books = three_customers()
-  _ = books.draw(:tank(1), :into(:well(9)), 1030)
-  _ = books.draw(:tank(1), :air, 5)
+  books.send(:tank(1), :into(:well(9)), 1030)
+  books.send(:tank(1), :air, 5)
   expect books.co2_in_wells() == [600, 360, 0] and books.co2_lost() == [0, 0, 0]
-  expect books.shortfalls.get(1) == 35 and books.shortfall() == 35
+  expect books.shortfalls.get(1) == 35 and books.total_shortfall() == 35
 }
-
-fn noon_on(date: Str) -> Moment { time.parse("{date}T12:00:00Z") else panic("that's a date") }
 
 fn Books.emissions_charged(self) -> List<Mass> {
   var closed = copy self
@@ -87,18 +91,18 @@ test "past the tolerance, all that's missing is shared by those with gas in that
   expect books.co2_lost() == [0, 0, 0]
 
   books.gauge(1, 900, tolerance: 99.999)
-  expect books.co2_lost() == [60, 36, 0] and books.shortfall() == 0
+  expect books.co2_lost() == [60, 36, 0] and books.total_shortfall() == 0
 }
 
 test "a surplus isn't added to the tank, and restores no loss or shortfall" {
   var books = three_customers()
-  _ = books.draw(:tank(2), :air, 510)
+  books.send(:tank(2), :air, 510)
   expect books.compare(2, 80, tolerance: 80).surplus_kg == 0
   expect books.compare(2, 80, tolerance: 79.999).surplus_kg == 80
 
   books.gauge(2, 80)
   expect books.compare(2, 0, tolerance: 0).book_kg == 0
-  expect books.co2_lost() == [0, 0, 500] and books.shortfall() == 10
+  expect books.co2_lost() == [0, 0, 500] and books.total_shortfall() == 10
 }
 
 fn Books.held_for(self, tank_id: Int) -> List<Mass> {
@@ -107,16 +111,16 @@ fn Books.held_for(self, tank_id: Int) -> List<Mass> {
 
 test "a surplus holds only what was really injected from that tank, even if it has since leaked" {
   var books = three_customers()
-  _ = books.draw(:tank(2), :into(:tank(1)), 500)
-  _ = books.draw(:tank(1), :into(:well(9)), 1600)
-  _ = books.draw(:well(9), :air, 750)
+  books.send(:tank(2), :into(:tank(1)), 500)
+  books.send(:tank(1), :into(:well(9)), 1600)
+  books.send(:well(9), :air, 750)
   for tank_id in [1, 2] { books.gauge(tank_id, 5000) }
   expect books.held_for(1) == [600, 360, 500] and books.held_for(2) == [0, 0, 0]
 }
 
 test "a stocktake that agrees, even by its tolerance, or finds gas missing, ends the holds for good" {
   var books = three_customers()
-  _ = books.draw(:tank(2), :into(:well(9)), 100)
+  books.send(:tank(2), :into(:well(9)), 100)
   books.gauge(2, 430)
   expect books.held_for(2) == [0, 0, 30]
 
@@ -129,16 +133,12 @@ test "a stocktake that agrees, even by its tolerance, or finds gas missing, ends
 test "a held gram that can't be divided goes to whoever delivered first" {
   var books = Books()
   for customer_id in [2, 1] { books.deliver(customer_id, 1, Gas.of(10, 1)) }
-  _ = books.draw(:tank(1), :into(:well(9)), 20)
+  books.send(:tank(1), :into(:well(9)), 20)
   books.gauge(1, 0.003)
   expect books.held_for(1) == [0.002, 0.001]
 }
 
 // ## Lasting holds
-
-fn Books.send(edit self, source: Place, destination: Destination, metered: Mass) {
-  @apply(noon_on("2027-01-10"), :flow(source, destination, metered))
-}
 
 fn Books.lasting(self) -> List<Mass> { @holdings.map(holding => holding.lasting) }
 
@@ -150,7 +150,7 @@ test "no shortfall makes a hold last, but that of a vent from the hold's own tan
   books.send(:tank(1), :into(:well(9)), 10)
   books.send(:tank(2), :air, 510)
   books.send(:well(9), :air, 1010)
-  expect books.shortfall() == 40 and books.lasting() == [0, 0, 0]
+  expect books.total_shortfall() == 40 and books.lasting() == [0, 0, 0]
 
   books.send(:tank(1), :air, 48)
   expect books.lasting() == [30, 18, 0] and books.held_for(1) == [30, 18, 0]

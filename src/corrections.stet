@@ -84,7 +84,7 @@ fn add_correction(monitor: Monitor, edit tx: Tx, new: NewCorrection) -> Created<
   Created(Corrected {
     correction: format.Flat(correction),
     customers: effects(before, after),
-    shortfall_kg: after.shortfall(),
+    shortfall_kg: after.total_shortfall(),
   })
 }
 

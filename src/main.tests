@@ -202,9 +202,9 @@ fn Model.apply(self, edit books: Books, reading: Reading) {
 fn Model.shortfalls(self) -> Map<Int, Kg> {
   var books = Books(), by_id = Map<Int, Kg>()
   for reading in @standing() {
-    before = books.shortfall()
+    before = books.total_shortfall()
     @apply(edit books, reading)
-    by_id[reading.id] = books.shortfall() - before
+    by_id[reading.id] = books.total_shortfall() - before
   }
 
   by_id
@@ -382,7 +382,7 @@ fn compare_with_model(actions: [Action], report_days: [Int]) {
       shown = admin().get("/balance")
       expected = balance.all(model.books()).sorted_by(one => one.customer_id)
       expect shown.json_at("customers") == json.encode(expected)
-      expect kg_at(shown, "shortfall_kg") == model.books().shortfall()
+      expect kg_at(shown, "shortfall_kg") == model.books().total_shortfall()
     }
 
     model.compare_entries()
@@ -511,7 +511,7 @@ test "once its readings are mended, the site has the books it would have had" (d
     shown = admin().get("/balance")
     expect shown.json_at("customers")
       == json.encode(balance.all(books).sorted_by(one => one.customer_id))
-    expect kg_at(shown, "shortfall_kg") == books.shortfall()
+    expect kg_at(shown, "shortfall_kg") == books.total_shortfall()
   })
 }
 

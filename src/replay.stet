@@ -34,9 +34,6 @@ pub fn position_of(saved: Entry) -> Position {
   Position { at: saved.facts.value.at, slot: saved.taken_slot else saved.id.value }
 }
 
-// This comes after the entry at this position, and before any other that follows it.
-pub fn Position.next(self) -> Position { Position { at: @at, slot: @slot + 1 } }
-
 // No entry may be before this.
 pub const beginning = start_of(Moment.from_ms(time.min_millis))
 

@@ -68,7 +68,7 @@ fn site_balance(books: Books) -> SiteBalance {
     emissions_kg: books.emitted,
     net_stored_kg: injected.co2 - books.emitted,
     hold_kg: customers.sum(customer => customer.hold_kg),
-    shortfall_kg: books.shortfall(),
+    shortfall_kg: books.total_shortfall(),
     customers: customers.sorted_by(customer => customer.customer_id),
   }
 }
@@ -117,7 +117,7 @@ fn show_contents(staff: Staff<Bearer>, edit tx: Tx, id: Int, as_of: AsOf) -> Div
 
   books = as_of.books(edit tx)
   shares = books.holdings.map(holding => share(holding.customer_id, holding.gas_in(place)))
-  division(shares, books.shortfalls.get(id) else 0)
+  division(shares, books.total_shortfall_from(id))
 }
 
 // Shows how an outflow or a stocktake's missing gas was divided, by the books as they now are.
@@ -129,15 +129,16 @@ fn show_shares(staff: Staff<Bearer>, edit tx: Tx, id: Int) -> Division {
   // It moved nothing, and whatever has its place now is another entry.
   if found.voided_at is not none { return division([], 0) }
 
-  position = replay.position_of(found)
-  before = replay.books_before(edit tx, position)
-  after = replay.books_before(edit tx, position.next())
+  event = replay.event_of(edit tx, found.facts.value)
+  before = replay.books_before(edit tx, replay.position_of(found))
+  var after = copy before
+  after.apply(found.facts.value.at, event)
   division(
     before.holdings.map(holding => {
       left = after.holding_of(holding.customer_id).gas_in(source)
       share(holding.customer_id, holding.gas_in(source).minus(left))
     }),
-    after.shortfall() - before.shortfall(),
+    before.shortfall_of(event),
   )
 }
 

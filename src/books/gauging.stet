@@ -9,11 +9,7 @@ pub fn Books.compare(self, tank_id: Int, measured: Mass, tolerance: Mass) -> Fin
   claim result.missing_kg.units == stock.grams_missing(held, measured.units, tolerance.units)
   claim result.surplus_kg.units == @grams_of_surplus(tank_id, measured, tolerance)
 
-  stock.compare(
-    @holdings.sum(holding => holding.gas_in(:tank(tank_id)).mass()),
-    measured,
-    tolerance,
-  )
+  stock.compare(@mass_in(:tank(tank_id)), measured, tolerance)
 }
 
 spec fn Books.grams_of_surplus(self, tank_id: Int, measured: Mass, tolerance: Mass) -> Int {

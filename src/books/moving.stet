@@ -5,6 +5,12 @@ pub spec fn Books.grams_in(self, place: Place) -> Int {
   @holdings.sum(holding => holding.grams_in(place))
 }
 
+fn Books.mass_in(self, place: Place) -> Mass {
+  claim result.units == @grams_in(place)
+
+  @holdings.sum(holding => holding.gas_in(place).mass())
+}
+
 fn Books.deliver(edit self, customer_id: Int, tank_id: Int, delivered: Gas) {
   // The site receives just what was delivered, and nobody else is credited with it.
   claim @has_received(old self, delivered)
@@ -39,14 +45,12 @@ spec fn Books.has_received(self, before: Books, delivered: Gas) -> Bool {
       == before.holdings.sum(holding => holding.received.impurities) + delivered.impurities
 }
 
-// Moves a metered mass out of `source`, taking from each customer in proportion to what they have
-// there. Returns the shortfall, which is what `source` doesn't hold, and is nobody's gas.
-fn Books.draw(edit self, source: Place, destination: Destination, metered: Mass) -> Mass {
+// Moves gas out of `source`, taking from each customer in proportion to what they have there.
+fn Books.draw(edit self, source: Place, destination: Destination, mass: Mass) {
   require destination != :into(source)
+  proved require mass.units <= @grams_in(source)
   spec held = (old self).grams_in(source)
-  spec moved = min(metered.units, held)
 
-  claim result.units == metered.units - moved
   claim @holdings.size == (old @holdings).size
   claim every i, before in old @holdings {
     @holdings[i].customer_id == before.customer_id and @holdings[i].received == before.received
@@ -58,7 +62,7 @@ fn Books.draw(edit self, source: Place, destination: Destination, metered: Mass)
   }
 
   // The others give up their fair shares.
-  claim @has_moved(old self, source, destination, moved)
+  claim @has_moved(old self, source, destination, mass.units)
 
   // It counts as injected only if it goes into a well, and nobody's emissions change.
   claim every i, before in old @holdings {
@@ -91,17 +95,10 @@ fn Books.draw(edit self, source: Place, destination: Destination, metered: Mass)
     }
   }
 
-  // What couldn't be moved is recorded, against this equipment alone.
-  claim every id: Int {
-    @grams_short(id)
-      == (old self).grams_short(id) + if id == source.id() { metered.units - moved } else { 0 }
-  }
-
   weights = @holdings.map(holding => holding.gas_in(source).mass())
-  available = min(metered, weights.sum())
-  shares = gas.divide(available, weights)
+  shares = gas.divide(mass, weights)
   prove weights.sum(weight => weight.units) == held
-  prove shares.sum(share => share.units) == moved
+  prove shares.sum(share => share.units) == mass.units
   for i in 0..@holdings.size {
     // Without this, the proof that the shares add up needs a long search.
     invariant @holdings.sum(holding => holding.grams_in(source))
@@ -109,10 +106,6 @@ fn Books.draw(edit self, source: Place, destination: Destination, metered: Mass)
 
     @holdings[i].send(source, destination, shares[i])
   }
-
-  shortfall = metered - available
-  if shortfall > 0 { @shortfalls.get_or_insert(source.id(), 0) += shortfall }
-  shortfall
 }
 
 // Whether that many grams have left `source`, and each customer's fair share of them has arrived,
