@@ -46,15 +46,20 @@ claim beginning.at.ms() <= time.min_millis and the_end.at.ms() >= time.max_milli
 // A wider spacing stores fewer checkpoints, and makes each request replay more entries.
 pub data Spacing { entries_per_checkpoint: Int }
 
+fn entries_per_checkpoint() -> Int { settings.Given<Spacing>.get().entries_per_checkpoint }
+
 data Checkpoint { last: Position, books: json.AsText<Books> }
 Checkpoint is Row { books as "saved_books" }
 
 data Line is Row { slot: Int, facts: Facts }
 
+// An entry as it counts, once its meter is corrected.
+data Step { position: Position, event: Event }
+
 // Returns the books after all the entries that come before `end`.
 pub fn books_before(edit tx: Tx, end: Position) -> Books {
   var reached = checkpoint_before(edit tx, end)
-  while reached.advance(edit tx, end, ignore) {}
+  while reached.advance(edit tx, end) {}
   reached.books.value
 }
 
@@ -63,40 +68,56 @@ pub fn event_of(edit tx: Tx, facts: Facts) -> Event {
   facts.event(biases_between(edit tx, facts.at, facts.at))
 }
 
-// Whatever changes the journal or the corrections has to call this in the same transaction, with a
-// position that's no later than the first entry it affects. Returns the books as they now are.
-// `watch` is given each entry that's replayed, with the books just before it.
-pub fn recalculate(
-  edit tx: Tx,
-  lock: BooksLock,
-  from: Position,
-  watch: fn(Position, Books, Event) = ignore,
-) -> Books {
-  checkpoints = access.checkpoints_to_write(lock)
-  tx.execute("delete from {checkpoints} where (at, slot) >= ({from.at}, {from.slot})")
+// Whatever changes the journal or the corrections has to call this or `recalculate_outflow` in the
+// same transaction, with a position that's no later than the first entry it affects. Returns the
+// books as they now are.
+pub fn recalculate(edit tx: Tx, lock: BooksLock, from: Position) -> Books {
+  claim if succeeds { rewind(from: from) returned _ }
 
-  var reached = checkpoint_before(edit tx, from)
-  while reached.advance(edit tx, the_end, watch) { tx.insert(checkpoints, reached) }
+  var reached = rewind(edit tx, lock, from)
+  while reached.advance(edit tx, the_end) { reached.save(edit tx, lock) }
   access.hold_token(edit tx, lock.staff)
   reached.books.value
 }
 
-pub fn ignore(_: Position, _: Books, _: Event) {}
-
-// Recalculates from a new outflow. Returns its own shortfall, plus all that it adds to later ones.
+// Like `recalculate`, from a new outflow. Returns its own shortfall, plus all that it adds to later
+// ones. It tries the outflow as it goes, so that the journal is read once.
 pub fn recalculate_outflow(edit tx: Tx, lock: BooksLock, outflow: Position) -> Mass {
-  var tried: Trial? = none
-  _ = recalculate(edit tx, lock, outflow, (position, books, event) => {
-    if edit tried is some(begun) { begun.follow(books, position.at, event) }
-    if position == outflow { tried = Trial(books, event) }
-  })
+  claim if succeeds { rewind(from: outflow) returned _ }
 
+  var reached = rewind(edit tx, lock, outflow), tried: Trial? = none
+  loop {
+    steps = reached.steps_toward(edit tx, the_end)
+    for step in steps {
+      if step.position == outflow {
+        tried = Trial(reached.books.value, step.event)
+      } else if edit tried is some(begun) {
+        begun.follow(reached.books.value, step.position.at, step.event)
+      }
+
+      reached.apply(step)
+    }
+
+    if steps.size < entries_per_checkpoint() { break }
+    reached.save(edit tx, lock)
+  }
+
+  access.hold_token(edit tx, lock.staff)
   tried?.growth else panic("the new outflow is in the journal")
 }
 
 // Whether the books have been recalculated, from no later than an entry with this time and slot.
 pub spec fn has_recalculated(at: Moment, slot: Int) -> Bool {
-  any recalculate(_, _, from, _) returned _ { not Position { at, slot }.is_before(from) }
+  entry = Position { at, slot }
+  (any recalculate(_, _, from) returned _ { not entry.is_before(from) })
+    or any recalculate_outflow(_, _, from) returned _ { not entry.is_before(from) }
+}
+
+// Deletes the checkpoints that count anything from this position on, and returns the last one left.
+fn rewind(edit tx: Tx, lock: BooksLock, from: Position) -> Checkpoint {
+  checkpoints = access.checkpoints_to_write(lock)
+  tx.execute("delete from {checkpoints} where (at, slot) >= ({from.at}, {from.slot})")
+  checkpoint_before(edit tx, from)
 }
 
 fn checkpoint_before(edit tx: Tx, end: Position) -> Checkpoint {
@@ -107,30 +128,36 @@ fn checkpoint_before(edit tx: Tx, end: Position) -> Checkpoint {
   found else Checkpoint { last: beginning, books: json.AsText(Books()) }
 }
 
+fn Checkpoint.save(self, edit tx: Tx, lock: BooksLock) {
+  tx.insert(access.checkpoints_to_write(lock), self)
+}
+
 // Applies the entries up to the next checkpoint. Returns false if it got to `end` first.
-fn Checkpoint.advance(
-  edit self,
-  edit tx: Tx,
-  end: Position,
-  watch: fn(Position, Books, Event),
-) -> Bool {
-  wanted = settings.Given<Spacing>.get().entries_per_checkpoint
+fn Checkpoint.advance(edit self, edit tx: Tx, end: Position) -> Bool {
+  steps = @steps_toward(edit tx, end)
+  for step in steps { @apply(step) }
+  steps.size == entries_per_checkpoint()
+}
+
+fn Checkpoint.apply(edit self, step: Step) {
+  @last = step.position
+  @books.value.apply(step.position.at, step.event)
+}
+
+// Returns the entries up to the next checkpoint, or those before `end` if that's fewer.
+fn Checkpoint.steps_toward(self, edit tx: Tx, end: Position) -> List<Step> {
   lines = tx.all<Line>("""
     select *, {entry.slot} as slot from {access.journal_to_replay()}
     where (at, {entry.slot}) > ({@last.at}, {@last.slot})
       and (at, {entry.slot}) < ({end.at}, {end.slot})
-    order by at, slot limit {wanted}
+    order by at, slot limit {entries_per_checkpoint()}
     """)
-  newest = lines.last() else return false
+  newest = lines.last() else return []
   biases = biases_between(edit tx, @last.at, newest.facts.at)
-  for line in lines {
-    event = line.facts.event(biases)
-    @last = Position { at: line.facts.at, slot: line.slot }
-    watch(@last, @books.value, event)
-    @books.value.apply(@last.at, event)
-  }
-
-  lines.size == wanted
+  lines.map(line => Step {
+    position: Position { at: line.facts.at, slot: line.slot },
+    event: line.facts.event(biases),
+  })
 }
 
 fn biases_between(edit tx: Tx, earliest: Moment, latest: Moment) -> List<Bias> {

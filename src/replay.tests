@@ -26,6 +26,19 @@ test "a late entry replaces the checkpoints after it, and keeps those before" {
   })
 }
 
+test "a late outflow replaces the checkpoints after it, unless it's refused" {
+  with_site(() => {
+    for day in ["01-01", "01-02", "01-04", "01-05", "01-06"] {
+      _ = created(deliver(day, cement, 100))
+    }
+
+    expect vent("01-03", 201).status() == 409 and checkpoint_slots() == "2 4"
+    _ = created(vent("01-03", 200))
+    expect checkpoint_slots() == "2 3 5"
+    expect kg_at(admin().get("/balance"), "in_tanks.co2_kg") == 300
+  })
+}
+
 test "entries that are made at once all count, in the order of their times" {
   with_site(() => {
     _ = created(deliver("01-01", cement, 1000))
