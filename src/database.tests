@@ -42,7 +42,7 @@ test "saved entries keep their order, and a new one can take an old voided one's
     expect scene.each_customers("net_stored_kg") == [0, 500]
 
     // Cement's meter now has two free places.
-    expect scene.void(admin(), 4).status() == 200
+    scene.void(4)
     _ = created(deliver("01-01", cement, 400))
     expect scene.listed_ids(admin()) == [1, 6, 2, 5, 3, 4]
     expect scene.each_customers("net_stored_kg") == [200, 300]

@@ -1,162 +1,14 @@
-// The routes by which operators and the monitoring team make entries.
+// The two ways in which the journal changes: an entry is made, or voided.
 import error
-import format
-import json { Json }
-import sql { Row }
-import server/db { Page, Tx }
-import server/http { Created, Staff }
+import server/db { Tx }
+import server/http { Staff }
 import server/row
-import server/verbs { Verbs }
-import ./access { Bearer, BooksLock, Monitor, Operator }
-import ./entry { Amount, Entry, Facts, Kind, Note }
-import ./gas { Mass, Purity }
-import ./inputs { Paging, Reason, Time }
+import ./access { Bearer, BooksLock }
+import ./entry { Entry, Facts, Kind }
+import ./gas { Mass }
+import ./inputs { Reason }
 import ./replay
-import ./site { EquipmentKind }
-
-pub fn add_routes(edit router: http.Router<Bearer>) {
-  router.query("GET /entries", list_entries)
-  router.change("POST /deliveries", add_delivery)
-  router.change("POST /transfers", add_transfer)
-  router.change("POST /injections", add_injection)
-  router.change("POST /vents", add_vent)
-  router.change("POST /emissions", add_emission)
-  router.change("POST /entries/:id/void", void_entry)
-}
-
-pub data Filter is http.Query {
-  kind: Kind? = none,
-  meter_id: Int? = none,
-  from: Moment? = none,
-  until: Moment? = none,
-}
-
-// A page is sorted by its rows' fields, so this adds the slot, which isn't sent.
-pub data Listed is Row { saved: format.Flat<Entry>, slot: Int = 0 }
-Listed is Json { skip slot }
-
-fn list_entries(
-  viewer: access.Viewer,
-  edit tx: Tx,
-  filter: Filter,
-  paging: Paging,
-) -> Page<Listed> {
-  var rows = access.entries(viewer)
-  if filter.kind is some(kind) { rows = rows.where("kind = {kind}") }
-  if filter.meter_id is some(id) { rows = rows.where("meter_id = {id}") }
-  page(edit tx, rows, filter.from, filter.until, paging)
-}
-
-// Returns a page of the entries in a period, in the order of counting.
-pub fn page(
-  edit tx: Tx,
-  take entries: sql.Rows<access.Entries>,
-  from: Moment?,
-  until: Moment?,
-  paging: Paging,
-) -> Page<Listed> {
-  var rows = entries
-  if from is some(start) { rows = rows.where("at >= {start}") }
-  if until is some(end) { rows = rows.where("at < {end}") }
-  listed: sql.Rows<Listed> = "select *, {entry.slot} as slot from {rows}"
-  tx.page<Listed>(listed, "at, slot, id", paging.page())
-}
-
-data NewDelivery is Json {
-  at: Time,
-  kg: Amount,
-  purity: Purity,
-  meter_id: Int,
-  customer_id: Int,
-  to_id: Int,
-  note: Note? = none,
-}
-
-fn add_delivery(operator: Operator, edit tx: Tx, new: NewDelivery) -> Created<Entry> {
-  NewDelivery { at, kg, purity, meter_id, customer_id, to_id, note } = new
-  site.check_customer(edit tx, operator.staff, customer_id)
-  check_kind(edit tx, operator.staff, "to_id", to_id, :tank)
-  facts = Facts { kind: :delivery, at, kg, purity, meter_id, customer_id, to_id, note }
-  Created(enter(edit tx, access.lock_books(edit tx, operator.staff), facts))
-}
-
-pub data Options is http.Query { allow_shortfall: Bool = false }
-
-data NewFlow is Json {
-  at: Time,
-  kg: Amount,
-  meter_id: Int,
-  from_id: Int,
-  to_id: Int,
-  note: Note? = none,
-}
-
-fn add_transfer(operator: Operator, edit tx: Tx, new: NewFlow, options: Options) -> Created<Entry> {
-  NewFlow { at, kg, meter_id, from_id, to_id, note } = new
-  check_kind(edit tx, operator.staff, "from_id", from_id, :tank)
-  check_kind(edit tx, operator.staff, "to_id", to_id, :tank)
-  if from_id == to_id {
-    fail inputs.invalid("to_id", "is the tank that the gas leaves")
-  }
-
-  facts = Facts { kind: :transfer, at, kg, meter_id, from_id, to_id, note }
-  Created(enter(edit tx, access.lock_books(edit tx, operator.staff), facts, options))
-}
-
-fn add_injection(
-  operator: Operator,
-  edit tx: Tx,
-  new: NewFlow,
-  options: Options,
-) -> Created<Entry> {
-  NewFlow { at, kg, meter_id, from_id, to_id, note } = new
-  check_kind(edit tx, operator.staff, "from_id", from_id, :tank)
-  check_kind(edit tx, operator.staff, "to_id", to_id, :well)
-  facts = Facts { kind: :injection, at, kg, meter_id, from_id, to_id, note }
-  Created(enter(edit tx, access.lock_books(edit tx, operator.staff), facts, options))
-}
-
-// A vent that was estimated has no meter.
-data NewVent is Json {
-  at: Time,
-  kg: Amount,
-  meter_id: Int? = none,
-  from_id: Int,
-  note: Note? = none,
-}
-
-fn add_vent(operator: Operator, edit tx: Tx, new: NewVent, options: Options) -> Created<Entry> {
-  NewVent { at, kg, meter_id, from_id, note } = new
-  kind: Kind = match site.kind_of(edit tx, operator.staff, from_id) {
-    some(:tank) => :vent
-    some(:well) => :leak
-    none => fail inputs.invalid("from_id", "isn't a tank or a well")
-  }
-
-  facts = Facts { kind, at, kg, meter_id, from_id, note }
-  Created(enter(edit tx, access.lock_books(edit tx, operator.staff), facts, options))
-}
-
-data NewEmission is Json { at: Time, kg: Amount, note: Note? = none }
-
-fn add_emission(monitor: Monitor, edit tx: Tx, new: NewEmission) -> Created<Entry> {
-  facts = Facts { kind: :emission, at: new.at, kg: new.kg, note: new.note }
-  Created(enter(edit tx, access.lock_books(edit tx, monitor.staff), facts))
-}
-
-pub fn check_kind(
-  edit tx: Tx,
-  staff: Staff<Bearer>,
-  field: Literal,
-  id: Int,
-  wanted: EquipmentKind,
-) {
-  if site.kind_of(edit tx, staff, id) == wanted { return }
-  fail inputs.invalid(field, match wanted {
-    :tank => "isn't a tank"
-    :well => "isn't a well"
-  })
-}
+import ./site
 
 // The monitoring team enters and voids emissions and stocktakes, and operators the other kinds.
 pub spec fn may_write(staff: Staff<Bearer>, kind: Kind) -> Bool {
@@ -166,7 +18,7 @@ pub spec fn may_write(staff: Staff<Bearer>, kind: Kind) -> Bool {
   }
 }
 
-pub fn enter(edit tx: Tx, lock: BooksLock, facts: Facts, options: Options = Options {}) -> Entry {
+pub fn enter(edit tx: Tx, lock: BooksLock, facts: Facts, insists: Bool = false) -> Entry {
   proved require may_write(lock.staff, facts.kind), facts.at >= replay.beginning.at
   claim if succeeds { access.hold_token returned _ }
   claim if succeeds {
@@ -177,7 +29,7 @@ pub fn enter(edit tx: Tx, lock: BooksLock, facts: Facts, options: Options = Opti
 
   // No outflow's shortfall grows by a new outflow, unless the operator insists.
   claim if succeeds and facts.kind is not :delivery | :emission | :stocktake {
-    options.allow_shortfall or any replay.recalculate_outflow(_, _, position) returned growth {
+    insists or any replay.recalculate_outflow(_, _, position) returned growth {
       position == replay.position_of(result) and growth == 0
     }
   }
@@ -198,7 +50,7 @@ pub fn enter(edit tx: Tx, lock: BooksLock, facts: Facts, options: Options = Opti
     else fail error.conflict("that meter has an entry for that time", code: "already_entered")
 
   position = replay.position_of(added)
-  if kind.is_outflow() and not options.allow_shortfall {
+  if kind.is_outflow() and not insists {
     refuse_shortfall(replay.recalculate_outflow(edit tx, lock, position))
   } else {
     _ = replay.recalculate(edit tx, lock, position)
@@ -232,11 +84,9 @@ fn free_slot(edit tx: Tx, lock: BooksLock, facts: Facts) -> Int? {
     """)
 }
 
-data Voiding is Json { reason: Reason }
-
 // A mistaken entry stays in the journal, but no longer counts. This is never refused for leaving a
 // shortfall, or gas that was never delivered could go on being certified.
-fn void_entry(staff: Staff<Bearer>, edit tx: Tx, id: Int, voiding: Voiding) -> Entry {
+pub fn void(edit tx: Tx, staff: Staff<Bearer>, id: Int, reason: Reason) -> Entry {
   claim before Tx.execute_one(_, _) {
     last Tx.find<Entry> returned some(found) and may_write(staff, found.facts.value.kind)
   }
@@ -260,7 +110,7 @@ fn void_entry(staff: Staff<Bearer>, edit tx: Tx, id: Int, voiding: Voiding) -> E
 
   voided = row.required(tx.execute_one<Entry>("""
     update {entries}
-    set voided_at = now(), voided_by = {staff.id.account_id}, void_reason = {voiding.reason}
+    set voided_at = now(), voided_by = {staff.id.account_id}, void_reason = {reason}
     where id = {id} returning *
     """))
   _ = replay.recalculate(edit tx, lock, replay.position_of(voided))

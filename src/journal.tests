@@ -1,3 +1,4 @@
+import json
 import keys { KeyChecks }
 import tasks
 import server/scenarios { Reply }
@@ -220,9 +221,9 @@ test "when two operators inject the same gas at once, one is refused" {
 test "a voided entry stays in the journal, stops counting, and can be entered again" {
   with_site(() => {
     scene.store_some()
-    expect scene.void(admin(), 2).text_at("void_reason") == "a slip"
-    expect scene.void(admin(), 2).text_at("code") == "already_void"
-    expect scene.void(admin(), 9).status() == 404
+    expect scene.ask_to_void(admin(), 2).text_at("void_reason") == "a slip"
+    expect scene.ask_to_void(admin(), 2).text_at("code") == "already_void"
+    expect scene.ask_to_void(admin(), 9).status() == 404
     expect admin().get("/entries").int_at("items.1.voided_by") == 1
     expect scene.kg_at(scene.balance_of(cement), "injected.co2_kg") == 500
 
@@ -234,7 +235,7 @@ test "a voided entry stays in the journal, stops counting, and can be entered ag
 test "a customer doesn't see a delivery that was entered for it and voided" {
   with_site(() => {
     for day in ["2026-01-01", "2026-01-02", "2026-01-03"] { _ = created(deliver(day, cement, 100)) }
-    void(2)
+    scene.void(2)
     _ = created(deliver("2026-01-02", steel, 100, meter_id: scene.cement_meter))
 
     ann = scene.add_account("ann", :customer, cement)
@@ -249,7 +250,7 @@ test "a customer doesn't see a delivery that was entered for it and voided" {
 
     // A page still follows on from a delivery that has since been voided.
     next = ann.get("/entries?limit=1").text_at("next")
-    void(1)
+    scene.void(1)
     expect ann.get("/entries?after={next}").int_at("items.0.id") == 3
   })
 }
@@ -258,19 +259,19 @@ test "an entry is voided only by the role that makes its kind" {
   with_site(() => {
     (delivery, emission) = (created(deliver("01-01", cement, 1)), created(emit("01-01", 1)))
     (operator, monitor) = (scene.add_account("bo", :operator), scene.add_account("cy", :monitor))
-    expect scene.void(scene.add_account("ann", :customer, cement), delivery).status() == 403
+    expect scene.ask_to_void(scene.add_account("ann", :customer, cement), delivery).status() == 403
     certifier = scene.add_account("di", :certifier)
-    for id in [delivery, emission] { expect scene.void(certifier, id).status() == 403 }
-    expect scene.void(operator, emission).status() == 403
-    expect scene.void(monitor, delivery).status() == 403
-    expect scene.void(operator, delivery).status() == 200
-    expect scene.void(monitor, emission).status() == 200
+    for id in [delivery, emission] { expect scene.ask_to_void(certifier, id).status() == 403 }
+    expect scene.ask_to_void(operator, emission).status() == 403
+    expect scene.ask_to_void(monitor, delivery).status() == 403
+    expect scene.ask_to_void(operator, delivery).status() == 200
+    expect scene.ask_to_void(monitor, emission).status() == 200
   })
 }
 
 test "the database refuses to alter, restore or delete an entry" {
   with_site(() => {
-    _ = scene.void(admin(), created(emit("01-01", 1)))
+    scene.void(created(emit("01-01", 1)))
     _ = created(emit("01-02", 1))
     expect scene.is_refused("update entry set kg = 0 where id = 2")
     expect scene.is_refused(
@@ -287,8 +288,6 @@ test "the database refuses to alter, restore or delete an entry" {
 
 const new_year: Str = "2026-01-01"
 
-fn void(id: Int) { expect scene.void(admin(), id).status() == 200 }
-
 test "a delivery that's entered again keeps its place, unless its meter was wrong" {
   with_site(() => {
     scene.add_lime()
@@ -296,17 +295,17 @@ test "a delivery that's entered again keeps its place, unless its meter was wron
     _ = created(deliver(new_year, steel, 600))
     _ = created(inject(new_year, 600))
 
-    void(1)
+    scene.void(1)
     expect created(deliver(new_year, cement, 600, purity: 0.95)) == 4
     expect scene.kg_at(scene.issue_until(cement, "2026-02-01"), "certified_kg") == 285
     expect scene.kg_at(scene.issue_until(steel, "2026-02-01"), "certified_kg") == 300
     expect scene.listed_ids(admin()) == [1, 4, 2, 3]
 
-    void(4)
+    scene.void(4)
     expect created(deliver(new_year, cement, 600, purity: 0.8)) == 5
     expect scene.each_customers("net_stored_kg") == [240, 300]
 
-    void(5)
+    scene.void(5)
     _ = created(deliver(new_year, cement, 600, purity: 0.8, meter_id: scene.lime_meter))
     expect scene.each_customers("net_stored_kg") == [0, 600]
     expect scene.listed_ids(admin()) == [1, 4, 5, 2, 3, 6]
@@ -319,7 +318,7 @@ test "a vent with no meter is checked and counted in a voided one's place, and t
     estimate = created(vent(new_year, 10))
     _ = created(deliver(new_year, steel, 100))
 
-    void(estimate)
+    scene.void(estimate)
     refused = vent(new_year, 150)
     expect refused.status() == 409 and refused.text_at("code") == "shortfall"
     _ = created(vent(new_year, 20))
@@ -337,7 +336,7 @@ test "an entry takes the earliest free place that fits it, and otherwise comes l
     _ = created(vent("01-01", 1, meter_id: scene.pipe_meter))
     _ = created(emit("01-01", 1))
     _ = created(inject("01-01", 10))
-    for id in [4, 3, 5, 6] { void(id) }
+    for id in [4, 3, 5, 6] { scene.void(id) }
 
     // None of these fits: by its time, its equipment, its meter, or as an emission.
     expect created(vent("01-02", 1)) == 8
@@ -359,7 +358,7 @@ test "vents that are entered at once don't take the same place" {
     _ = created(deliver("01-01", cement, 100))
     estimates = List.filled_by(2, _ => created(vent("01-01", 1)))
     _ = created(deliver("01-01", steel, 80))
-    for id in estimates { void(id) }
+    for id in estimates { scene.void(id) }
 
     _ = tasks.map_index(3, _ => created(vent("01-01", 10)))
     expect scene.listed_ids(admin()) == [1, 2, 5, 3, 6, 4, 7]
@@ -372,7 +371,7 @@ test "a customer's own deliveries are listed in the order of counting" {
     _ = created(deliver("01-01", cement, 1))
     _ = created(deliver("01-01", cement, 1, meter_id: scene.pipe_meter))
     _ = created(deliver("01-01", steel, 1))
-    void(1)
+    scene.void(1)
     _ = created(deliver("01-01", cement, 2))
     expect scene.listed_ids(scene.add_account("ann", :customer, cement)) == [4, 2]
   })

@@ -12,6 +12,7 @@ import ./access { Bearer, Role }
 import ./accounts
 import ./corrections
 import ./database
+import ./entries
 import ./journal
 import ./query
 import ./replay
@@ -32,7 +33,7 @@ claim before statements.save(_, _, _, draft) inside statements.issue {
 }
 
 // Only these change what the books are worked out from, and each claims that it recalculates them.
-claim never uses access.entries_to_write except [journal.enter, journal.void_entry]
+claim never uses access.entries_to_write except [journal.enter, journal.void]
 claim never uses access.corrections_to_write except [corrections.add_correction]
 
 fn add_routes(edit router: http.Router<Bearer>) {
@@ -44,7 +45,7 @@ fn add_routes(edit router: http.Router<Bearer>) {
 
   // A correction or a late entry may have years of the journal to recalculate.
   router.with(http.Options { time_limit: 10m }, group => {
-    journal.add_routes(edit group)
+    entries.add_routes(edit group)
     stocktakes.add_routes(edit group)
     corrections.add_routes(edit group)
   })

@@ -170,7 +170,7 @@ fn Model.add(edit self, reading: Reading) {
 }
 
 fn Model.void(edit self, id: Int) {
-  expect scene.void(admin(), id).status() == 200
+  scene.void(id)
   for edit place in @places {
     for edit one in place {
       if one.id == id { one.is_void = true }
@@ -504,7 +504,7 @@ test "once its readings are mended, the site has the books it would have had" (d
     var ids = trials.map(trial => trial.send(trial.slips))
     for round in 1..=2 {
       wrong = List.filled_by(trials.size, i => i).filter(i => trials[i].slips >= round)
-      for i in wrong.reversed() { expect scene.void(admin(), ids[i]).status() == 200 }
+      for i in wrong.reversed() { scene.void(ids[i]) }
       for i in wrong { ids[i] = trials[i].send(trials[i].slips - round) }
     }
 
@@ -629,7 +629,7 @@ test "each route keeps customers apart, and each role to its own records" {
 // Its delivery is first entered for Cement by mistake.
 fn store_steel(kg: Mass, purity: gas.Purity, factor: scene.Number) -> Reply {
   slip = scene.deliver("01-02", cement, kg, purity, tank: spare_tank, meter_id: scene.steel_meter)
-  expect scene.void(admin(), created(slip)).status() == 200
+  scene.void(created(slip))
   _ = created(scene.deliver("01-02", steel, kg, purity, tank: spare_tank))
   _ = created(scene.vent("01-05", kg - 250, from: spare_tank))
   _ = created(scene.inject("01-06", Kg.units(kg.units / 4), from: spare_tank))

@@ -5,8 +5,8 @@ import format
 import url
 import server/http
 import ./access { Bearer }
+import ./entries
 import ./inputs { Paging }
-import ./journal
 import ./reports
 import ./statements
 import ./stocktakes
@@ -20,12 +20,12 @@ fn names_taken_by(route: Str) -> List<Str> {
   match route {
     "GET /accounts" | "GET /customers" | "GET /equipment" | "GET /meters" | "GET /corrections" =>
       names<Paging>()
-    "GET /entries" => names<journal.Filter>() + names<Paging>()
+    "GET /entries" => names<entries.Filter>() + names<Paging>()
     "GET /stocktakes" => names<stocktakes.Filter>() + names<Paging>()
     "GET /statements" => names<statements.Filter>() + names<Paging>()
     "GET /balance" | "GET /customers/:id/balance" | "GET /equipment/:id/contents" =>
       names<reports.AsOf>()
-    "POST /transfers" | "POST /injections" | "POST /vents" => names<journal.Options>()
+    "POST /transfers" | "POST /injections" | "POST /vents" => names<entries.Options>()
     else => []
   }
 }

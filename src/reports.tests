@@ -134,7 +134,7 @@ test "staff can see how each outflow was divided" {
     expect admin().get("/entries/1/shares").status() == 404
     expect scene.add_account("ann", :customer, steel).get("/entries/3/shares").status() == 403
 
-    _ = scene.void(admin(), 1)
+    scene.void(1)
     injected = admin().get("/entries/4/shares")
     expect injected.int_at("customers.size") == 1 and kg_at(injected, "shortfall_kg") == 200
 
@@ -143,7 +143,7 @@ test "staff can see how each outflow was divided" {
     covered = created(vent("01-06", 10))
     expect kg_at(admin().get("/entries/{covered}/shares"), "shortfall_kg") == 0
 
-    _ = scene.void(admin(), 3)
+    scene.void(3)
     expect admin().get("/entries/3/shares").int_at("customers.size") == 0
   })
 }
@@ -180,7 +180,7 @@ test "an outflow's shares are those of its place, and a voided one doesn't show 
     _ = created(deliver("01-01", cement, 100))
     wrong = created(vent("01-01", 10))
     _ = created(deliver("01-01", steel, 100))
-    _ = scene.void(admin(), wrong)
+    scene.void(wrong)
     once_void = admin().get("/entries/{wrong}/shares").body
 
     right = created(vent("01-01", 20))

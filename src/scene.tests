@@ -206,9 +206,11 @@ pub fn kg_at(reply: Reply, path: Str) -> Kg {
   Kg.read(reply.text_at(path)) else panic("that isn't an amount")
 }
 
-pub fn void(client: TestClient, id: Int) -> Reply {
+pub fn ask_to_void(client: TestClient, id: Int) -> Reply {
   client.post("/entries/{id}/void", `{"reason":"a slip"}`)
 }
+
+pub fn void(id: Int) { expect ask_to_void(admin(), id).status() == 200 }
 
 // Whether the database itself refuses a statement, as it should whichever program sends it.
 pub fn is_refused(statement: Sql) -> Bool {

@@ -68,6 +68,20 @@ pub fn kind_of(edit tx: Tx, staff: Staff<Bearer>, id: Int) -> EquipmentKind? {
   tx.find<Vessel>(access.equipment(staff), id)?.kind
 }
 
+pub fn check_kind(
+  edit tx: Tx,
+  staff: Staff<Bearer>,
+  field: Literal,
+  id: Int,
+  wanted: EquipmentKind,
+) {
+  if kind_of(edit tx, staff, id) == wanted { return }
+  fail inputs.invalid(field, match wanted {
+    :tank => "isn't a tank"
+    :well => "isn't a well"
+  })
+}
+
 data Meter is Json, Row { id: Id<Meters>, name: Text }
 
 fn list_meters(staff: Staff<Bearer>, edit tx: Tx, paging: Paging) -> Page<Meter> {

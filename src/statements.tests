@@ -203,7 +203,7 @@ test "a certified delivery that was another customer's leaves an excess, and its
     first = issue_until(cement, "2026-02-01")
     expect kg_at(first, "certified_kg") == 1000
 
-    expect scene.void(admin(), delivery).status() == 200
+    scene.void(delivery)
     _ = created(deliver("2026-01-01", steel, 1000, meter_id: scene.cement_meter))
     expect kg_at(issue_until(steel, "2026-02-01"), "certified_kg") == 1000
 
@@ -411,13 +411,13 @@ test "a surplus and its hold change none of a statement's CO2" {
 test "a statement's CO2 allows for the voids and corrections before it, and for none after" {
   with_gauges(() => {
     _ = created(deliver("2026-01-01", cement, 1000))
-    expect scene.void(admin(), created(deliver("2026-01-02", cement, 200))).status() == 200
+    scene.void(created(deliver("2026-01-02", cement, 200)))
     injection = created(inject("2026-01-03", 500))
     _ = created(correct(scene.cement_meter, "2026-01-01", "2026-02-01", 0.98))
     january = issue_until(cement, "2026-02-01")
     expect co2_on(january) == [980, 480, 500, 0]
 
-    expect scene.void(admin(), injection).status() == 200
+    scene.void(injection)
     _ = created(correct(scene.cement_meter, "2026-01-01", "2026-02-01", 0.9))
     _ = created(vent("2026-01-04", 10))
     expect admin().get("/statements/1").body == january.body

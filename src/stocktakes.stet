@@ -8,7 +8,9 @@ import ./access { Bearer, Monitor }
 import ./entry { Amount, Entry, Facts, Note }
 import ./inputs { Paging, Time }
 import ./journal
+import ./listing
 import ./replay
+import ./site
 import ./stock { Finding }
 
 pub fn add_routes(edit router: http.Router<Bearer>) {
@@ -29,7 +31,7 @@ fn list_stocktakes(
 ) -> Page<Stocktake> {
   var rows = access.all_entries(staff).where("kind = 'stocktake' and voided_at is null")
   if filter.from_id is some(id) { rows = rows.where("from_id = {id}") }
-  page = journal.page(edit tx, rows, filter.from, filter.until, paging)
+  page = listing.page(edit tx, rows, filter.from, filter.until, paging)
   Page { items: page.items.map(listed => compare(edit tx, listed.saved.value)), next: page.next }
 }
 
@@ -45,7 +47,7 @@ data NewStocktake is Json {
 // This is never refused for leaving a shortfall, or gas that's known to be gone could be certified.
 fn add_stocktake(monitor: Monitor, edit tx: Tx, new: NewStocktake) -> Created<Stocktake> {
   NewStocktake { at, kg, tolerance_kg, meter_id, from_id, note } = new
-  journal.check_kind(edit tx, monitor.staff, "from_id", from_id, :tank)
+  site.check_kind(edit tx, monitor.staff, "from_id", from_id, :tank)
   facts = Facts { kind: :stocktake, at, kg, tolerance_kg, meter_id, from_id, note }
   added = journal.enter(edit tx, access.lock_books(edit tx, monitor.staff), facts)
   Created(compare(edit tx, added))

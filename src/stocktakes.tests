@@ -65,7 +65,7 @@ test "a stocktake that's entered again keeps its place, and may leave a shortfal
     _ = created(deliver("2026-01-01", steel, 100))
     _ = created(inject("2026-01-02", 200))
 
-    expect scene.void(admin(), first).status() == 200
+    scene.void(first)
     second = created(stocktake("2026-01-01", 90))
     expect scene.listed_ids(admin()) == [1, first, second, 3, 4]
     expect each_customers("lost.co2_kg") == [10, 0]
@@ -73,7 +73,7 @@ test "a stocktake that's entered again keeps its place, and may leave a shortfal
     expect kg_at(admin().get("/balance"), "shortfall_kg") == 10
     expect shares_of(first).json_at("customers") == "[]"
 
-    expect scene.void(admin(), second).status() == 200
+    scene.void(second)
     expect each_customers("net_stored_kg") == [100, 100]
     expect kg_at(admin().get("/balance"), "shortfall_kg") == 0
     expect listed().json_at("items") == "[]"
@@ -97,7 +97,7 @@ test "stocktakes that stand are listed in the order of counting, as their replie
     _ = created(deliver("01-01", cement, 100))
     voided = created(stocktake("01-03", 100))
     spare = stocktake("01-03", 5, tolerance: 1, tank: spare_tank)
-    expect scene.void(admin(), voided).status() == 200
+    scene.void(voided)
     again = created(stocktake("01-03", 90))
     (late, early) = (created(stocktake("01-04", 90)), created(stocktake("01-02", 100)))
 
@@ -139,12 +139,13 @@ test "only the monitoring team voids a stocktake, and only staff see one" {
     ann = scene.add_account("ann", :customer, cement)
     expect scene.listed_ids(ann) == [1]
     expect ann.get("/entries/{id}/shares").status() == 403
-    expect ann.get("/stocktakes").status() == 403 and scene.void(ann, id).status() == 403
+    expect ann.get("/stocktakes").status() == 403 and scene.ask_to_void(ann, id).status() == 403
     for client in [scene.add_account("bo", :operator), scene.add_account("di", :certifier)] {
-      expect client.get("/stocktakes").status() == 200 and scene.void(client, id).status() == 403
+      expect client.get("/stocktakes").status() == 200
+        and scene.ask_to_void(client, id).status() == 403
     }
 
-    expect scene.void(scene.add_account("cy", :monitor), id).status() == 200
+    expect scene.ask_to_void(scene.add_account("cy", :monitor), id).status() == 200
   })
 }
 
@@ -228,7 +229,7 @@ test "a customer's hold is the sum over the tanks, and is on its own balance" {
     expect each_customers("hold_kg") == [20]
     expect listed("from_id={spare_tank}").int_at("items.size") == 1
 
-    expect scene.void(admin(), ended).status() == 200
+    scene.void(ended)
     expect each_customers("hold_kg") == [30]
   })
 }
@@ -265,7 +266,7 @@ test "only a vent's shortfall makes a hold last, and voiding that vent ends it" 
       id => kg_at(admin().get("/customers/{id}/balance?until={start_of("2026-01-07")}"), "hold_kg")
     ) == [60, 40]
 
-    expect scene.void(admin(), vented).status() == 200
+    scene.void(vented)
     expect each_customers("hold_kg") == [0, 0] and each_customers("net_stored_kg") == [570, 380]
   })
 }
