@@ -94,7 +94,7 @@ pub fn Books.apply(edit self, at: Moment, event: Event) {
       @unshared_emissions += mass
     }
     :stocktake(tank_id, measured, tolerance) => {
-      found = @compare(tank_id, measured, tolerance)
+      found = @finding_of(tank_id, measured, tolerance)
       @draw(:tank(tank_id), :air, found.missing_kg)
       @replace_holds(tank_id, found.surplus_kg)
     }

@@ -97,11 +97,11 @@ test "past the tolerance, all that's missing is shared by those with gas in that
 test "a surplus isn't added to the tank, and restores no loss or shortfall" {
   var books = three_customers()
   books.send(:tank(2), :air, 510)
-  expect books.compare(2, 80, tolerance: 80).surplus_kg == 0
-  expect books.compare(2, 80, tolerance: 79.999).surplus_kg == 80
+  expect books.finding_of(2, 80, tolerance: 80).surplus_kg == 0
+  expect books.finding_of(2, 80, tolerance: 79.999).surplus_kg == 80
 
   books.gauge(2, 80)
-  expect books.compare(2, 0, tolerance: 0).book_kg == 0
+  expect books.finding_of(2, 0, tolerance: 0).book_kg == 0
   expect books.co2_lost() == [0, 0, 500] and books.total_shortfall() == 10
 }
 

@@ -10,7 +10,7 @@ with scenarios
 with Keys, KeyChecks = scene.server_keys()
 
 // How many migrations each earlier build had.
-const before_places = 21
+const before_slots = 21
 const before_stocktakes = 30
 const before_rest_of_co2 = 35
 const before_lasting_holds = 37
@@ -33,15 +33,15 @@ const journal_by_id: Sql = """
     values ('delivery', '2027-01-01Z', 400, 1, 1, 1, 1, 1)
   """
 
-test "saved entries keep their order, and a new one can take an old voided one's place" {
-  upgrade(before_places, [journal_by_id], () => {
+test "saved entries keep their order, and a new one can take an old voided one's slot" {
+  upgrade(before_slots, [journal_by_id], () => {
     expect scene.listed_ids(admin()) == [1, 2, 3, 4]
     expect scene.each_customers("net_stored_kg") == [0]
 
     _ = created(deliver("01-01", steel, 600))
     expect scene.each_customers("net_stored_kg") == [0, 500]
 
-    // Cement's meter now has two free places.
+    // Cement's meter now has two free slots.
     scene.void(4)
     _ = created(deliver("01-01", cement, 400))
     expect scene.listed_ids(admin()) == [1, 6, 2, 5, 3, 4]
@@ -56,7 +56,7 @@ const old_tokens: Sql = """
   """
 
 test "a token that was issued for the first admin stops working, and no other does" {
-  upgrade(before_places, [old_tokens], () => {
+  upgrade(before_slots, [old_tokens], () => {
     statuses = [1, 2].map(
       id => scene.with_token("ann", "the token that was issued for account {id}")
         .get("/accounts")

@@ -103,7 +103,7 @@ pub data Entry is Row {
 pub Entry is Json { skip taken_slot }
 
 // Entries with the same time count in the order of their slots. An entry's slot is its own id,
-// unless it took the place of a voided one. No two entries that stand have the same slot.
+// unless it took a voided one's. No two entries that stand have the same slot.
 pub const slot: Sql = "coalesce(taken_slot, id)"
 
 // The facts are columns of the entry's own row.

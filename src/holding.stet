@@ -4,7 +4,7 @@ part holding/holds
 import json { Json }
 import ./gas { Gas, Mass }
 
-// A piece of equipment, by its id.
+// A tank or a well, by its id.
 pub type Place = tank(Int) | well(Int)
 pub type Destination = into(Place) | air
 

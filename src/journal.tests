@@ -284,11 +284,11 @@ test "the database refuses to alter, restore or delete an entry" {
   })
 }
 
-// ## Taking a voided entry's place
+// ## Taking a voided entry's slot
 
 const new_year: Str = "2026-01-01"
 
-test "a delivery that's entered again keeps its place, unless its meter was wrong" {
+test "a delivery that's entered again keeps its slot, unless its meter was wrong" {
   with_site(() => {
     scene.add_lime()
     _ = created(deliver(new_year, cement, 600, purity: 0.9))
@@ -312,7 +312,7 @@ test "a delivery that's entered again keeps its place, unless its meter was wron
   })
 }
 
-test "a vent with no meter is checked and counted in a voided one's place, and the next comes last" {
+test "a vent with no meter is checked and counted in a voided one's slot, and the next comes last" {
   with_site(() => {
     _ = created(deliver(new_year, cement, 100))
     estimate = created(vent(new_year, 10))
@@ -329,7 +329,7 @@ test "a vent with no meter is checked and counted in a voided one's place, and t
   })
 }
 
-test "an entry takes the earliest free place that fits it, and otherwise comes last" {
+test "an entry takes the earliest free slot that fits it, and otherwise comes last" {
   with_site(() => {
     _ = created(deliver("01-01", cement, 100))
     for _ in 2..=4 { _ = created(vent("01-01", 1)) }
@@ -346,14 +346,14 @@ test "an entry takes the earliest free place that fits it, and otherwise comes l
     _ = created(emit("01-01", 1))
     expect scene.listed_ids(admin()) == [1, 2, 3, 4, 5, 6, 7, 9, 10, 11, 12, 8]
 
-    // The third vent finds no free place. A meter's place is open to any kind of entry.
+    // The third vent finds no free slot. A meter's slot is open to any kind of entry.
     for id in 13..=15 { expect created(vent("01-01", 1)) == id }
     _ = created(transfer("01-01", 1, main_tank, spare_tank))
     expect scene.listed_ids(admin()) == [1, 2, 3, 13, 4, 14, 5, 16, 6, 7, 9, 10, 11, 12, 15, 8]
   })
 }
 
-test "vents that are entered at once don't take the same place" {
+test "vents that are entered at once don't take the same slot" {
   with_site(() => {
     _ = created(deliver("01-01", cement, 100))
     estimates = List.filled_by(2, _ => created(vent("01-01", 1)))
@@ -377,7 +377,7 @@ test "a customer's own deliveries are listed in the order of counting" {
   })
 }
 
-test "the database refuses to move an entry, or to let two stand in one place" {
+test "the database refuses to move an entry, or to let two stand in one slot" {
   with_site(() => {
     for day in ["01-01", "01-02"] { _ = created(emit(day, 1)) }
     expect scene.is_refused("""

@@ -72,7 +72,7 @@ data Reading { id: Int, day: Day, happening: Happening, metered: Mass, is_void: 
 data Issued { customer_id: Int, day: Day, kg: Kg, reply: Reply }
 
 type Model {
-  places: List<List<Reading>> = [],           // Each has the readings that have held it.
+  slots: List<List<Reading>> = [],            // Each has the readings that have held it.
   true_tenths: Map<(Int, Int), Int> = Map(),  // By meter and day.
   issued: List<Issued> = [],
 }
@@ -92,7 +92,7 @@ fn Happening.is_outflow(self) -> Bool {
   self is :transfer(_) | :inject(_, _) | :vent(_, _) | :leak(_, _)
 }
 
-fn Happening.fits_place_of(self, other: Happening) -> Bool {
+fn Happening.fits_slot_of(self, other: Happening) -> Bool {
   match self {
     :emit => false
     :vent(_, :estimated) | :leak(_, :estimated) => self == other
@@ -149,30 +149,28 @@ fn Happening.send(self, day: Str, kg: Mass, insists: Bool) -> Reply {
 }
 
 // Returns every reading, in the order of counting.
-fn Model.journal(self) -> List<Reading> {
-  @places.flat_map(place => place).sorted_by(one => one.day)
-}
+fn Model.journal(self) -> List<Reading> { @slots.flat_map(slot => slot).sorted_by(one => one.day) }
 
 fn Model.standing(self) -> List<Reading> { @journal().filter(one => not one.is_void) }
 
 fn Model.add(edit self, reading: Reading) {
-  for edit place in @places {
-    if place.all(
+  for edit slot in @slots {
+    if slot.all(
       one => one.is_void
         and one.day == reading.day
-        and reading.happening.fits_place_of(one.happening)
+        and reading.happening.fits_slot_of(one.happening)
     ) {
-      return place.push(reading)
+      return slot.push(reading)
     }
   }
 
-  @places.push([reading])
+  @slots.push([reading])
 }
 
 fn Model.void(edit self, id: Int) {
   scene.void(id)
-  for edit place in @places {
-    for edit one in place {
+  for edit slot in @slots {
+    for edit one in slot {
       if one.id == id { one.is_void = true }
     }
   }
@@ -490,7 +488,7 @@ fn busy_day(drawn: [Trial]) -> List<Trial> {
   day
 }
 
-// This knows nothing about places. It expects the books of the right readings, as first entered.
+// This knows nothing about slots. It expects the books of the right readings, as first entered.
 test "once its readings are mended, the site has the books it would have had" (drawn: Trials) {
   set_time_limit(5m)
   trials = busy_day(drawn)

@@ -13,7 +13,7 @@ import ./event { Event }
 import ./gas { Mass }
 import ./trial { Trial }
 
-// A place in the journal, whose order is by time and then by slot.
+// Where an entry comes in the order of counting, which is by time and then by slot.
 pub data Position is Row { at: Moment, slot: Int }
 
 spec fn Position.is_before(self, other: Position) -> Bool {

@@ -126,7 +126,7 @@ fn show_shares(staff: Staff<Bearer>, edit tx: Tx, id: Int) -> Division {
   source = found.facts.value.source()
     else fail error.not_found("that entry takes no gas out of a tank or a well")
 
-  // It moved nothing, and whatever has its place now is another entry.
+  // It moved nothing, and whatever has its slot now is another entry.
   if found.voided_at is not none { return division([], 0) }
 
   event = replay.event_of(edit tx, found.facts.value)

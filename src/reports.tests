@@ -175,7 +175,7 @@ test "an outflow's shares show its own shortfall, and a tank's or a well's conte
   })
 }
 
-test "an outflow's shares are those of its place, and a voided one doesn't show its successor's" {
+test "an outflow's shares are those of its slot, and a voided one doesn't show its successor's" {
   with_site(() => {
     _ = created(deliver("01-01", cement, 100))
     wrong = created(vent("01-01", 10))

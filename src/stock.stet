@@ -18,7 +18,7 @@ pub spec fn grams_of_surplus(book: Int, measured: Int, tolerance: Int) -> Int {
   if measured > book + tolerance { measured - book } else { 0 }
 }
 
-pub fn compare(book: Mass, measured: Mass, tolerance: Mass) -> Finding {
+pub fn finding(book: Mass, measured: Mass, tolerance: Mass) -> Finding {
   claim result.book_kg == book and result.measured_kg == measured
   claim result.missing_kg.units == grams_missing(book.units, measured.units, tolerance.units)
   claim result.surplus_kg.units == grams_of_surplus(book.units, measured.units, tolerance.units)

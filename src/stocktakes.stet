@@ -32,7 +32,10 @@ fn list_stocktakes(
   var rows = access.all_entries(staff).where("kind = 'stocktake' and voided_at is null")
   if filter.from_id is some(id) { rows = rows.where("from_id = {id}") }
   page = listing.page(edit tx, rows, filter.from, filter.until, paging)
-  Page { items: page.items.map(listed => compare(edit tx, listed.saved.value)), next: page.next }
+  Page {
+    items: page.items.map(listed => with_finding(edit tx, listed.saved.value)),
+    next: page.next,
+  }
 }
 
 data NewStocktake is Json {
@@ -50,16 +53,16 @@ fn add_stocktake(monitor: Monitor, edit tx: Tx, new: NewStocktake) -> Created<St
   site.check_kind(edit tx, monitor.staff, "from_id", from_id, :tank)
   facts = Facts { kind: :stocktake, at, kg, tolerance_kg, meter_id, from_id, note }
   added = journal.enter(edit tx, access.lock_books(edit tx, monitor.staff), facts)
-  Created(compare(edit tx, added))
+  Created(with_finding(edit tx, added))
 }
 
 // Takes the entry of a stocktake that isn't void.
-fn compare(edit tx: Tx, saved: Entry) -> Stocktake {
+fn with_finding(edit tx: Tx, saved: Entry) -> Stocktake {
   :stocktake(tank_id, measured, tolerance) =
     replay.event_of(edit tx, saved.facts.value) else panic("that entry is a stocktake")
   books = replay.books_before(edit tx, replay.position_of(saved))
   Stocktake {
     saved: format.Flat(saved),
-    finding: format.Flat(books.compare(tank_id, measured, tolerance)),
+    finding: format.Flat(books.finding_of(tank_id, measured, tolerance)),
   }
 }

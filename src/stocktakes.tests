@@ -58,7 +58,7 @@ test "a correction to a gauge multiplies what it measured, and not the tolerance
   })
 }
 
-test "a stocktake that's entered again keeps its place, and may leave a shortfall" {
+test "a stocktake that's entered again keeps its slot, and may leave a shortfall" {
   with_gauges(() => {
     _ = created(deliver("2026-01-01", cement, 100))
     first = created(stocktake("2026-01-01", 100))

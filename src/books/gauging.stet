@@ -2,14 +2,14 @@
 part of books
 
 // Returns what a stocktake would find, if it were the next event.
-pub fn Books.compare(self, tank_id: Int, measured: Mass, tolerance: Mass) -> Finding {
+pub fn Books.finding_of(self, tank_id: Int, measured: Mass, tolerance: Mass) -> Finding {
   spec held = @grams_in(:tank(tank_id))
 
   claim result.measured_kg == measured and result.book_kg.units == held
   claim result.missing_kg.units == stock.grams_missing(held, measured.units, tolerance.units)
   claim result.surplus_kg.units == @grams_of_surplus(tank_id, measured, tolerance)
 
-  stock.compare(@mass_in(:tank(tank_id)), measured, tolerance)
+  stock.finding(@mass_in(:tank(tank_id)), measured, tolerance)
 }
 
 spec fn Books.grams_of_surplus(self, tank_id: Int, measured: Mass, tolerance: Mass) -> Int {
