@@ -10,3 +10,6 @@ limits src/main.stet
   only src/replay may use src/access.journal_to_replay, src/access.corrections_to_replay
   only src/replay may use src/access.checkpoints, src/access.checkpoints_to_write
   nobody may use db.unchecked
+
+  // A route that's added in another way would have no list of query parameters.
+  only src/routes may use server/verbs.Verbs.query, server/verbs.Verbs.change

@@ -6,20 +6,20 @@ import server/auth
 import server/db { Page, Tx }
 import server/http { Created }
 import server/row
-import server/verbs { Verbs }
 import ./access { Admin, Bearer, Role, WritingAdmin }
 import ./inputs { Name, Paging }
+import ./routes { Routes }
 import ./site
 
-pub fn add_routes(edit router: http.Router<Bearer>) {
-  router.query("GET /accounts", list_accounts)
-  router.change("POST /accounts", add_account)
+pub fn add_routes(edit routes: any Routes of Bearer) {
+  routes.add_read("GET /accounts", list_accounts)
+  routes.add_write("POST /accounts", add_account)
 
   // A token is never stored, so a retry can't be sent the same one. It gets a new one.
-  router.change("POST /accounts/:id/token", replace_token, key: :ignored)
+  routes.add_write("POST /accounts/:id/token", replace_token, key: :ignored)
 
   // A repeat of the first reply would say that a token which was issued since had been revoked.
-  router.change("DELETE /accounts/:id/token", revoke_token, key: :ignored)
+  routes.add_write("DELETE /accounts/:id/token", revoke_token, key: :ignored)
 }
 
 data Account is Json, Row { id: Int, name: Text, role: Role, customer_id: Int? }

@@ -6,7 +6,6 @@ import server/db { Page, Tx }
 import server/http { Created, Staff }
 import server/row
 import server/row_ids { Id }
-import server/verbs { Verbs }
 import ./access { Bearer, Corrections, Monitor }
 import ./balance
 import ./bias { Factor }
@@ -14,11 +13,12 @@ import ./books { Books }
 import ./gas { Kg, Mass }
 import ./inputs { Paging, Reason, Time }
 import ./replay
+import ./routes { Routes }
 import ./site
 
-pub fn add_routes(edit router: http.Router<Bearer>) {
-  router.query("GET /corrections", list_corrections)
-  router.change("POST /corrections", add_correction)
+pub fn add_routes(edit routes: any Routes of Bearer) {
+  routes.add_read("GET /corrections", list_corrections)
+  routes.add_write("POST /corrections", add_correction)
 }
 
 data Correction is Json {

@@ -2,26 +2,26 @@
 import json { Json }
 import server/db { Page, Tx }
 import server/http { Created, Staff }
-import server/verbs { Verbs }
 import ./access { Bearer, Monitor, Operator }
 import ./entry { Amount, Entry, Facts, Kind, Note }
 import ./gas { Purity }
 import ./inputs { Paging, Reason, Time }
 import ./journal
 import ./listing { Listed }
+import ./routes { Routes }
 import ./site
 
-pub fn add_routes(edit router: http.Router<Bearer>) {
-  router.query("GET /entries", list_entries)
-  router.change("POST /deliveries", add_delivery)
-  router.change("POST /transfers", add_transfer)
-  router.change("POST /injections", add_injection)
-  router.change("POST /vents", add_vent)
-  router.change("POST /emissions", add_emission)
-  router.change("POST /entries/:id/void", void_entry)
+pub fn add_routes(edit routes: any Routes of Bearer) {
+  routes.add_read("GET /entries", list_entries)
+  routes.add_write("POST /deliveries", add_delivery)
+  routes.add_write("POST /transfers", add_transfer)
+  routes.add_write("POST /injections", add_injection)
+  routes.add_write("POST /vents", add_vent)
+  routes.add_write("POST /emissions", add_emission)
+  routes.add_write("POST /entries/:id/void", void_entry)
 }
 
-pub data Filter is http.Query {
+data Filter is http.Query {
   kind: Kind? = none,
   meter_id: Int? = none,
   from: Moment? = none,
@@ -58,7 +58,7 @@ fn add_delivery(operator: Operator, edit tx: Tx, new: NewDelivery) -> Created<En
   Created(journal.enter(edit tx, access.lock_books(edit tx, operator.staff), facts))
 }
 
-pub data Options is http.Query { allow_shortfall: Bool = false }
+data Options is http.Query { allow_shortfall: Bool = false }
 
 data NewFlow is Json {
   at: Time,

@@ -3,6 +3,7 @@
 
 import cores
 import keys
+import runs
 import settings
 import system
 import server/config
@@ -14,9 +15,9 @@ import ./corrections
 import ./database
 import ./entries
 import ./journal
-import ./query
 import ./replay
 import ./reports
+import ./routes { Parameters, Routes }
 import ./site
 import ./statements
 import ./stocktakes
@@ -36,19 +37,35 @@ claim before statements.save(_, _, _, draft) inside statements.issue {
 claim never uses access.entries_to_write except [journal.enter, journal.void]
 claim never uses access.corrections_to_write except [corrections.add_correction]
 
-fn add_routes(edit router: http.Router<Bearer>) {
-  accounts.add_routes(edit router)
-  site.add_routes(edit router)
-  reports.add_routes(edit router)
-  statements.add_routes(edit router)
-  router.health("/healthz", () => true)
+fn add_quick_routes(edit routes: any Routes of Bearer) {
+  accounts.add_routes(edit routes)
+  site.add_routes(edit routes)
+  reports.add_routes(edit routes)
+  statements.add_routes(edit routes)
+}
 
-  // A correction or a late entry may have years of the journal to recalculate.
-  router.with(http.Options { time_limit: 10m }, group => {
-    entries.add_routes(edit group)
-    stocktakes.add_routes(edit group)
-    corrections.add_routes(edit group)
+// A correction or a late entry may have years of the journal to recalculate.
+fn add_slow_routes(edit routes: any Routes of Bearer) {
+  entries.add_routes(edit routes)
+  stocktakes.add_routes(edit routes)
+  corrections.add_routes(edit routes)
+}
+
+fn add_routes(edit router: http.Router<Bearer>) {
+  add_quick_routes(edit router)
+  router.health("/healthz", () => true)
+  router.with(http.Options { time_limit: 10m }, group => add_slow_routes(edit group))
+}
+
+// A handler can only be passed on inside a scope, though none is kept or run here.
+fn query_parameters() -> Parameters {
+  var parameters = Parameters {}
+  runs.scope(() => {
+    add_quick_routes(edit parameters)
+    add_slow_routes(edit parameters)
   })
+
+  parameters
 }
 
 // HOSTS lists the names that the server answers to, and DATABASE_URL names the database.
@@ -89,7 +106,7 @@ pub fn main() {
         request => access.sign_in(request, admin_token),
         http.json_errors,
         add_routes,
-        order: query.Checked {},
+        order: query_parameters(),
       )
     }
   })

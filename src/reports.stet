@@ -4,7 +4,6 @@ import format
 import json { Json }
 import server/db { Tx }
 import server/http { Staff }
-import server/verbs { Verbs }
 import ./access { Bearer, Viewer }
 import ./balance { Balance }
 import ./books { Books }
@@ -13,17 +12,18 @@ import ./entry { Entry }
 import ./gas { Gas, Kg, Mass }
 import ./holding { Place }
 import ./replay
+import ./routes { Routes }
 import ./site
 import ./statements
 
-pub fn add_routes(edit router: http.Router<Bearer>) {
-  router.query("GET /balance", show_site_balance)
-  router.query("GET /customers/:id/balance", show_customer_balance)
-  router.query("GET /equipment/:id/contents", show_contents)
-  router.query("GET /entries/:id/shares", show_shares)
+pub fn add_routes(edit routes: any Routes of Bearer) {
+  routes.add_read("GET /balance", show_site_balance)
+  routes.add_read("GET /customers/:id/balance", show_customer_balance)
+  routes.add_read("GET /equipment/:id/contents", show_contents)
+  routes.add_read("GET /entries/:id/shares", show_shares)
 }
 
-pub data AsOf is http.Query { until: Moment? = none }
+data AsOf is http.Query { until: Moment? = none }
 
 fn AsOf.end(self) -> Moment { @until else replay.the_end.at }
 fn AsOf.books(self, edit tx: Tx) -> Books { replay.books_before(edit tx, replay.start_of(@end())) }

@@ -5,17 +5,17 @@ import sql { Row }
 import server/db { Page, Tx }
 import server/http { Created, Staff }
 import server/row_ids { Id }
-import server/verbs { Verbs }
 import ./access { Bearer, Customers, Equipment, Meters, Viewer, WritingAdmin }
 import ./inputs { Name, Paging }
+import ./routes { Routes }
 
-pub fn add_routes(edit router: http.Router<Bearer>) {
-  router.query("GET /customers", list_customers)
-  router.change("POST /customers", add_customer)
-  router.query("GET /equipment", list_equipment)
-  router.change("POST /equipment", add_equipment)
-  router.query("GET /meters", list_meters)
-  router.change("POST /meters", add_meter)
+pub fn add_routes(edit routes: any Routes of Bearer) {
+  routes.add_read("GET /customers", list_customers)
+  routes.add_write("POST /customers", add_customer)
+  routes.add_read("GET /equipment", list_equipment)
+  routes.add_write("POST /equipment", add_equipment)
+  routes.add_read("GET /meters", list_meters)
+  routes.add_write("POST /meters", add_meter)
 }
 
 data Named is Json { name: Name }

@@ -6,19 +6,19 @@ import sql { Row }
 import server/db { Page, Tx }
 import server/http { Created }
 import server/row
-import server/verbs { Verbs }
 import ./access { Bearer, BooksLock, Certifier, Viewer }
 import ./balance { Balance }
 import ./certify { Figures, NetStored }
 import ./gas { Mass }
 import ./inputs { Paging, Time }
 import ./replay { Position }
+import ./routes { Routes }
 import ./site
 
-pub fn add_routes(edit router: http.Router<Bearer>) {
-  router.query("GET /statements", list_statements)
-  router.query("GET /statements/:id", show_statement)
-  router.change("POST /statements", issue)
+pub fn add_routes(edit routes: any Routes of Bearer) {
+  routes.add_read("GET /statements", list_statements)
+  routes.add_read("GET /statements/:id", show_statement)
+  routes.add_write("POST /statements", issue)
 }
 
 // It's shown from its own row alone, so nothing that happens to the books can change it.
@@ -46,7 +46,7 @@ Statement is Row {
   until as "ends_at"
 }
 
-pub data Filter is http.Query { customer_id: Int? = none }
+data Filter is http.Query { customer_id: Int? = none }
 
 fn list_statements(viewer: Viewer, edit tx: Tx, filter: Filter, paging: Paging) -> Page<Statement> {
   var rows = access.statements(viewer)

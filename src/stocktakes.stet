@@ -3,25 +3,25 @@ import format
 import json { Json }
 import server/db { Page, Tx }
 import server/http { Created, Staff }
-import server/verbs { Verbs }
 import ./access { Bearer, Monitor }
 import ./entry { Amount, Entry, Facts, Note }
 import ./inputs { Paging, Time }
 import ./journal
 import ./listing
 import ./replay
+import ./routes { Routes }
 import ./site
 import ./stock { Finding }
 
-pub fn add_routes(edit router: http.Router<Bearer>) {
-  router.query("GET /stocktakes", list_stocktakes)
-  router.change("POST /stocktakes", add_stocktake)
+pub fn add_routes(edit routes: any Routes of Bearer) {
+  routes.add_read("GET /stocktakes", list_stocktakes)
+  routes.add_write("POST /stocktakes", add_stocktake)
 }
 
 // A finding is never saved, since a late entry, a void or a correction can change it.
 data Stocktake is Json { saved: format.Flat<Entry>, finding: format.Flat<Finding> }
 
-pub data Filter is http.Query { from_id: Int? = none, from: Moment? = none, until: Moment? = none }
+data Filter is http.Query { from_id: Int? = none, from: Moment? = none, until: Moment? = none }
 
 fn list_stocktakes(
   staff: Staff<Bearer>,
