@@ -138,8 +138,8 @@ const other_writes: List<(Text, Text, Text)> = [
   ("POST", "/accounts", `"name":"cy","role":"customer","customer_id":1`),
   ("POST", "/accounts/3/token", ""),
   ("DELETE", "/accounts/3/token", ""),
-  ("POST", "/customers", `"name":"Lime"`),
-  ("POST", "/equipment", `"name":"South","kind":"well"`),
+  ("POST", "/customers", `"name":"Glass"`),
+  ("POST", "/equipment", `"name":"East","kind":"well"`),
   ("POST", "/meters", `"name":"Stack"`),
   ("POST", "/statements", `"customer_id":1`),
 ]

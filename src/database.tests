@@ -19,11 +19,20 @@ fn upgrade(migrations: Int, inserts: [Sql], play: fn()) {
   test_db.run(main.main, Migrations.steps[..migrations], inserts: inserts, play)
 }
 
+// Like `upgrade`, for a database that also has the site of scene.tests.
+fn upgrade_site(migrations: Int, inserts: [Sql], play: fn()) {
+  var site = List<Sql>()
+  for (_, name) in scene.customers { site.push("insert into customer (name) values ({name})") }
+  for (_, name, kind) in scene.equipment {
+    site.push("insert into equipment (name, kind) values ({name}, {kind})")
+  }
+
+  for (_, name) in scene.meters { site.push("insert into meter (name) values ({name})") }
+  upgrade(migrations, site + inserts, play)
+}
+
 // Both customers' deliveries were voided, and Cement's was entered again, after the injection.
 const journal_by_id: Sql = """
-  insert into customer (name) values ('Cement'), ('Steel');
-  insert into equipment (name, kind) values ('Main', 'tank'), ('Spare', 'tank'), ('North', 'well');
-  insert into meter (name) values ('Cement inlet'), ('Steel inlet'), ('Wellhead');
   insert into entry (kind, at, kg, purity, meter_id, customer_id, from_id, to_id, entered_by) values
     ('delivery', '2027-01-01Z', 600, 1, 1, 1, null, 1, 1),
     ('delivery', '2027-01-01Z', 600, 1, 2, 2, null, 1, 1),
@@ -34,7 +43,7 @@ const journal_by_id: Sql = """
   """
 
 test "saved entries keep their order, and a new one can take an old voided one's slot" {
-  upgrade(before_slots, [journal_by_id], () => {
+  upgrade_site(before_slots, [journal_by_id], () => {
     expect scene.listed_ids(admin()) == [1, 2, 3, 4]
     expect scene.each_customers("net_stored_kg") == [0]
 
@@ -69,9 +78,6 @@ test "a token that was issued for the first admin stops working, and no other do
 
 // Cement has delivered 600 kg and Steel 400, and 500 kg was injected before the last checkpoint.
 const journal_without_holds: Sql = """
-  insert into customer (name) values ('Cement'), ('Steel');
-  insert into equipment (name, kind) values ('Main', 'tank'), ('Spare', 'tank'), ('North', 'well');
-  insert into meter (name) values ('Cement inlet'), ('Steel inlet'), ('Wellhead'), ('Pipe');
   insert into entry (kind, at, kg, purity, meter_id, customer_id, from_id, to_id, entered_by) values
     ('delivery', '2026-01-01Z', 600, 1, 1, 1, null, 1, 1),
     ('delivery', '2026-01-01Z', 400, 1, 2, 2, null, 1, 1),
@@ -95,9 +101,7 @@ const checkpoint_without_holds: Sql = `
   `
 
 test "injections that were saved before there were holds count toward them" {
-  upgrade(before_stocktakes, [journal_without_holds, checkpoint_without_holds], () => {
-    scene.add_lime()
-    scene.add_gauges()
+  upgrade_site(before_stocktakes, [journal_without_holds, checkpoint_without_holds], () => {
     scene.hold_a_surplus_until_it_is_explained()
 
     // This is how the earlier build reads a checkpoint, or saves one.
@@ -121,7 +125,7 @@ const shown_without_the_rest: Text = `{"id":1,"customer_id":1,"until":"2026-02-0
   + `"issued_by":1,"issued_at":"2026-02-02T00:00:00.000Z"}`
 
 test "a statement from before the rest of the CO2 was shown doesn't change, and the next shows it" {
-  upgrade(before_rest_of_co2, [journal_without_holds, statement_without_the_rest], () => {
+  upgrade_site(before_rest_of_co2, [journal_without_holds, statement_without_the_rest], () => {
     expect admin().get("/statements/1").body == shown_without_the_rest
 
     _ = created(scene.correct(scene.well_meter, "2026-01-01", "2026-02-01", 0.9))
@@ -139,17 +143,14 @@ test "a statement from before the rest of the CO2 was shown doesn't change, and 
 
 // A surplus of 100 kg was held and then vented, and the next stocktake ended the hold.
 const journal_with_held_gas_vented: Sql = """
-  insert into customer (name) values ('Cement');
-  insert into equipment (name, kind) values ('Main', 'tank'), ('Spare', 'tank'), ('North', 'well');
-  insert into meter (name) values ('Cement inlet'), ('Steel inlet'), ('Wellhead'), ('Main gauge');
   insert into entry
     (kind, at, kg, tolerance_kg, purity, meter_id, customer_id, from_id, to_id, entered_by)
   values
     ('delivery', '2026-01-01Z', 1000, null, 1, 1, 1, null, 1, 1),
     ('injection', '2026-01-02Z', 1000, null, null, 3, null, 1, 3, 1),
-    ('stocktake', '2026-01-03Z', 100, 0, null, 4, null, 1, null, 1),
+    ('stocktake', '2026-01-03Z', 100, 0, null, 6, null, 1, null, 1),
     ('vent', '2026-01-04Z', 100, null, null, null, null, 1, null, 1),
-    ('stocktake', '2026-01-05Z', 0, 0, null, 4, null, 1, null, 1)
+    ('stocktake', '2026-01-05Z', 0, 0, null, 6, null, 1, null, 1)
   """
 
 // This is what that build saved for them.
@@ -165,7 +166,7 @@ const checkpoint_without_lasting_holds: Sql = `
   `
 
 test "a vent that was saved before holds could last makes one last" {
-  upgrade(
+  upgrade_site(
     before_lasting_holds,
     [journal_with_held_gas_vented, checkpoint_without_lasting_holds],
     () => {

@@ -176,7 +176,7 @@ fn is_short_by(reply: Reply, kg: Str) -> Bool {
 }
 
 test "an outflow's shortfall isn't excused by a later one that shrinks" {
-  scene.with_gauges(() => {
+  with_site(() => {
     _ = created(deliver("2026-01-01", cement, 100))
     _ = created(deliver("2026-01-03", cement, 1000))
     _ = created(inject("2026-01-05", 1000))
@@ -290,7 +290,6 @@ const new_year: Str = "2026-01-01"
 
 test "a delivery that's entered again keeps its slot, unless its meter was wrong" {
   with_site(() => {
-    scene.add_lime()
     _ = created(deliver(new_year, cement, 600, purity: 0.9))
     _ = created(deliver(new_year, steel, 600))
     _ = created(inject(new_year, 600))

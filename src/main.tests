@@ -14,7 +14,8 @@ import ./event { Event }
 import ./gas { Gas, Kg, Mass }
 import ./holding { Place }
 import ./scene {
-  admin, cement, created, kg_at, lime, main_tank, spare_tank, start_of, steel, well, with_site,
+  admin, cement, created, kg_at, lime, main_tank, south_well, spare_tank, start_of, steel,
+  vent_meter, well, with_site,
 }
 
 with scenarios
@@ -25,18 +26,6 @@ with Keys, KeyChecks = scene.server_keys()
 // it has no corrections and no checkpoints. balance.tests checks the books themselves.
 
 const days: List<Text> = ["01-01", "01-02", "01-31", "02-01", "02-02", "02-28"]
-
-// These are the ids that `with_larger_site` adds, besides Lime's and the gauges'.
-const south_well = 4
-const vent_meter = 8
-
-fn with_larger_site(play: fn()) {
-  scene.with_gauges(() => {
-    _ = created(admin().post("/equipment", `{"name":"South","kind":"well"}`))
-    _ = created(admin().post("/meters", `{"name":"Vent stack"}`))
-    play()
-  })
-}
 
 type Day = Int where 0 <= it <= 4
 type CustomerId = Int where 1 <= it <= 3
@@ -373,7 +362,7 @@ const opening: List<Action> = [
 ]
 
 fn compare_with_model(actions: [Action], report_days: [Int]) {
-  with_larger_site(() => {
+  with_site(() => {
     var model = Model {}
     for action in opening + actions {
       model.act(action)
@@ -440,7 +429,7 @@ test "an outflow is refused for just what it adds to each outflow's shortfall" (
   bulk: Bulk,
 ) {
   set_time_limit(5m)
-  with_larger_site(() => {
+  with_site(() => {
     var model = Model {}
     for action in running_short + actions { model.act(action) }
 
@@ -498,7 +487,7 @@ test "once its readings are mended, the site has the books it would have had" (d
     books.apply(at, trial.happening.event(trial.happening.metered(trial.bulk)))
   }
 
-  with_larger_site(() => {
+  with_site(() => {
     var ids = trials.map(trial => trial.send(trial.slips))
     for round in 1..=2 {
       wrong = List.filled_by(trials.size, i => i).filter(i => trials[i].slips >= round)

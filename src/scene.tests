@@ -46,71 +46,73 @@ pub fn add_account(name: Str, role: Role, customer_id: Int? = none) -> TestClien
   with_token(name, admin().post("/accounts/{id}/token", "").text_at("token"))
 }
 
-// ## A small site
-// These are the ids that `with_site` makes.
+// ## The site
 
 pub const cement = 1
 pub const steel = 2
+pub const lime = 3
+
+pub const customers: List<(Int, Text)> = [(cement, "Cement"), (steel, "Steel"), (lime, "Lime")]
+
 pub const main_tank = 1
 pub const spare_tank = 2
 pub const well = 3
+pub const south_well = 4
+
+pub const equipment: List<(Int, Text, Text)> = [
+  (main_tank, "Main", "tank"),
+  (spare_tank, "Spare", "tank"),
+  (well, "North", "well"),
+  (south_well, "South", "well"),
+]
+
 pub const cement_meter = 1
 pub const steel_meter = 2
 pub const well_meter = 3
 pub const pipe_meter = 4
+pub const lime_meter = 5
+pub const main_gauge = 6
+pub const spare_gauge = 7
+pub const vent_meter = 8
 
+pub const meters: List<(Int, Text)> = [
+  (cement_meter, "Cement inlet"),
+  (steel_meter, "Steel inlet"),
+  (well_meter, "Wellhead"),
+  (pipe_meter, "Pipe"),
+  (lime_meter, "Lime inlet"),
+  (main_gauge, "Main gauge"),
+  (spare_gauge, "Spare gauge"),
+  (vent_meter, "Vent stack"),
+]
+
+// Starts a server that has all of those, and no entries.
 pub fn with_site(scene: fn()) {
   with_server(() => {
-    for name in ["Cement", "Steel"] { _ = add_customer(name) }
-    for (name, kind) in [("Main", "tank"), ("Spare", "tank"), ("North", "well")] {
-      _ = created(
-        admin().post("/equipment", json.object().put("name", name).put("kind", kind).finish())
-      )
+    for (id, name) in customers { expect add_customer(name) == id }
+    for (id, name, kind) in equipment {
+      body = json.object().put("name", name).put("kind", kind)
+      expect created(admin().post("/equipment", body.finish())) == id
     }
 
-    for name in ["Cement inlet", "Steel inlet", "Wellhead", "Pipe"] {
-      _ = created(admin().post("/meters", json.object().put("name", name).finish()))
+    for (id, name) in meters {
+      expect created(admin().post("/meters", json.object().put("name", name).finish())) == id
     }
 
     scene()
   })
-}
-
-// These are the ids that `add_lime` makes.
-pub const lime = 3
-pub const lime_meter = 5
-
-pub fn add_lime() {
-  _ = add_customer("Lime")
-  _ = created(admin().post("/meters", `{"name":"Lime inlet"}`))
-}
-
-// These are the ids that `add_gauges` makes, after `add_lime`.
-pub const main_gauge = 6
-pub const spare_gauge = 7
-
-pub fn add_gauges() {
-  for name in ["Main gauge", "Spare gauge"] {
-    _ = created(admin().post("/meters", json.object().put("name", name).finish()))
-  }
 }
 
 pub fn gauge_of(tank: Int) -> Int {
   if tank == spare_tank { spare_gauge } else { main_gauge }
 }
 
-pub fn with_gauges(scene: fn()) {
-  with_site(() => {
-    add_lime()
-    add_gauges()
-    scene()
-  })
-}
-
 // Each customer has its own meter.
 pub fn inlet_of(customer_id: Int) -> Int {
   if customer_id == lime { lime_meter } else { customer_id }
 }
+
+// ## Requests
 
 // Takes a day such as "2026-01-31", or "01-31" for one in 2027, and returns its start.
 pub fn start_of(day: Str) -> Text {

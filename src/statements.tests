@@ -4,7 +4,7 @@ import server/scenarios { Reply }
 import ./gas { Kg }
 import ./scene {
   admin, cement, co2_on, correct, created, deliver, each_customers, emit, inject, issue_until,
-  kg_at, steel, stocktake, vent, well, well_meter, with_gauges, with_site,
+  kg_at, steel, stocktake, vent, well, well_meter, with_site,
 }
 
 with scenarios
@@ -247,7 +247,6 @@ test "the others carry a customer's uncovered emissions, until it stores enough"
 
 test "they carry them in proportion to their net amounts, and no further than zero" {
   with_site(() => {
-    scene.add_lime()
     store("2026-01-01", cement, 600)
     store("2026-01-02", steel, 300)
     store("2026-02-01", scene.lime, 10)
@@ -299,7 +298,7 @@ fn figures_of(issued: Reply) -> List<Kg> {
 }
 
 test "a statement keeps back a hold, so a correction that explains the surplus leaves no excess" {
-  with_gauges(() => {
+  with_site(() => {
     _ = created(deliver("2026-01-01", cement, 600))
     _ = created(deliver("2026-01-01", steel, 400))
     _ = created(inject("2026-01-02", 500))
@@ -308,7 +307,7 @@ test "a statement keeps back a hold, so a correction that explains the surplus l
 }
 
 test "a hold keeps back no more than the whole amount, which is given back when it ends" {
-  with_gauges(() => {
+  with_site(() => {
     _ = created(deliver("2026-01-01", cement, 1000))
     _ = created(inject("2026-01-02", 500))
     expect kg_at(issue_until(cement, "2026-02-01"), "certified_kg") == 500
@@ -325,7 +324,7 @@ test "a hold keeps back no more than the whole amount, which is given back when 
 }
 
 test "the hold on the day of issue is withheld along with a leak, and adds nothing to an excess" {
-  with_gauges(() => {
+  with_site(() => {
     store("2026-01-01", cement, 1000)
     _ = created(vent("2026-06-01", 100, from: well))
     _ = created(stocktake("2026-06-02", 50))
@@ -337,7 +336,7 @@ test "the hold on the day of issue is withheld along with a leak, and adds nothi
 }
 
 test "a hold that has ended keeps nothing back, even from a period that ended during it" {
-  with_gauges(() => {
+  with_site(() => {
     store("2026-01-01", cement, 1000)
     _ = created(stocktake("2026-01-02", 50))
     _ = created(stocktake("2026-06-02", 0))
@@ -347,18 +346,11 @@ test "a hold that has ended keeps nothing back, even from a period that ended du
 
 // ## Where the rest of the CO2 is
 
-fn store_in_january() {
-  _ = created(deliver("2026-01-01", cement, 600))
-  _ = created(deliver("2026-01-01", steel, 400, purity: 0.9))
-  _ = created(vent("2026-01-02", 100))
-  _ = created(inject("2026-01-03", 500))
-  _ = created(emit("2026-01-31", 16))
-}
-
 test "a statement shows the CO2 received, in tanks, injected and lost, without impurities" {
-  with_gauges(() => {
-    store_in_january()
-    issued = [cement, steel, scene.lime].map(id => issue_until(id, "2026-02-01"))
+  with_site(() => {
+    scene.store_some()
+    _ = created(emit("01-31", 16))
+    issued = [cement, steel, scene.lime].map(id => issue_until(id, "02-01"))
     expect co2_on(issued[0]) == [600, 240, 300, 60] and kg_at(issued[0], "certified_kg") == 290
     expect co2_on(issued[1]) == [360, 144, 180, 36] and kg_at(issued[1], "certified_kg") == 174
     expect co2_on(issued[2]) == [0, 0, 0, 0] and issued[2].contains(`"lost_co2_kg":0.000,`)
@@ -366,14 +358,15 @@ test "a statement shows the CO2 received, in tanks, injected and lost, without i
 }
 
 test "the CO2 is a total up to the period's end, and the customer sees it as staff do" {
-  with_gauges(() => {
-    store_in_january()
-    for id in [cement, steel, scene.lime] { _ = created(issue_until(id, "2026-02-01")) }
-    _ = created(deliver("2026-02-01", cement, 100))
-    _ = created(inject("2026-02-02", 250))
-    _ = created(deliver("2026-03-01", cement, 70))
+  with_site(() => {
+    scene.store_some()
+    _ = created(emit("01-31", 16))
+    for id in [cement, steel, scene.lime] { _ = created(issue_until(id, "02-01")) }
+    _ = created(deliver("02-01", cement, 100))
+    _ = created(inject("02-02", 250))
+    _ = created(deliver("03-01", cement, 70))
 
-    february = issue_until(cement, "2026-03-01")
+    february = issue_until(cement, "03-01")
     expect co2_on(february) == [700, 170, 470, 60] and kg_at(february, "certified_kg") == 170
 
     ann = scene.add_account("ann", :customer, cement)
@@ -385,7 +378,7 @@ test "the CO2 is a total up to the period's end, and the customer sees it as sta
 }
 
 test "a statement counts every tank, and what was missing or leaked as lost" {
-  with_gauges(() => {
+  with_site(() => {
     _ = created(deliver("2026-01-01", cement, 1000, purity: 0.9))
     _ = created(scene.transfer("2026-01-02", 400, from: scene.main_tank, to: scene.spare_tank))
     _ = created(inject("2026-01-03", 300, from: scene.spare_tank))
@@ -396,7 +389,7 @@ test "a statement counts every tank, and what was missing or leaked as lost" {
 }
 
 test "a surplus and its hold change none of a statement's CO2" {
-  with_gauges(() => {
+  with_site(() => {
     _ = created(deliver("2026-01-01", cement, 600))
     _ = created(deliver("2026-01-01", steel, 400))
     _ = created(inject("2026-01-02", 500))
@@ -409,7 +402,7 @@ test "a surplus and its hold change none of a statement's CO2" {
 }
 
 test "a statement's CO2 allows for the voids and corrections before it, and for none after" {
-  with_gauges(() => {
+  with_site(() => {
     _ = created(deliver("2026-01-01", cement, 1000))
     scene.void(created(deliver("2026-01-02", cement, 200)))
     injection = created(inject("2026-01-03", 500))
@@ -426,7 +419,7 @@ test "a statement's CO2 allows for the voids and corrections before it, and for 
 }
 
 test "a leak after the period is withheld, but isn't shown as lost" {
-  with_gauges(() => {
+  with_site(() => {
     _ = created(deliver("2026-01-01", cement, 1000))
     _ = created(inject("2026-01-02", 800))
     _ = created(vent("2026-02-02", 30, from: well))

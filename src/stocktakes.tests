@@ -4,7 +4,7 @@ import server/scenarios { Reply }
 import ./gas { Kg }
 import ./scene {
   admin, cement, correct, created, deliver, each_customers, inject, kg_at, lime, main_gauge,
-  main_tank, spare_tank, start_of, steel, stocktake, vent, well, with_gauges,
+  main_tank, spare_tank, start_of, steel, stocktake, vent, well, with_site,
 }
 
 with scenarios
@@ -19,7 +19,7 @@ fn listed(query: Str = "") -> Reply { admin().get("/stocktakes?{query}") }
 fn shares_of(id: Int) -> Reply { admin().get("/entries/{id}/shares") }
 
 test "what's missing is lost as a vent would be, and follows a late entry and a correction" {
-  with_gauges(() => {
+  with_site(() => {
     _ = created(deliver("2026-01-01", cement, 600, purity: 0.9))
     _ = created(deliver("2026-01-01", steel, 400))
     _ = created(deliver("2026-01-05", lime, 100))
@@ -49,7 +49,7 @@ test "what's missing is lost as a vent would be, and follows a late entry and a 
 }
 
 test "a correction to a gauge multiplies what it measured, and not the tolerance" {
-  with_gauges(() => {
+  with_site(() => {
     _ = created(deliver("01-01", cement, 1000))
     _ = created(correct(main_gauge, "01-02", "01-04", 2))
     expect found(stocktake("01-02", 495, tolerance: 10)) == [990, 1000, 0, 0]
@@ -59,7 +59,7 @@ test "a correction to a gauge multiplies what it measured, and not the tolerance
 }
 
 test "a stocktake that's entered again keeps its slot, and may leave a shortfall" {
-  with_gauges(() => {
+  with_site(() => {
     _ = created(deliver("2026-01-01", cement, 100))
     first = created(stocktake("2026-01-01", 100))
     _ = created(deliver("2026-01-01", steel, 100))
@@ -81,7 +81,7 @@ test "a stocktake that's entered again keeps its slot, and may leave a shortfall
 }
 
 test "a late delivery is accepted, though it takes a later stocktake past its tolerance" {
-  with_gauges(() => {
+  with_site(() => {
     _ = created(deliver("2026-01-01", cement, 1000))
     _ = created(stocktake("2026-01-03", 950, tolerance: 50))
     _ = created(inject("2026-01-04", 1000))
@@ -93,7 +93,7 @@ test "a late delivery is accepted, though it takes a later stocktake past its to
 }
 
 test "stocktakes that stand are listed in the order of counting, as their replies showed them" {
-  with_gauges(() => {
+  with_site(() => {
     _ = created(deliver("01-01", cement, 100))
     voided = created(stocktake("01-03", 100))
     spare = stocktake("01-03", 5, tolerance: 1, tank: spare_tank)
@@ -109,7 +109,7 @@ test "stocktakes that stand are listed in the order of counting, as their replie
 }
 
 test "a stocktake that can't be true is refused" {
-  with_gauges(() => {
+  with_site(() => {
     for (reply, field) in [
       (stocktake("2026-01-01", 1, tank: well), "from_id"),
       (stocktake("2026-01-01", 1, tank: 9), "from_id"),
@@ -131,7 +131,7 @@ test "a stocktake that can't be true is refused" {
 }
 
 test "only the monitoring team voids a stocktake, and only staff see one" {
-  with_gauges(() => {
+  with_site(() => {
     _ = created(deliver("2026-01-01", cement, 100))
     id = created(stocktake("2026-01-02", 90))
     expect admin().get("/entries?kind=stocktake").int_at("items.0.id") == id
@@ -150,7 +150,7 @@ test "only the monitoring team voids a stocktake, and only staff see one" {
 }
 
 test "stocktakes and a vent that are entered at once lose the gas once" {
-  with_gauges(() => {
+  with_site(() => {
     _ = created(deliver("01-01", cement, 1000))
     _ = tasks.map_index(3, i => created(match i {
       0 => stocktake("01-04", 900)
@@ -163,7 +163,7 @@ test "stocktakes and a vent that are entered at once lose the gas once" {
 }
 
 test "the database keeps a stocktake's tolerance, and refuses one without it or its gauge" {
-  with_gauges(() => {
+  with_site(() => {
     _ = created(stocktake("01-01", 1, tolerance: 5))
     expect scene.is_refused("""
       update entry set voided_at = now(), voided_by = 1, void_reason = 'x', tolerance_kg = 6
@@ -186,7 +186,7 @@ fn is_insert_refused(kind: Str, meter_id: Int?, tolerance: Int?) -> Bool {
 // ## Holds
 
 test "a surplus is held by the CO2 injected since the last stocktake with none, and no further" {
-  with_gauges(() => {
+  with_site(() => {
     _ = created(deliver("2026-01-01", cement, 1000))
     _ = created(inject("2026-01-02", 1000))
     _ = created(stocktake("2026-01-03", 0))
@@ -215,7 +215,7 @@ test "a surplus is held by the CO2 injected since the last stocktake with none, 
 }
 
 test "a customer's hold is the sum over the tanks, and is on its own balance" {
-  with_gauges(() => {
+  with_site(() => {
     _ = created(deliver("2026-01-01", cement, 100))
     _ = created(deliver("2026-01-02", cement, 100, tank: spare_tank))
     _ = created(inject("2026-01-03", 50))
@@ -237,7 +237,7 @@ test "a customer's hold is the sum over the tanks, and is on its own balance" {
 // ## Lasting holds
 
 test "held gas that's vented stays held, until a correction explains it" {
-  with_gauges(() => {
+  with_site(() => {
     _ = created(deliver("2026-01-01", cement, 1000))
     _ = created(inject("2026-01-02", 1000))
     _ = created(stocktake("2026-01-03", 100))
@@ -248,7 +248,7 @@ test "held gas that's vented stays held, until a correction explains it" {
 }
 
 test "only a vent's shortfall makes a hold last, and voiding that vent ends it" {
-  with_gauges(() => {
+  with_site(() => {
     _ = created(deliver("2026-01-01", cement, 600))
     _ = created(deliver("2026-01-01", steel, 400))
     _ = created(inject("2026-01-02", 900))
@@ -272,7 +272,7 @@ test "only a vent's shortfall makes a hold last, and voiding that vent ends it" 
 }
 
 test "a vent makes no more last than was held, and a later surplus doesn't hold that again" {
-  with_gauges(() => {
+  with_site(() => {
     _ = created(deliver("2026-01-01", cement, 50))
     _ = created(inject("2026-01-02", 50))
     _ = created(stocktake("2026-01-03", 100))
@@ -287,7 +287,7 @@ test "a vent makes no more last than was held, and a later surplus doesn't hold 
 }
 
 test "a lasting hold on certified gas is kept back from later statements, and makes no excess" {
-  with_gauges(() => {
+  with_site(() => {
     _ = created(deliver("2026-01-01", cement, 1000))
     _ = created(inject("2026-01-02", 1000))
     expect kg_at(scene.issue_until(cement, "2026-02-01"), "certified_kg") == 1000
@@ -307,7 +307,7 @@ test "a lasting hold on certified gas is kept back from later statements, and ma
 }
 
 test "a vent that a later delivery covers makes no hold last" {
-  with_gauges(() => {
+  with_site(() => {
     _ = created(deliver("2026-01-01", cement, 1000))
     _ = created(inject("2026-01-02", 1000))
     _ = created(stocktake("2026-01-03", 100))
@@ -324,7 +324,7 @@ test "a vent that a later delivery covers makes no hold last" {
 }
 
 test "a late delivery that explains part of a vent ends that much of the lasting hold" {
-  with_gauges(() => {
+  with_site(() => {
     _ = created(deliver("2026-01-01", cement, 1000))
     _ = created(inject("2026-01-03", 1000))
     _ = created(stocktake("2026-01-04", 100))
