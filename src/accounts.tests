@@ -1,9 +1,9 @@
 import keys { KeyChecks }
 import tasks
 import server/scenarios { TestClient, anonymous }
-import server/test_db
 import ./access { Role }
-import ./scene { admin, with_server }
+import ./route_table { Route }
+import ./scene { admin, saved_rows, with_server }
 
 with scenarios
 with Keys, KeyChecks = scene.server_keys()
@@ -112,60 +112,14 @@ test "an admin can't outlast its revocation by renewing its token at the same ti
   })
 }
 
-const on_a_day: Str = `"at":"2027-02-01T00:00:00Z","kg":1`
-
-// The routes that recalculate the books, each with a request that works after `store_some`.
-const recalculations: List<(Text, Text, Text)> = [
-  ("POST", "/deliveries", on_a_day + `,"purity":1,"meter_id":1,"customer_id":1,"to_id":1`),
-  ("POST", "/transfers", on_a_day + `,"meter_id":4,"from_id":1,"to_id":2`),
-  ("POST", "/injections", on_a_day + `,"meter_id":3,"from_id":1,"to_id":3`),
-  ("POST", "/vents", on_a_day + `,"from_id":1`),
-  ("POST", "/emissions", on_a_day),
-  ("POST", "/stocktakes", on_a_day + `,"meter_id":4,"from_id":1`),
-  ("POST", "/entries/3/void", `"reason":"a slip"`),
-  (
-    "POST",
-    "/corrections",
-    `"meter_id":3,"from":"2027-01-01T00:00:00Z","until":"2027-02-01T00:00:00Z",`
-      + `"factor":0.9,"reason":"read high"`,
-  ),
-]
-
-// Every route that writes.
-pub const writes = recalculations + other_writes
-
-const other_writes: List<(Text, Text, Text)> = [
-  ("POST", "/accounts", `"name":"cy","role":"customer","customer_id":1`),
-  ("POST", "/accounts/3/token", ""),
-  ("DELETE", "/accounts/3/token", ""),
-  ("POST", "/customers", `"name":"Glass"`),
-  ("POST", "/equipment", `"name":"East","kind":"well"`),
-  ("POST", "/meters", `"name":"Stack"`),
-  ("POST", "/statements", `"customer_id":1`),
-]
-
-// Each of those has to wait for one of these.
+// Each route that writes has to wait for one of these.
 const locks_for_every_write: List<Sql> = [
   "lock table books_lock, customer, equipment, meter in exclusive mode",
   "select id from account where id = 3 for update",
 ]
 
-// All that's saved, apart from account 2, whose token the test ends.
-pub fn saved_rows() -> List<List<Text?>> {
-  test_db.rows("""
-    select account::text from account where id <> 2
-    union all select customer::text from customer
-    union all select equipment::text from equipment
-    union all select meter::text from meter
-    union all select entry::text from entry
-    union all select correction::text from correction
-    union all select statement::text from statement
-    order by 1
-    """)
-}
-
 test "once a token has been revoked or replaced, no request that's under way saves anything by it" {
-  (method, path, fields) = writes[each(0..writes.size)]
+  route = route_table.writes[each(0..route_table.writes.size)]
   (ending, ended_status) = each(("DELETE", 204), ("POST", 201))
   scene.with_site(() => {
     scene.store_some()
@@ -176,7 +130,7 @@ test "once a token has been revoked or replaced, no request that's under way sav
       () => scene.hold_locks(locks_for_every_write),
       () => {
         _ = tasks.sleep(500ms)
-        ann.call(method, path, "\{{fields}}")
+        route.send(ann)
       },
       () => {
         _ = tasks.sleep(1s)
@@ -192,7 +146,7 @@ test "once a token has been revoked or replaced, no request that's under way sav
 }
 
 test "a token can be revoked or replaced while its own change is being recalculated" {
-  (method, path, fields) = recalculations[each(0..recalculations.size)]
+  route = route_table.recalculations[each(0..route_table.recalculations.size)]
   (ending, ended_status) = each(("DELETE", 204), ("POST", 201))
   scene.with_site(() => {
     scene.store_some()
@@ -201,7 +155,7 @@ test "a token can be revoked or replaced while its own change is being recalcula
       () => scene.hold_locks(["lock table checkpoint in exclusive mode"]),
       () => {
         _ = tasks.sleep(500ms)
-        thief.call(method, path, "\{{fields}}")
+        route.send(thief)
       },
       () => {
         _ = tasks.sleep(1s)
@@ -213,66 +167,36 @@ test "a token can be revoked or replaced while its own change is being recalcula
   })
 }
 
-fn status_of(client: TestClient, method: Str, path: Str) -> Int {
-  reply = match method {
-    "GET" => client.get(path)
-    "DELETE" => client.delete(path)
-    else => client.post(path, `{}`)
-  }
+// Returns a request that saves nothing, and the status that it gets if its caller is allowed.
+fn harmless(route: Route) -> (Route, Int) {
+  if route.method == "GET" { return (route, 200) }
+  if route.pattern == "/accounts/:id/token" { return (Route { ..route, id: 99 }, 404) }
+  (Route { ..route, fields: "" }, 400)
+}
 
-  reply.status()
+fn status_of(client: TestClient, route: Route) -> Int {
+  query = if route.parameters == "allow_shortfall" { "allow_shortfall=true" } else { "" }
+  route.send(client, query).status()
 }
 
 test "each route is open to just its own roles, and to admins" {
   scene.with_site(() => {
     scene.store_some()
     _ = scene.created(scene.issue_until(scene.cement, "02-01"))
-    staff: List<Role> = [:operator, :monitor, :certifier]
-    everyone = staff + [Role.customer]
-
-    // A write's body is empty, so one that's allowed gets as far as 400.
-    routes: List<(Text, Text, List<Role>, Int)> = [
-      ("GET", "/accounts", [], 200),
-      ("POST", "/accounts", [], 400),
-      ("POST", "/accounts/99/token", [], 404),
-      ("DELETE", "/accounts/99/token", [], 404),
-      ("POST", "/customers", [], 400),
-      ("POST", "/equipment", [], 400),
-      ("POST", "/meters", [], 400),
-      ("POST", "/deliveries", [:operator], 400),
-      ("POST", "/transfers?allow_shortfall=true", [:operator], 400),
-      ("POST", "/injections?allow_shortfall=true", [:operator], 400),
-      ("POST", "/vents?allow_shortfall=true", [:operator], 400),
-      ("POST", "/emissions", [:monitor], 400),
-      ("POST", "/corrections", [:monitor], 400),
-      ("POST", "/statements", [:certifier], 400),
-      ("POST", "/entries/1/void", staff, 400),
-      ("GET", "/meters", staff, 200),
-      ("GET", "/equipment", staff, 200),
-      ("GET", "/corrections", staff, 200),
-      ("GET", "/balance", staff, 200),
-      ("GET", "/equipment/1/contents", staff, 200),
-      ("GET", "/entries/3/shares", staff, 200),
-      ("GET", "/customers", everyone, 200),
-      ("GET", "/customers/1/balance", everyone, 200),
-      ("GET", "/entries", everyone, 200),
-      ("GET", "/statements", everyone, 200),
-      ("GET", "/statements/1", everyone, 200),
-    ]
-
+    requests = route_table.all.map(harmless)
     for role in Role.all {
       client = scene.add_account(
         "a {role.name}",
         role,
         if role == :customer { scene.cement } else { none },
       )
-      for (method, path, roles, status) in routes {
-        is_allowed = role == :admin or roles.has(role)
-        expect status_of(client, method, path) == if is_allowed { status } else { 403 }
+      for (route, status) in requests {
+        is_allowed = role == :admin or route.roles.has(role)
+        expect status_of(client, route) == if is_allowed { status } else { 403 }
       }
     }
 
-    for (method, path, _, _) in routes { expect status_of(anonymous(), method, path) == 401 }
+    for (route, _) in requests { expect status_of(anonymous(), route) == 401 }
   })
 }
 

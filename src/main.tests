@@ -13,6 +13,7 @@ import ./books { Books }
 import ./event { Event }
 import ./gas { Gas, Kg, Mass }
 import ./holding { Place }
+import ./route_table
 import ./scene {
   admin, cement, created, kg_at, lime, main_tank, south_well, spare_tank, start_of, steel,
   vent_meter, well, with_site,
@@ -20,6 +21,19 @@ import ./scene {
 
 with scenarios
 with Keys, KeyChecks = scene.server_keys()
+
+test "the tests' table has every route, with the parameters that its handler takes" {
+  scene.with_server(() => {
+    with db.Pool = db.new_pool(), db.Db = test_db.of_scene() {
+      added = query_parameters().by_route
+      expect added.size == route_table.all.size
+      for route in route_table.all {
+        expect added.get("{route.method} {route.pattern}")?.sorted()
+          == route.parameters.words().map(name => copy name).sorted()
+      }
+    }
+  })
+}
 
 // ## A model
 // It keeps what a true meter would have read, and works the books out from the start each time, so

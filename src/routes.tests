@@ -1,6 +1,6 @@
 import keys { KeyChecks }
 import server/scenarios { Reply, anonymous }
-import ./accounts
+import ./route_table
 import ./scene { admin, cement, created, deliver, inject, kg_at, with_site }
 
 with scenarios
@@ -54,23 +54,6 @@ test "an unknown parameter is refused after an unknown path or method, and befor
   })
 }
 
-// Every route that reads, with the parameters that README.md gives it.
-const reads: List<(Text, Text)> = [
-  ("/accounts", "after limit"),
-  ("/customers", "after limit"),
-  ("/equipment", "after limit"),
-  ("/meters", "after limit"),
-  ("/corrections", "after limit"),
-  ("/entries", "after limit kind meter_id from until"),
-  ("/stocktakes", "after limit from_id from until"),
-  ("/statements", "after limit customer_id"),
-  ("/statements/1", ""),
-  ("/balance", "until"),
-  ("/customers/1/balance", "until"),
-  ("/equipment/1/contents", "until"),
-  ("/entries/3/shares", ""),
-]
-
 // Each route's parameters, and some that no route takes.
 const names_to_try: List<Text> = [
   "after", "limit", "kind", "meter_id", "from", "until", "from_id", "customer_id",
@@ -81,14 +64,13 @@ test "each read takes its own parameters, and refuses any other, however it's wr
   with_site(() => {
     scene.store_some()
     _ = created(scene.issue_until(cement, "02-01"))
-    for (path, taken) in reads {
-      own = taken.words()
-        .map(name => if name == "limit" { "limit=1&" } else { "{name}=&" })
-        .join("")
-      expect admin().get("{path}?{own}").status() == 200
-      for name in names_to_try.filter(name => not taken.words().has(name)) {
+    for route in route_table.reads {
+      taken = route.parameters.words().list()
+      own = taken.map(name => if name == "limit" { "limit=1&" } else { "{name}=&" }).join("")
+      expect route.send(admin(), own).status() == 200
+      for name in names_to_try.filter(name => not taken.has(name)) {
         for value in ["", "=", "=1"] {
-          expect is_refused_for(admin().get("{path}?{own}{name.percent_encode()}{value}"), name)
+          expect is_refused_for(route.send(admin(), "{own}{name.percent_encode()}{value}"), name)
         }
       }
     }
@@ -101,18 +83,17 @@ test "each read takes its own parameters, and refuses any other, however it's wr
 }
 
 test "a write saves nothing if it has any parameter but an outflow's allow_shortfall" {
-  (method, path, fields) = accounts.writes[each(0..accounts.writes.size)]
-  taken = if path is "/transfers" | "/injections" | "/vents" { "allow_shortfall=true" } else { "" }
+  route = route_table.writes[each(0..route_table.writes.size)]
+  own = if route.parameters == "allow_shortfall" { "allow_shortfall=true" } else { "" }
   with_site(() => {
     scene.store_some()
     for name in ["ann", "bo"] { _ = scene.add_account(name, :operator) }
-    at_first = accounts.saved_rows()
-    for name in names_to_try.filter(name => name != taken.cut('=').0) {
-      reply = admin().call(method, "{path}?{name.percent_encode()}=&{taken}", "\{{fields}}")
-      expect is_refused_for(reply, name)
+    at_first = scene.saved_rows()
+    for name in names_to_try.filter(name => name != route.parameters) {
+      expect is_refused_for(route.send(admin(), "{name.percent_encode()}=&{own}"), name)
     }
 
-    expect accounts.saved_rows() == at_first
-    expect admin().call(method, "{path}?{taken}", "\{{fields}}").status() < 300
+    expect scene.saved_rows() == at_first
+    expect route.send(admin(), own).status() < 300
   })
 }

@@ -223,6 +223,20 @@ pub fn is_refused(statement: Sql) -> Bool {
   false
 }
 
+// Returns all that's saved, apart from account 2, whose token a test may end.
+pub fn saved_rows() -> List<List<Text?>> {
+  test_db.rows("""
+    select account::text from account where id <> 2
+    union all select customer::text from customer
+    union all select equipment::text from equipment
+    union all select meter::text from meter
+    union all select entry::text from entry
+    union all select correction::text from correction
+    union all select statement::text from statement
+    order by 1
+    """)
+}
+
 // Runs `statements` in a transaction of the test's own, and keeps their locks for two seconds.
 pub fn hold_locks(statements: [Sql]) {
   var database = test_db.of_scene()
