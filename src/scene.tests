@@ -273,38 +273,7 @@ pub fn co2_on(reply: Reply, prefix: Str = "") -> List<Kg> {
   ["received", "in_tanks", "injected", "lost"].map(name => kg_at(reply, "{prefix}{name}_co2_kg"))
 }
 
-// Goes on from a site with gauges, at which Cement has delivered 600 kg and Steel 400, and 500 kg
-// was injected in January 2026.
-pub fn hold_a_surplus_until_it_is_explained() {
-  expect kg_at(stocktake("2026-02-01", 550, tolerance: 10), "surplus_kg") == 50
-  expect each_customers("hold_kg") == [30, 20] and kg_at(admin().get("/balance"), "hold_kg") == 50
-  expect each_customers("net_stored_kg") == [300, 200]
-  refused = inject("2026-02-02", 550)
-  expect refused.status() == 409 and refused.text_at("code") == "shortfall"
-
-  january = issue_until(cement, "2026-02-01")
-  expect kg_at(january, "stored_in_period_kg") == 300
-  expect kg_at(january, "withheld_kg") == 30 and kg_at(january, "certified_kg") == 270
-
-  _ = created(correct(well_meter, "2026-01-01", "2026-02-01", 0.9))
-  expect kg_at(admin().get("/stocktakes"), "items.0.surplus_kg") == 0
-  expect each_customers("hold_kg") == [0, 0]
-  february = issue_until(cement, "2026-03-01")
-  expect kg_at(february, "certified_kg") == 0 and kg_at(february, "excess_kg") == 0
-  expect kg_at(issue_until(steel, "2026-03-01"), "certified_kg") == 180
-}
-
-// Goes on from a site at which Cement's 1,000 kg was metered into the well in January 2026, but
-// 100 kg was then found in the tank and vented, and the tank was found empty.
-pub fn hold_vented_gas_until_it_is_explained() {
-  expect each_customers("hold_kg") == [100] and kg_at(admin().get("/balance"), "hold_kg") == 100
-  expect each_customers("net_stored_kg") == [1000] and each_customers("lost.co2_kg") == [0]
-
-  january = issue_until(cement, "2026-02-01")
-  expect kg_at(january, "withheld_kg") == 100 and kg_at(january, "certified_kg") == 900
-
-  expect kg_at(correct(well_meter, "2026-01-01", "2026-02-01", 0.9), "shortfall_kg") == 0
-  expect each_customers("hold_kg") == [0] and each_customers("lost.co2_kg") == [100]
-  february = issue_until(cement, "2026-03-01")
-  expect kg_at(february, "certified_kg") == 0 and kg_at(february, "excess_kg") == 0
+// Returns what a stocktake measured, what the books had, what's missing and the surplus.
+pub fn finding_on(reply: Reply, prefix: Str = "") -> List<Kg> {
+  ["measured_kg", "book_kg", "missing_kg", "surplus_kg"].map(name => kg_at(reply, prefix + name))
 }

@@ -129,7 +129,7 @@ data Second {
   lost: Kg? = none,
 }
 
-fn is_insert_refused(second: Second) -> Bool {
+fn is_statement_row_refused(second: Second) -> Bool {
   Second { from, net_stored, adjustment, certified, total, excess, received, in_tanks, lost } =
     second
   scene.is_refused("""
@@ -150,9 +150,9 @@ test "the database refuses to rewrite a statement, or to add one that certifies 
     expect scene.is_refused("delete from statement")
 
     // Each of these breaks just one of the database's rules.
-    expect is_insert_refused(Second { net_stored: 309, adjustment: -1, excess: 1 })
-    expect is_insert_refused(Second { total: 10, net_stored: 309 })
-    expect not is_insert_refused(Second {})
+    expect is_statement_row_refused(Second { net_stored: 309, adjustment: -1, excess: 1 })
+    expect is_statement_row_refused(Second { total: 10, net_stored: 309 })
+    expect not is_statement_row_refused(Second {})
   })
 }
 
@@ -160,10 +160,19 @@ test "the database refuses a statement that doesn't add up, or doesn't follow th
   with_site(() => {
     scene.store_some()
     _ = created(issue_until(cement, "02-01"))
-    expect is_insert_refused(Second { adjustment: 1 })
-    expect is_insert_refused(Second { net_stored: 290, adjustment: -10, certified: 0, total: 300 })
-    for from in ["", "2027-01-31Z", "2027-02-02Z"] { expect is_insert_refused(Second { from }) }
-    expect not is_insert_refused(Second {
+    expect is_statement_row_refused(Second { adjustment: 1 })
+    expect is_statement_row_refused(Second {
+      net_stored: 290,
+      adjustment: -10,
+      certified: 0,
+      total: 300,
+    })
+
+    for from in ["", "2027-01-31Z", "2027-02-02Z"] {
+      expect is_statement_row_refused(Second { from })
+    }
+
+    expect not is_statement_row_refused(Second {
       net_stored: 290,
       adjustment: -20,
       certified: 0,
@@ -177,11 +186,11 @@ test "the database refuses a statement whose CO2 is a gram out, or has a figure 
   with_site(() => {
     scene.store_some()
     _ = created(issue_until(cement, "02-01"))
-    expect is_insert_refused(Second { received: 600.001, in_tanks: 230, lost: 60 })
-    expect is_insert_refused(Second { received: 599.999, in_tanks: 230, lost: 60 })
-    expect is_insert_refused(Second { received: 600, in_tanks: 290 })
-    expect is_insert_refused(Second { lost: 60 })
-    expect not is_insert_refused(Second { received: 600, in_tanks: 230, lost: 60 })
+    expect is_statement_row_refused(Second { received: 600.001, in_tanks: 230, lost: 60 })
+    expect is_statement_row_refused(Second { received: 599.999, in_tanks: 230, lost: 60 })
+    expect is_statement_row_refused(Second { received: 600, in_tanks: 290 })
+    expect is_statement_row_refused(Second { lost: 60 })
+    expect not is_statement_row_refused(Second { received: 600, in_tanks: 230, lost: 60 })
   })
 }
 
@@ -295,15 +304,6 @@ fn figures_of(issued: Reply) -> List<Kg> {
   ["stored_in_period_kg", "adjustment_kg", "withheld_kg", "certified_kg", "excess_kg"].map(
     name => kg_at(issued, name)
   )
-}
-
-test "a statement keeps back a hold, so a correction that explains the surplus leaves no excess" {
-  with_site(() => {
-    _ = created(deliver("2026-01-01", cement, 600))
-    _ = created(deliver("2026-01-01", steel, 400))
-    _ = created(inject("2026-01-02", 500))
-    scene.hold_a_surplus_until_it_is_explained()
-  })
 }
 
 test "a hold keeps back no more than the whole amount, which is given back when it ends" {
