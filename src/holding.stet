@@ -155,5 +155,6 @@ pub fn Holding.close_month(edit self, share_of_emissions: Mass) {
 }
 
 fn add(edit by_equipment: Map<Int, Gas>, id: Int, added: Gas) {
-  by_equipment[id] = (by_equipment.get(id) else Gas {}).plus(added)
+  edit held = by_equipment.get_or_insert(id, Gas {})
+  held = held.plus(added)
 }

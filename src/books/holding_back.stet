@@ -48,6 +48,7 @@ fn Books.make_holds_last(edit self, tank_id: Int, shortfall: Mass) {
   claim @has_made_holds_last(old self, tank_id, shortfall.units)
   claim every i, before in old @holdings { @holdings[i].has_same_gas_and_emissions(before) }
 
+  if shortfall == 0 { return }
   weights = @holdings.map(holding => holding.held_for(tank_id))
   shares = gas.divide(min(shortfall, weights.sum()), weights)
   prove weights.sum(weight => weight.units)
