@@ -28,75 +28,58 @@ None.
 13. **No outflow's shortfall grows by a new outflow,** unless the operator insists.
 
 ## Other rules
+README.md explains the terms, and has the rest.
+
+### Dividing gas
 - Tanks and wells are perfectly mixed. Whatever leaves has each customer's CO2 and impurities in the
   proportions of what's there.
 - Amounts are kept to the gram. A gram that can't be divided goes to the largest remainder, or in a
   tie, to the customer who delivered first. Where a gram could be CO2 or impurity, a delivery counts
   it as impurity.
-- Entries count in the order of their times, whenever they were entered. Those with the same time
-  count in the order in which they were entered, unless one takes a voided one's place (README.md).
-- A meter's place is open to any kind of entry, for any customer. An emission never takes a place.
-- A new entry can take the place of one that was voided before there were places, even if that one
-  had been entered again.
+
+### Entries and corrections
 - A period includes its start and not its end.
-- An entry can't be dated in the future, and a meter has one entry for any one time.
-- If the meters say that more left a tank or a well than was in it, only what the books hold is
-  moved. The rest is a *shortfall*, which is nobody's gas and is never certified. It falls on
-  whichever outflow came last, and doesn't stop statements or get deducted, though a vent's can make
-  a hold last. If 1,000 kg is delivered, 900 injected and 100 vented, and the delivery is then
-  corrected to 900, the vent becomes the shortfall and 900 is still certified.
-- Unless the operator insists, a new outflow is refused if it would have a shortfall of its own, or
-  make any other outflow's larger. One that shrinks makes up for none that grows, even in the same
-  tank. It's checked in the place that it takes, and the refusal gives the total of those increases.
-- An entry is never edited. A wrong one, such as a wrong purity, is voided and entered again.
-  Voiding is never refused for leaving a shortfall. A voided outflow shows no shares.
-- A correction multiplies what one meter read in a period, including entries that are made later.
-  Where corrections overlap, the latest replaces the others, and they don't compound. It's never
-  refused for leaving a shortfall.
-- A stocktake's corrected measurement is compared with all the gas that the books have in its tank,
-  at its place in the order of counting. Within the tolerance, nothing moves. Past it, the whole
-  difference is *missing* if the books hold more, and is lost as a vent would be. If they hold less,
-  it's a *surplus*, which is nobody's gas, and makes up for no earlier loss or shortfall.
-- A correction to a gauge multiplies what it measured, and not the tolerance.
-- A stocktake is never refused for leaving a shortfall. Nor is a late delivery, though it can take a
-  later stocktake past its tolerance, and so leave less in the tank than before.
-- A surplus is divided into *holds*, by the CO2 that each customer has had injected from that tank
-  since the tank's last stocktake with no surplus, or ever. No more than that CO2 is held. A leak
-  doesn't reduce it, and gas that was transferred counts only for the tank that it was injected from.
-- Each stocktake replaces its tank's holds, and one with no surplus ends them, even if that's only
+- An entry can't be dated in the future, and a meter has one standing entry for any one time.
+- A voided entry's slot is open to any kind of entry with its meter and time, for any customer. An
+  emission never takes another's slot.
+- A voided outflow shows no shares.
+- A correction also covers entries that are made later, and corrections never compound.
+
+### Shortfalls and holds
+- A shortfall falls on whichever outflow came last, and doesn't stop statements. If 1,000 kg is
+  delivered, 900 injected and 100 vented, and the delivery is then corrected to 900, the vent has
+  the shortfall and 900 is still certified.
+- A new outflow is checked in the slot that it takes, against each outflow's own shortfall, even in
+  the same tank. A refusal gives the total of the increases.
+- A stocktake is compared with all the gas in its tank, impurities included. So a late delivery can
+  take it past its tolerance, and leave less in the tank than before.
+- Only CO2 that was injected from a tank can be held for it, so transferred gas counts for the tank
+  that it was injected from. A leak doesn't reduce what can be held.
+- A stocktake that finds no surplus clears the injections before it for good, even if that's only
   thanks to its tolerance.
-- When a vent from a tank has a shortfall, that much of the tank's holds, or all if they're less,
-  becomes *lasting*, in proportion to those holds. It's then no longer the tank's, so no stocktake
-  replaces or ends it, and no later vent counts it. It's also taken off that customer's CO2 injected
-  from that tank, by which later surpluses are divided and limited.
-- A customer's hold is the sum over the tanks, plus what's lasting, so it doesn't change between
-  stocktakes. It changes no net amount or share of emissions, and can be more than the net amount.
-- What's missing, a surplus and the holds are worked out afresh after any late entry, void or
-  correction. That's the only way in which a lasting hold ends.
-- A customer's statements cover consecutive periods. One for an earlier period is also limited by
-  what's stored on the day it's issued, so gas that has since leaked isn't certified.
-- A statement then keeps back the customer's hold on the day it's issued, or its whole amount if
-  that's less, even if its period ended before the surplus. So a hold never makes an excess. Once it
-  ends, the next statement's adjustment gives back whatever is still due.
-- A statement's CO2 received, in tanks, injected and lost are totals up to the end of its period, by
-  the books on the day it's issued. They leave out impurities and any surplus, and a hold changes none.
-- A statement that was issued without the CO2 received, in tanks and lost never gains them (rule 4).
-  Those three fields are left out of it, and aren't 0 or null.
-- If a correction shows that too little was certified, the next statement adds it.
-- A statement doesn't wait for its period's emissions. Those that come late are deducted from later
-  statements.
-- An excess stays on its customer's balance and on each new statement until that customer's net amount
-  covers it. It's never deducted from another. No statement is negative, and none is withdrawn.
-- A calendar month's emissions (UTC) are shared by the CO2 that each customer had injected in that
-  month. If nothing was injected, they're shared by the CO2 in the wells. If the wells are empty too,
-  they wait for the first month in which they aren't.
-- In the middle of a month, the emissions so far are shared as if the month ended there.
-- Then customers whose net amounts are above zero carry emissions for those below, whatever took
-  them there, even a leak. The amount is the smaller of how far above and how far below they are in
-  all. Those above bear it in proportion to their net amounts, and those below are relieved in
-  proportion to how far below they are. Gas and losses never move.
+- What has become lasting is no longer the tank's, so no later vent or surplus counts it again.
+- A hold changes no share of the emissions, and can be more than the net stored amount.
+
+### Emissions
+- Months are calendar months in UTC. In the middle of one, the emissions so far are shared as if it
+  ended there. If the wells are empty, they wait for the first month in which they aren't.
+- Customers above zero carry emissions for those below, whatever took them there, even a leak. Those
+  above bear it in proportion to their net stored amounts, and those below are relieved in proportion
+  to how far below they are.
 - What's carried is worked out afresh for the time that a balance is for. A customer who later stores
   more takes its emissions back, and the others' next statements give back what they carried.
+
+### Statements
+- A statement keeps back the hold on the day it's issued, even if its period ended before the
+  surplus. Once the hold ends, the next statement's adjustment gives back whatever is still due.
+- A statement doesn't wait for its period's emissions. Those that come late are deducted from later
+  statements.
+- An excess stays on its customer's balance and on each new statement until that customer's net
+  stored amount covers it. No statement is negative.
+- A statement's CO2 leaves out impurities and any surplus, and a hold changes none of it. The figures
+  that an old statement lacks are left out of it, and aren't 0 or null.
+
+### Callers
 - A factory is never sent the others' figures, but it may infer some. Its share of an outflow or of
   the emissions depends on theirs, so one that knows the site's totals can work out the others'
   combined amount. The emissions that it carries show that another is below zero. It sees no
