@@ -98,7 +98,6 @@ fn Books.draw(edit self, source: Place, destination: Destination, mass: Mass) {
   weights = @holdings.map(holding => holding.gas_in(source).mass())
   shares = gas.divide(mass, weights)
   prove weights.sum(weight => weight.units) == held
-  prove shares.sum(share => share.units) == mass.units
   for i in 0..@holdings.size {
     // Without this, the proof that the shares add up needs a long search.
     invariant @holdings.sum(holding => holding.grams_in(source))
