@@ -24,7 +24,7 @@ pub type Holding {
   pub readonly emissions: Mass = 0,  // Of the months that have been closed.
 
   // The rest belong to holding/holds.stet. They'd be a record, but checkpoints have them here, and
-  // `books.books_read_back` can't be proved of one that's flattened or converted.
+  // `books.books_read_back` wasn't proved with one that's flattened or converted.
 
   // By tank: the CO2 that's been injected from it since its last stocktake with no surplus, less
   // what has become lasting.
